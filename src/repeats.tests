@@ -1,0 +1,20 @@
+const rows = Round { tables: [[0, 1, 2], [3, 4, 5], [6, 7, 8]] }
+const columns = Round { tables: [[0, 3, 6], [1, 4, 7], [2, 5, 8]] }
+
+test "new faces aren't repeats" {
+  expect count([]) == 0
+  expect count([rows, columns]) == 0
+}
+
+test "a repeat counts whatever the seats and the table" {
+  expect count([rows, Round { tables: [[2, 4, 7], [1, 3, 6, 0]] }]) == 1
+}
+
+test "a third meeting is a second repeat" {
+  expect count([rows, columns, rows]) == 9
+  expect count([rows, rows, rows]) == 18
+}
+
+test "a table for four has six pairings" {
+  expect count([Round { tables: [[0, 1, 2, 3]] }, Round { tables: [[3, 2, 1, 0]] }]) == 6
+}
