@@ -1,0 +1,69 @@
+// Plans rounds as the league used to, by asking the old module for one after another. Nothing is
+// proved about the C, so each of its answers is checked here.
+import random
+import ./meetings { Meetings }
+import ./old_module { OldModule, Shuffles, TableSize }
+import ./seating { Player, Round, Table }
+
+// The same draw always gives the same seating.
+pub data Draw { seed: u32, shuffles: Shuffles }
+
+pub type PlanError = unseatable(round: Int, players: Int) | wrong_answer
+
+pub PlanError is Shown {
+  fn text(self) -> LogLine {
+    match self {
+      :unseatable(round, players) =>
+        "round {round} can't be seated: tables of three or four can't hold exactly {players}"
+      :wrong_answer => "the old module didn't give each player exactly one seat"
+    }
+  }
+}
+
+// Returns the kept rounds and then new ones. `attendance` has the players of every round, including
+// those that are kept.
+pub fn complete(
+  kept: [Round],
+  attendance: [List<Player>],
+  members: Size,
+  draw: Draw,
+) -> List<Round> {
+  require kept.size <= attendance.size
+  claim if succeeds {
+    result.size == attendance.size and result[..kept.size] == kept
+  }
+
+  claim if succeeds {
+    every at in kept.size..result.size { result[at].seats_exactly(attendance[at]) }
+  }
+
+  var rounds: List<Round> = copy kept
+  var meetings = Meetings(members, kept)
+  for next in kept.size..attendance.size {
+    present = attendance[next]
+    sizes = OldModule.table_sizes(present.size)
+      else fail PlanError.unseatable(round: next + 1, players: present.size)
+
+    var rng = random.stream(draw.seed, next)
+    order = OldModule.best_shuffle(present, meetings.counts, members, draw.shuffles, rng.next())
+    round = fill_tables(order, sizes) else fail PlanError.wrong_answer
+    if not round.seats_exactly(present) { fail PlanError.wrong_answer }
+
+    meetings.add_round(round)
+    rounds.push(round)
+  }
+
+  rounds
+}
+
+// Returns none if there are too few players for these tables.
+fn fill_tables(order: [Player], sizes: [TableSize]) -> Round? {
+  var tables = List<Table>(), waiting = order
+  for size in sizes {
+    if waiting.size < size { return none }
+    tables.push(copy waiting[..size])
+    waiting = waiting[size..]
+  }
+
+  Round { tables }
+}

@@ -1,0 +1,32 @@
+import ./repeats
+
+const draw = Draw { seed: 1, shuffles: 100 }
+const six: List<Player> = [0, 1, 2, 3, 4, 5]
+
+test "more shuffles find fewer repeats" {
+  attendance = List.filled(5, List<Player>.filled_by(24, player => player))
+  hasty = complete([], attendance, 24, Draw { ..draw, shuffles: 1 })
+  expect repeats.count(complete([], attendance, 24, draw)) < repeats.count(hasty)
+}
+
+test "new rounds avoid the pairings of kept ones" {
+  kept = Round { tables: [[0, 1, 2], [3, 4, 5], [6, 7, 8]] }
+  nine = six + [6, 7, 8]
+  rounds = complete([kept], [nine, nine], 9, draw)
+  expect rounds[0] == kept and repeats.count(rounds) == 0
+}
+
+test "a round of five is refused" {
+  expect complete([], [six, [0, 1, 2, 3, 5]], 6, draw) fails PlanError.unseatable(2, 5)
+}
+
+test "a shuffle that doubles, invents or loses a player is refused" {
+  OldModule.best_shuffle.answer_next(each([0, 1, 2, 3, 4, 4], [0, 1, 2, 3, 4, 9], [0, 1, 2, 3, 4]))
+  expect complete([], [six], 6, draw) fails PlanError.wrong_answer
+}
+
+test "tables with too few or too many seats are refused" {
+  sizes: List<TableSize> = each([4], [4, 3])
+  OldModule.table_sizes.answer_next(sizes)
+  expect complete([], [six], 6, draw) fails PlanError.wrong_answer
+}
