@@ -22,3 +22,10 @@ pub fn Meetings.add(edit self, a: Player, b: Player) {
   @counts[a * @members + b] += 1
   @counts[b * @members + a] += 1
 }
+
+pub fn Meetings.remove(edit self, a: Player, b: Player) {
+  @counts[a * @members + b] -= 1
+  @counts[b * @members + a] -= 1
+}
+
+pub fn Meetings.between(self, a: Player, b: Player) -> Int { @counts[a * @members + b] }

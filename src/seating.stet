@@ -16,3 +16,32 @@ pub fn Round.seats_exactly(self, present: [Player]) -> Bool {
   present.all(player => @seat_count(player) == 1)
     and @tables.all(seats => seats.all(player => present.has(player)))
 }
+
+pub data Seat { table: Size, place: Size }
+
+pub fn Round.seats(self) -> List<Seat> {
+  var seats = List<Seat>()
+  for table, players in @tables {
+    for place in 0..players.size { seats.push(Seat { table, place }) }
+  }
+
+  seats
+}
+
+pub fn Round.player_at(self, seat: Seat) -> Player { @tables[seat.table][seat.place] }
+
+// True if the rounds have the same tables and players, and differ only in who sits where.
+pub spec fn Round.rearranges(self, other: Round) -> Bool {
+  @tables.size == other.tables.size
+    and (every at in 0..@tables.size { @tables[at].size == other.tables[at].size })
+    and (every player: Player { @seat_count(player) == other.seat_count(player) })
+}
+
+pub fn Round.exchange(edit self, a: Seat, b: Seat) {
+  require a.table != b.table
+  claim @rearranges(old self)
+
+  (first, second) = (@player_at(a), @player_at(b))
+  @tables[a.table][a.place] = second
+  @tables[b.table][b.place] = first
+}

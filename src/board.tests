@@ -1,0 +1,40 @@
+import ./repeats
+import ./samples { Members, Rounds, old_seating }
+
+// Works out the score from the seats alone.
+fn slow_score(rounds: [Round], members: Size) -> Score {
+  tables = rounds.flat_map(round => round.tables)
+  var score = Score {}
+  for a in 0..members {
+    for b in 0..a {
+      met = tables.count(seats => seats.has(a) and seats.has(b))
+      score.repeats += max(met - 1, 0)
+      score.pile_up += met * (met - 1) / 2
+    }
+  }
+
+  score
+}
+
+test "the running score agrees with a fresh count" (
+  members: Members,
+  rounds: Rounds,
+  picks: List<(u8, u8, u8)>,
+) {
+  start = old_seating(members, rounds)
+  seats = start[0].seats()
+  var board = Board(start, members)
+  for (round, first, second) in picks {
+    (a, b) = (seats[Int(first) % members], seats[Int(second) % members])
+    if a.table != b.table { board.exchange(Int(round) % rounds, a, b) }
+  }
+
+  fresh = slow_score(board.rounds, members)
+  expect slow_score(start, members).plus(board.score) == fresh
+  expect repeats.count(board.rounds) == fresh.repeats
+}
+
+test "only those who meet again cause a repeat" {
+  board = Board([Round { tables: [[0, 1, 2], [3, 4, 5]] }, Round { tables: [[0, 3, 1]] }], 6)
+  expect board.rounds[1].seats().map(seat => board.causes_repeat(1, seat)) == [true, false, true]
+}
