@@ -1,29 +1,36 @@
 // A seating that's being improved, with running totals that say what an exchange would do.
 import ./meetings { Meetings }
-import ./seating { Player, Round, Seat }
+import ./seating { Player, Round, Seat, turns_at_threes }
 
-// A change in what's wrong with a seating, so lower is better. An earlier field matters more.
+// A change in what's wrong with a seating, so lower is better.
 pub data Score {
   repeats: Int = 0,
+
+  // A player's second turn at a table for three adds 1, their third 2, and so on. The number of
+  // turns is fixed, so this is lowest when they're shared evenly.
+  uneven_turns: Int = 0,
 
   // A pair's first repeat adds 1, its second 2, and so on, so it's best to spread them out.
   pile_up: Int = 0,
 }
 
-pub Score is Ordered
-
 fn Score.plus(self, other: Score) -> Score {
-  Score { repeats: @repeats + other.repeats, pile_up: @pile_up + other.pile_up }
+  Score {
+    repeats: @repeats + other.repeats,
+    uneven_turns: @uneven_turns + other.uneven_turns,
+    pile_up: @pile_up + other.pile_up,
+  }
 }
 
 pub type Board {
   pub readonly rounds: List<Round>,
   pub readonly score: Score = Score {},  // This is the change since the board was made.
   meetings: Meetings,
+  turns: List<Int>,  // These are each member's turns at tables for three.
 }
 
 pub fn Board.new(rounds: [Round], members: Size) -> Board {
-  Board { rounds, meetings: Meetings(members, rounds) }
+  Board { rounds, meetings: Meetings(members, rounds), turns: turns_at_threes(rounds, members) }
 }
 
 // True if the player in this seat meets one of the table's others in another round too.
@@ -32,18 +39,41 @@ pub fn Board.causes_repeat(self, round: Size, seat: Seat) -> Bool {
   @rounds[round].tables[seat.table].any(other => @meetings.between(player, other) > 1)
 }
 
+// Returns the fewest turns among those who could take one over in this round, or none if there's no
+// table for four.
+pub fn Board.fewest_turns_at_fours(self, round: Size) -> Int? {
+  fours = @rounds[round].tables.filter(seats => seats.size == 4)
+  fours.flat_map(seats => seats.map(player => @turns[player])).min()
+}
+
+// True if this seat is a turn at a table for three, and would be fairer for a player with `fewest`.
+pub fn Board.is_unfair_turn(self, round: Size, seat: Seat, fewest: Int) -> Bool {
+  @rounds[round].tables[seat.table].size == 3
+    and @turns[@rounds[round].player_at(seat)] > fewest + 1
+}
+
 // Returns what exchanging the players in these seats would add to the score.
 pub fn Board.effect(self, round: Size, a: Seat, b: Seat) -> Score {
   require a.table != b.table
 
-  seating = @rounds[round]
-  @effect_at(seating, a, seating.player_at(b)).plus(@effect_at(seating, b, seating.player_at(a)))
+  @effect_at(@rounds[round], a, from: b).plus(@effect_at(@rounds[round], b, from: a))
 }
 
-// Returns one table's half of an exchange, in which the newcomer takes this seat.
-fn Board.effect_at(self, round: Round, seat: Seat, newcomer: Player) -> Score {
-  leaver = round.player_at(seat)
+// Returns 1 for a move from a table for four to one for three, -1 for the reverse, and otherwise 0.
+fn turns_gained(round: Round, from: Seat, to: Seat) -> Int {
+  round.tables[from.table].size - round.tables[to.table].size
+}
+
+// Returns one table's half of an exchange, in which the player in `from` takes this seat.
+fn Board.effect_at(self, round: Round, seat: Seat, from: Seat) -> Score {
+  (leaver, newcomer) = (round.player_at(seat), round.player_at(from))
   var effect = Score {}
+  effect.uneven_turns = match turns_gained(round, from, seat) {
+    1 => @turns[newcomer]
+    -1 => 1 - @turns[newcomer]
+    else => 0
+  }
+
   for other in round.tables[seat.table] {
     if other == leaver { continue }
     (gained, lost) = (@meetings.between(newcomer, other), @meetings.between(leaver, other) - 1)
@@ -60,13 +90,14 @@ pub fn Board.exchange(edit self, round: Size, a: Seat, b: Seat) {
   claim every at in 0..@rounds.size { at == round or @rounds[at] == (old @rounds)[at] }
 
   @score = @score.plus(@effect(round, a, b))
-  @count_newcomer(round, a, @rounds[round].player_at(b))
-  @count_newcomer(round, b, @rounds[round].player_at(a))
+  @count_newcomer(round, a, from: b)
+  @count_newcomer(round, b, from: a)
   @rounds[round].exchange(a, b)
 }
 
-fn Board.count_newcomer(edit self, round: Size, seat: Seat, newcomer: Player) {
-  leaver = @rounds[round].player_at(seat)
+fn Board.count_newcomer(edit self, round: Size, seat: Seat, from: Seat) {
+  (leaver, newcomer) = (@rounds[round].player_at(seat), @rounds[round].player_at(from))
+  @turns[newcomer] += turns_gained(@rounds[round], from, seat)
   for other in @rounds[round].tables[seat.table] {
     if other == leaver { continue }
     @meetings.remove(leaver, other)

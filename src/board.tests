@@ -6,6 +6,8 @@ fn slow_score(rounds: [Round], members: Size) -> Score {
   tables = rounds.flat_map(round => round.tables)
   var score = Score {}
   for a in 0..members {
+    turns = tables.count(seats => seats.size == 3 and seats.has(a))
+    score.uneven_turns += turns * (turns - 1) / 2
     for b in 0..a {
       met = tables.count(seats => seats.has(a) and seats.has(b))
       score.repeats += max(met - 1, 0)

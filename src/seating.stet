@@ -17,6 +17,19 @@ pub fn Round.seats_exactly(self, present: [Player]) -> Bool {
     and @tables.all(seats => seats.all(player => present.has(player)))
 }
 
+// Returns how many turns each member has at a table for three.
+pub fn turns_at_threes(rounds: [Round], members: Size) -> List<Int> {
+  var turns = List.filled(members, 0)
+  for round in rounds {
+    for seats in round.tables {
+      if seats.size != 3 { continue }
+      for player in seats { turns[player] += 1 }
+    }
+  }
+
+  turns
+}
+
 pub data Seat { table: Size, place: Size }
 
 pub fn Round.seats(self) -> List<Seat> {
