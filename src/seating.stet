@@ -43,11 +43,24 @@ pub fn Round.seats(self) -> List<Seat> {
 
 pub fn Round.player_at(self, seat: Seat) -> Player { @tables[seat.table][seat.place] }
 
+pub fn Round.has_sizes_of(self, other: Round) -> Bool {
+  @tables.size == other.tables.size
+    and every at, seats in @tables { seats.size == other.tables[at].size }
+}
+
 // True if the rounds have the same tables and players, and differ only in who sits where.
 pub spec fn Round.rearranges(self, other: Round) -> Bool {
-  @tables.size == other.tables.size
-    and (every at in 0..@tables.size { @tables[at].size == other.tables[at].size })
-    and (every player: Player { @seat_count(player) == other.seat_count(player) })
+  @has_sizes_of(other) and every player: Player { @seat_count(player) == other.seat_count(player) }
+}
+
+pub proof fn rearranging_seats_the_same(now: Round, was: Round, present: [Player]) {
+  require now.rearranges(was) and was.seats_exactly(present)
+  claim now.seats_exactly(present)
+
+  prove every player: Player { present.has(player) or was.seat_count(player) == 0 }
+  prove every seats in now.tables {
+    every player in seats { now.seat_count(player) > 0 }
+  }
 }
 
 pub fn Round.exchange(edit self, a: Seat, b: Seat) {

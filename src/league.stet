@@ -1,0 +1,103 @@
+// A league's members and seating. The claims on League are the rules that its members rely on.
+import json { Json }
+import ./exchanges
+import ./old_plan { Draw }
+import ./repeats
+import ./roster { Name }
+import ./seating { Player, Round }
+
+// People count rounds from 1, so round n is at index n - 1.
+pub type RoundNumber = Int where it >= 1
+
+// `last_round` is none for a member who stays to the end, and 0 for one who never plays.
+pub data Member { name: Name, last_round: Size? = none }
+
+pub type League {
+  pub readonly members: List<Member>,
+  draw: Draw,
+  pub readonly played: Size,
+  pub readonly rounds: List<Round>,      // This is the accepted seating.
+  pub readonly old_rounds: List<Round>,  // This is the old module's, from the latest planning.
+}
+  claim @played <= @rounds.size
+
+  // Each player present has exactly one seat per round, and nobody else has one.
+  claim seats_everyone(@rounds, @members)
+  claim seats_everyone(@old_rounds, @members)
+
+  // The accepted seating has the old one's table sizes, and never has more repeated pairings.
+  claim have_same_sizes(@rounds, @old_rounds)
+  claim repeats.count(@rounds) <= repeats.count(@old_rounds)
+
+pub League is Json { is_saved = true }
+
+// Returns the players of the round at this index.
+fn present(members: [Member], index: Size) -> List<Player> {
+  claim every player: Player {
+    result.has(player)
+      == (player < members.size
+        and not (members[player].last_round is some(last) and last < index + 1))
+  }
+
+  var players = List<Player>()
+  for player, member in members {
+    if member.last_round is some(last) and last <= index { continue }
+    players.push(player)
+  }
+
+  players
+}
+
+fn seats_everyone(rounds: [Round], members: [Member]) -> Bool {
+  every index, round in rounds { round.seats_exactly(present(members, index)) }
+}
+
+fn have_same_sizes(rounds: [Round], others: [Round]) -> Bool {
+  rounds.size == others.size and every index, round in rounds { round.has_sizes_of(others[index]) }
+}
+
+pub fn League.plan(names: [Name], round_count: RoundNumber, draw: Draw) -> League {
+  claim if succeeds { result.rounds.size == round_count and result.played == 0 }
+  claim if succeeds { result.members == names.map(name => Member { name }) }
+
+  members = names.map(name => Member { name })
+  seatings = plan_after([], members, round_count, draw)
+  League { members, draw, played: 0, rounds: seatings.accepted, old_rounds: seatings.shuffled }
+}
+
+data Seatings { accepted: List<Round>, shuffled: List<Round> }
+
+// Returns the accepted seating and the old module's, both of which begin with the kept rounds.
+fn plan_after(kept: [Round], members: [Member], round_count: Size, draw: Draw) -> Seatings {
+  proved require seats_everyone(kept, members)
+  claim if succeeds {
+    result.accepted.size == round_count and result.accepted[..kept.size] == kept
+  }
+
+  claim if succeeds {
+    seats_everyone(result.accepted, members) and seats_everyone(result.shuffled, members)
+  }
+
+  claim if succeeds { have_same_sizes(result.accepted, result.shuffled) }
+  claim if succeeds {
+    repeats.count(result.accepted) <= repeats.count(result.shuffled)
+  }
+
+  // What it's compared with really is the old module's answer.
+  claim if succeeds {
+    any old_plan.complete returned answer { answer == result.shuffled }
+  }
+
+  attendance = List.filled_by(round_count, index => present(members, index))
+  shuffled = old_plan.complete(kept, attendance, members.size, draw)
+  proposed = exchanges.improve(shuffled, kept.size, members.size, draw.seed)
+  prove every index in kept.size..round_count {
+    proposed[index].seats_exactly(attendance[index])
+  } by {
+    seating.rearranging_seats_the_same(proposed[index], shuffled[index], attendance[index])
+  }
+
+  // The search keeps its own count, which isn't proved, so the repeats are counted afresh.
+  is_no_worse = repeats.count(proposed) <= repeats.count(shuffled)
+  Seatings { accepted: if is_no_worse { proposed } else { shuffled }, shuffled }
+}
