@@ -31,6 +31,20 @@ pub type League {
 
 pub League is Json { is_saved = true }
 
+pub type Refusal = no_such_round(round: Int, last: Int)
+
+pub Refusal is Shown {
+  fn text(self) -> LogLine {
+    match self {
+      :no_such_round(round, last) => "there's no round {round}: the last is round {last}"
+    }
+  }
+}
+
+pub fn League.round(self, number: RoundNumber) -> read Round {
+  @rounds.get(number - 1) else fail Refusal.no_such_round(number, @rounds.size)
+}
+
 // Returns the players of the round at this index.
 fn present(members: [Member], index: Size) -> List<Player> {
   claim every player: Player {

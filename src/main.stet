@@ -1,6 +1,7 @@
 // The skat command, which reads the arguments and prints the results.
 import cli
 import io
+import ./cards
 import ./league { League, RoundNumber }
 import ./league_file
 import ./old_module { Shuffles }
@@ -10,7 +11,8 @@ import ./roster
 
 // Seats a Skat league over several rounds, with few repeat opponents.
 type Command =
-  | plan(league: cli.File, PlanOptions)  // seat every round, and save a new league file
+  | plan(league: cli.File, PlanOptions)           // seat every round, and save a new league file
+  | cards(league: cli.File, round: RoundNumber?)  // print the table cards of one round, or of all
 
 data PlanOptions {
   players: cli.File,          // a text file with a name on each line
@@ -35,9 +37,18 @@ fn print_repeats(league: League) {
   Console.print("Repeated pairings: {accepted} (the old module had {shuffled}).")
 }
 
+fn print_cards(league: League, only: RoundNumber?) {
+  for number in (only else 1)..=(only else league.rounds.size) {
+    for card in cards.for_round(number, league.round(number), league.members) {
+      Console.print("{card}\n")
+    }
+  }
+}
+
 fn run(command: Command) {
   match command {
     :plan(file, options) => plan(file.path(), options)
+    :cards(file, round) => print_cards(league_file.load(file.path()), round)
   }
 }
 

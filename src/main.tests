@@ -39,3 +39,41 @@ test "a plan that's refused saves nothing" with scenarios {
     expect read_file("league.json") is none
   })
 }
+
+// Runs a command that has to succeed, and returns what it prints.
+fn output_of(arguments: Str) -> Text {
+  outcome = run_command(arguments)
+  expect outcome.stderr == "" and outcome.exit_code == 0
+  outcome.stdout
+}
+
+test "the cards name each player once in each round" with scenarios {
+  with_players(() => {
+    _ = output_of(plan_league)
+    rounds = [1, 2, 3].map(round => output_of("cards league.json {round}"))
+    expect rounds.all(printed => players.lines().all(name => printed.count(name) == 1))
+    expect output_of("cards league.json") == rounds.join("")
+    expect run_command("cards league.json 4") == refusal("there's no round 4: the last is round 3")
+  })
+}
+
+// Returns a file for three members and one round, whose accepted seating has these tables.
+fn league_file_with(tables: Str) -> Text {
+  `{"members":[{"name":"A"},{"name":"B"},{"name":"C"}],"draw":{"seed":1,"shuffles":1},"played":0,`
+    + `"rounds":[{"tables":`
+    + tables
+    + `}],"old_rounds":[{"tables":[[0,1,2]]}]}`
+}
+
+test "a league file that's damaged or breaks a rule is refused" with scenarios {
+  with_players(() => {
+    write_file("league.json", league_file_with("[[2,0,1]]"))
+    expect output_of("cards league.json").contains("Seat 1  C")
+
+    for tables in ["[[2,0,1]", "[[2,0,0]]", "[[2,0,7]]", "[[2,0,-1]]", "[[2,0],[1]]", "[]"] {
+      write_file("league.json", league_file_with(tables))
+      outcome = run_command("cards league.json")
+      expect outcome.exit_code == 1 and outcome.stderr.contains("isn't a valid league file")
+    }
+  })
+}
