@@ -29,6 +29,15 @@ pub type League {
   claim have_same_sizes(@rounds, @old_rounds)
   claim repeats.count(@rounds) <= repeats.count(@old_rounds)
 
+  // Rounds already played never change.
+  claim every method { keeps_played(old self, self) }
+
+pub spec fn keeps_played(was: League, now: League) -> Bool {
+  was.played <= now.played
+    and now.rounds.size == was.rounds.size
+    and now.rounds[..was.played] == was.rounds[..was.played]
+}
+
 pub League is Json { is_saved = true }
 
 pub type Refusal = no_such_round(round: Int, last: Int)
@@ -43,6 +52,24 @@ pub Refusal is Shown {
 
 pub fn League.round(self, number: RoundNumber) -> read Round {
   @rounds.get(number - 1) else fail Refusal.no_such_round(number, @rounds.size)
+}
+
+pub type Change = played(RoundNumber)
+
+pub fn League.apply(edit self, change: Change) {
+  match change {
+    :played(number) => @mark_played(number)
+  }
+}
+
+// Records that this round and all those before it have been played. That can't be undone.
+fn League.mark_played(edit self, number: RoundNumber) {
+  claim fails == (number > @rounds.size)
+  claim if succeeds { @played == max(old @played, number) }
+  claim @rounds == old @rounds
+
+  if number > @rounds.size { fail Refusal.no_such_round(number, @rounds.size) }
+  @played = max(@played, number)
 }
 
 // Returns the players of the round at this index.

@@ -2,7 +2,7 @@
 // damaged or edited to break one is refused.
 import io
 import json
-import ./league { League }
+import ./league { Change, League, keeps_played }
 
 pub type InvalidFile { reason: json.Error }
 
@@ -14,6 +14,21 @@ pub InvalidFile is Shown {
 pub fn create(path: Path, league: League) { io.save_new(path, encode(league)) }
 
 pub fn load(path: Path) -> League { decode(io.read(path)) }
+
+// Returns the league as it's saved. Other runs wait for their turn, and a refusal saves nothing.
+pub fn update(path: Path, change: Change) -> League {
+  claim before encode(now) { last decode returned was and keeps_played(was, now) }
+
+  var changed: League? = none
+  io.update(path, saved => {
+    var league = decode(saved else fail io.error(path, :missing))
+    league.apply(change)
+    changed = league
+    encode(league)
+  })
+
+  changed else panic("an update that succeeds has called its closure")
+}
 
 fn decode(saved: [u8]) -> League {
   json.decode_saved<League>(saved) catch reason { fail InvalidFile { reason } }

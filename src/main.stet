@@ -9,10 +9,14 @@ import ./old_plan { Draw }
 import ./repeats
 import ./roster
 
+// A league can only be replaced by `update`, which keeps its played rounds.
+claim never uses files except [files.read, io.save_new, league_file.update]
+
 // Seats a Skat league over several rounds, with few repeat opponents.
 type Command =
   | plan(league: cli.File, PlanOptions)           // seat every round, and save a new league file
   | cards(league: cli.File, round: RoundNumber?)  // print the table cards of one round, or of all
+  | played(league: cli.File, round: RoundNumber)  // lock the rounds up to this one
 
 data PlanOptions {
   players: cli.File,          // a text file with a name on each line
@@ -45,10 +49,16 @@ fn print_cards(league: League, only: RoundNumber?) {
   }
 }
 
+fn mark_played(path: Path, round: RoundNumber) {
+  _ = league_file.update(path, :played(round))
+  Console.print("The rounds up to round {round} are played, and won't change.")
+}
+
 fn run(command: Command) {
   match command {
     :plan(file, options) => plan(file.path(), options)
     :cards(file, round) => print_cards(league_file.load(file.path()), round)
+    :played(file, round) => mark_played(file.path(), round)
   }
 }
 

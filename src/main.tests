@@ -77,3 +77,18 @@ test "a league file that's damaged or breaks a rule is refused" with scenarios {
     }
   })
 }
+
+test "rounds stay played" with scenarios {
+  with_players(() => {
+    expect run_command("played league.json 1") == refusal(`"league.json": no such file or folder`)
+    _ = output_of(plan_league)
+    expect output_of("played league.json 2")
+      == "The rounds up to round 2 are played, and won't change.\n"
+
+    saved = read_file("league.json") else panic("the league is gone")
+    expect saved.contains(`"played":2`)
+    _ = output_of("played league.json 1")
+    expect run_command("played league.json 4") == refusal("there's no round 4: the last is round 3")
+    expect read_file("league.json") == saved
+  })
+}
