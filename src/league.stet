@@ -40,12 +40,21 @@ pub spec fn keeps_played(was: League, now: League) -> Bool {
 
 pub League is Json { is_saved = true }
 
-pub type Refusal = no_such_round(round: Int, last: Int)
+pub type Refusal =
+  | no_such_round(round: Int, last: Int)
+  | already_played(round: Int)
+  | nothing_to_replan(last: Int)
+  | no_such_member(name: Text)
+  | already_leaving(name: Text, after: Int)
 
 pub Refusal is Shown {
   fn text(self) -> LogLine {
     match self {
       :no_such_round(round, last) => "there's no round {round}: the last is round {last}"
+      :already_played(round) => "round {round} has been played, so nobody can leave before it"
+      :nothing_to_replan(last) => "there's nothing to replan: the last round is round {last}"
+      :no_such_member(name) => "nobody in this league is named {name}"
+      :already_leaving(name, after) => "there's already no seat for {name} after round {after}"
     }
   }
 }
@@ -54,11 +63,12 @@ pub fn League.round(self, number: RoundNumber) -> read Round {
   @rounds.get(number - 1) else fail Refusal.no_such_round(number, @rounds.size)
 }
 
-pub type Change = played(RoundNumber)
+pub type Change = played(RoundNumber) | departure(names: List<Text>, after: Size)
 
 pub fn League.apply(edit self, change: Change) {
   match change {
     :played(number) => @mark_played(number)
+    :departure(names, after) => @depart(names.map(name => @find_leaver(name, after)), after)
   }
 }
 
@@ -70,6 +80,52 @@ fn League.mark_played(edit self, number: RoundNumber) {
 
   if number > @rounds.size { fail Refusal.no_such_round(number, @rounds.size) }
   @played = max(@played, number)
+}
+
+fn League.find_leaver(self, name: Str, after: Size) -> Player {
+  player = @members.find_where(member => roster.key(member.name) == roster.key(name))
+    else fail Refusal.no_such_member(name)
+  if @members[player].last_round is some(last) and last <= after {
+    fail Refusal.already_leaving(name, last)
+  }
+
+  player
+}
+
+// Replans the rounds after this one without these players. They go together, so that a league can
+// drop from six to four without having to seat five.
+fn League.depart(edit self, leavers: [Player], after: Size) {
+  require every player in leavers { present(@members, after).has(player) }
+  claim if fails { self == old self }
+  claim if succeeds { @rounds[..after] == (old @rounds)[..after] }
+  claim if succeeds { @members == with_leavers(old @members, leavers, after) }
+
+  if after < @played { fail Refusal.already_played(@played) }
+  if after >= @rounds.size { fail Refusal.nothing_to_replan(@rounds.size) }
+
+  members = with_leavers(@members, leavers, after)
+  prove every index in 0..after { @rounds[index].seats_exactly(present(members, index)) } by {
+    prove every player: Player {
+      present(members, index).has(player) == present(@members, index).has(player)
+    }
+  }
+
+  seatings = plan_after(@rounds[..after], members, @rounds.size, @draw)
+  (@members, @rounds, @old_rounds) = (members, seatings.accepted, seatings.shuffled)
+}
+
+fn with_leavers(members: [Member], leavers: [Player], after: Size) -> List<Member> {
+  claim result.size == members.size
+  claim every player, member in members {
+    result[player].name == member.name
+      and result[player].last_round == if leavers.has(player) { after } else { member.last_round }
+  }
+
+  List.filled_by(members.size, player => if leavers.has(player) {
+    Member { ..members[player], last_round: after }
+  } else {
+    members[player]
+  })
 }
 
 // Returns the players of the round at this index.

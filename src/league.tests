@@ -1,5 +1,5 @@
 import ./old_plan { PlanError }
-import ./samples { league_of, old_seating }
+import ./samples { Members, league_of, old_seating }
 
 test "a new league improves on the old module's seating" {
   league = league_of(16, 5)
@@ -15,4 +15,61 @@ test "a league that can't be seated is refused" {
 test "a league reads back as it was saved" {
   league = league_of(7, 2)
   expect json.decode_saved<League>(json.encode(league)) == league
+}
+
+test "six can drop to four, but not to five" {
+  var league = league_of(6, 3)
+  expect league.apply(:departure(["P0"], 1)) fails PlanError.unseatable(2, 5)
+  league.apply(:departure(["P0", "P4"], 1))
+  expect league.rounds[2].tables.map(seats => seats.sorted()) == [[1, 2, 3, 5]]
+}
+
+test "a departure is refused if a later one would then leave five" {
+  var league = league_of(7, 4)
+  league.apply(:departure(["P0"], 3))
+  expect league.apply(:departure(["P1"], 1)) fails PlanError.unseatable(4, 5)
+}
+
+// These ranges go just past the season and the smallest leagues, so that some steps are refused.
+const season = 4
+type Leaver = Int where 0 <= it <= 6
+type Step = play(round: Played) | leave(first: Leaver, second: Leaver?, after: After)
+type Played = Int where 1 <= it <= season + 1
+type After = Int where 0 <= it <= season
+
+test "a season agrees with a plain list of who plays each round" (
+  members: Members,
+  steps: [Step; 5],
+) {
+  var league = league_of(members, season)
+  var playing = List.filled(season, List<Int>.filled_by(members, player => player)), played = 0
+  for step in steps {
+    earlier = league.rounds
+    var is_accepted = true
+    match step {
+      :play(round) => {
+        league.apply(:played(round)) catch _ { is_accepted = false }
+        expect is_accepted == (round <= season)
+        if is_accepted { played = max(played, round) }
+      }
+      :leave(first, second, after) => {
+        leavers: List<Int> = [first, second else first]
+        league.apply(:departure(leavers.map(player => "P{player}"), after)) catch _ {
+          is_accepted = false
+        }
+
+        var staying = copy playing
+        for edit players in staying[after..] { players.retain(player => not leavers.has(player)) }
+        are_there = played <= after < season and leavers.all(player => playing[after].has(player))
+        expect is_accepted == (are_there and staying.all(players => players.size is 3 | 4 | 6..=19))
+        if is_accepted { playing = staying }
+      }
+    }
+
+    expect league.played == played and league.rounds[..played] == earlier[..played]
+    for index, round in league.rounds {
+      seated = round.seats().map(seat => Int(round.player_at(seat)))
+      expect seated.sorted() == playing[index]
+    }
+  }
 }

@@ -17,6 +17,8 @@ type Command =
   | plan(league: cli.File, PlanOptions)           // seat every round, and save a new league file
   | cards(league: cli.File, round: RoundNumber?)  // print the table cards of one round, or of all
   | played(league: cli.File, round: RoundNumber)  // lock the rounds up to this one
+  // replan the later rounds without these players
+  | leave(league: cli.File, names: Names, LeaveOptions)
 
 data PlanOptions {
   players: cli.File,          // a text file with a name on each line
@@ -25,7 +27,14 @@ data PlanOptions {
   shuffles: Shuffles = 1000,  // how many shuffles the old module tries for each round
 }
 
+type Names = List<Text> where it.size > 0
+
+data LeaveOptions {
+  after: Size,  // the last round that they play, or 0 if they play none
+}
+
 Command is cli.Cli
+LeaveOptions is cli.Cli { after as "--after ROUND" }
 
 fn plan(path: Path, options: PlanOptions) {
   names = roster.parse(io.read_text(options.players.path()))
@@ -54,11 +63,18 @@ fn mark_played(path: Path, round: RoundNumber) {
   Console.print("The rounds up to round {round} are played, and won't change.")
 }
 
+fn leave(path: Path, names: Names, after: Size) {
+  league = league_file.update(path, :departure(names, after))
+  Console.print("Replanned from round {after + 1}, so print those cards again.")
+  print_repeats(league)
+}
+
 fn run(command: Command) {
   match command {
     :plan(file, options) => plan(file.path(), options)
     :cards(file, round) => print_cards(league_file.load(file.path()), round)
     :played(file, round) => mark_played(file.path(), round)
+    :leave(file, names, options) => leave(file.path(), names, options.after)
   }
 }
 

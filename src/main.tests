@@ -1,5 +1,7 @@
 // These tests run the real main, and the real C, on a simulated machine.
-import server/scenarios { CommandResult, read_file, run_command, write_file }
+import server/scenarios {
+  CommandResult, check_all_or_nothing, check_concurrent, read_file, run_command, write_file,
+}
 
 const players = "Resi\nSepp\nVroni\nXaver\nZenzi\nJörg\nWastl\nLiesl\nKorbinian\n"
 const plan_league = "plan league.json --players players.txt --rounds 3"
@@ -90,5 +92,63 @@ test "rounds stay played" with scenarios {
     _ = output_of("played league.json 1")
     expect run_command("played league.json 4") == refusal("there's no round 4: the last is round 3")
     expect read_file("league.json") == saved
+  })
+}
+
+test "a departure changes only the later cards" with scenarios {
+  with_players(() => {
+    _ = output_of(plan_league)
+    first_round = output_of("cards league.json 1")
+    expect output_of("leave league.json JÖRG --after 1").starts_with("Replanned from round 2")
+    expect output_of("cards league.json 1") == first_round
+
+    printed = output_of("cards league.json")
+    expect players.lines().all(name => printed.count(name) == if name == "Jörg" { 1 } else { 3 })
+  })
+}
+
+test "a departure that's refused says why, and changes nothing" with scenarios {
+  with_players(() => {
+    for command in [plan_league, "played league.json 1", "leave league.json Resi --after 1"] {
+      _ = output_of(command)
+    }
+
+    saved = read_file("league.json")
+    for (arguments, reason) in [
+      ("Sepp --after 0", "round 1 has been played, so nobody can leave before it"),
+      ("Sepp --after 3", "there's nothing to replan: the last round is round 3"),
+      ("Sepp Alois --after 1", "nobody in this league is named Alois"),
+      ("Resi --after 2", "there's already no seat for Resi after round 1"),
+      (
+        "Sepp Vroni Xaver --after 2",
+        "round 3 can't be seated: tables of three or four can't hold exactly 5",
+      ),
+    ] {
+      expect run_command("leave league.json {arguments}") == refusal(reason)
+      expect read_file("league.json") == saved
+    }
+  })
+}
+
+table Write   | arguments: Str {
+  plan        | plan_league
+  play        | "played league.json 2"
+  resi_leaves | "leave league.json Resi --after 1"
+  sepp_leaves | "leave league.json Sepp --after 2"
+}
+
+test "two commands at once act as if one ran after the other" (first: Write, second: Write)
+    with scenarios {
+  with_players(() => {
+    if first is not :plan { _ = output_of(plan_league) }
+    check_concurrent(first.arguments, second.arguments)
+  })
+}
+
+test "whatever fails, the league is the old one or the new one" with scenarios {
+  write = each(Write.plan, Write.play, Write.sepp_leaves)
+  with_players(() => {
+    if write is not :plan { _ = output_of(plan_league) }
+    check_all_or_nothing(write.arguments)
   })
 }
