@@ -2,6 +2,7 @@
 import cli
 import io
 import ./cards
+import ./comparison
 import ./league { League, RoundNumber }
 import ./league_file
 import ./old_module { Shuffles }
@@ -19,6 +20,7 @@ type Command =
   | played(league: cli.File, round: RoundNumber)  // lock the rounds up to this one
   // replan the later rounds without these players
   | leave(league: cli.File, names: Names, LeaveOptions)
+  | compare(league: cli.File)  // compare the repeats with the old module's
 
 data PlanOptions {
   players: cli.File,          // a text file with a name on each line
@@ -75,6 +77,7 @@ fn run(command: Command) {
     :cards(file, round) => print_cards(league_file.load(file.path()), round)
     :played(file, round) => mark_played(file.path(), round)
     :leave(file, names, options) => leave(file.path(), names, options.after)
+    :compare(file) => Console.print(comparison.report(league_file.load(file.path())).trim_end())
   }
 }
 

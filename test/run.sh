@@ -25,5 +25,18 @@ expect_text out 'Repeated pairings: 0 (the old module had 19).'
 expect_exit 1 "$PROGRAM" plan league.json --players players.txt --rounds 5
 expect_text err 'exists'
 
+expect_exit 0 "$PROGRAM" compare league.json
+grep -Eq '^Total +19 +0$' out
+
+expect_exit 0 "$PROGRAM" cards league.json 2
+mv out round2
+expect_exit 0 "$PROGRAM" played league.json 2
+expect_exit 1 "$PROGRAM" leave league.json 'Player 7' --after 1
+expect_exit 0 "$PROGRAM" leave league.json 'Player 7' --after 2
+expect_exit 0 "$PROGRAM" cards league.json 2
+diff round2 out
+expect_exit 0 "$PROGRAM" cards league.json
+[ "$(grep -c 'Player 7' out)" = 2 ]
+
 expect_exit 0 "$PROGRAM" --help
 expect_text out usage

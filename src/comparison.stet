@@ -1,0 +1,39 @@
+// Sets the old module's seating beside the accepted one.
+import unicode
+import ./league { League, Member }
+import ./repeats
+import ./seating { Round, turns_at_threes }
+
+pub fn report(league: League) -> Text {
+  (shuffled, accepted) = (league.old_rounds, league.rounds)
+  var rows: List<List<Text>> = [["Repeated pairings", "Old module", "Accepted"]]
+  for index, round in accepted {
+    status = if index < league.played { ", played" } else { "" }
+    label = "Round {index + 1}, {round.seats().size} players{status}"
+    rows.push([label, "{repeats_in(shuffled, index)}", "{repeats_in(accepted, index)}"])
+  }
+
+  rows.push(["Total", "{repeats.count(shuffled)}", "{repeats.count(accepted)}"])
+  rows.push([])
+  rows.push([
+    "Turns each at tables for three",
+    turn_range(shuffled, league.members),
+    turn_range(accepted, league.members),
+  ])
+  unicode.format_table(rows, [:left, :right, :right])
+}
+
+fn repeats_in(rounds: [Round], index: Size) -> Int {
+  repeats.count(rounds[..index + 1]) - repeats.count(rounds[..index])
+}
+
+// Those who leave early are left out, since they have fewer rounds in which to take a turn.
+fn turn_range(rounds: [Round], members: [Member]) -> Text {
+  var staying = List<Int>()
+  for player, turns in turns_at_threes(rounds, members.size) {
+    if members[player].last_round is none { staying.push(turns) }
+  }
+
+  (some(fewest), some(most)) = (staying.min(), staying.max()) else return "-"
+  if fewest == most { "{most}" } else { "{fewest} to {most}" }
+}
