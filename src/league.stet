@@ -7,7 +7,7 @@ import ./roster { Name }
 import ./seating { Player, Round }
 
 // People count rounds from 1, so round n is at index n - 1.
-pub type RoundNumber = Int where it >= 1
+pub type RoundNumber = Size where it >= 1
 
 // `last_round` is none for a member who stays to the end, and 0 for one who never plays.
 pub data Member { name: Name, last_round: Size? = none }

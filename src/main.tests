@@ -29,6 +29,9 @@ test "a plan is saved, and never replaces another" with scenarios {
 test "a plan that's refused saves nothing" with scenarios {
   with_players(() => {
     expect run_command("plan league.json --players players.txt --rounds 0").exit_code == 2
+    expect run_command(
+      "plan league.json --players players.txt --rounds {Int.max_value()}"
+    ).exit_code == 2
     expect run_command("plan league.json --players nobody.txt --rounds 3")
       == refusal(`"nobody.txt": no such file or folder`)
 
