@@ -83,6 +83,8 @@ fn League.mark_played(edit self, number: RoundNumber) {
 }
 
 fn League.find_leaver(self, name: Str, after: Size) -> Player {
+  claim if succeeds { plays_after(@members, result, after) }
+
   player = @members.find_where(member => roster.key(member.name) == roster.key(name))
     else fail Refusal.no_such_member(name)
   if @members[player].last_round is some(last) and last <= after {
@@ -95,10 +97,20 @@ fn League.find_leaver(self, name: Str, after: Size) -> Player {
 // Replans the rounds after this one without these players. They go together, so that a league can
 // drop from six to four without having to seat five.
 fn League.depart(edit self, leavers: [Player], after: Size) {
-  require every player in leavers { present(@members, after).has(player) }
+  proved require every player in leavers { plays_after(@members, player, after) }
   claim if fails { self == old self }
   claim if succeeds { @rounds[..after] == (old @rounds)[..after] }
   claim if succeeds { @members == with_leavers(old @members, leavers, after) }
+
+  // Those who leave have no later seat, and nobody else gains or loses one.
+  claim if succeeds {
+    every index in after..@rounds.size {
+      every player: Player {
+        @rounds[index].seat_count(player)
+          == if leavers.has(player) { 0 } else { (old @rounds)[index].seat_count(player) }
+      }
+    }
+  }
 
   if after < @played { fail Refusal.already_played(@played) }
   if after >= @rounds.size { fail Refusal.nothing_to_replan(@rounds.size) }
@@ -128,13 +140,16 @@ fn with_leavers(members: [Member], leavers: [Player], after: Size) -> List<Membe
   })
 }
 
+spec fn plays_after(members: [Member], player: Player, round: Int) -> Bool {
+  player < members.size and match members[player].last_round {
+    some(last) => last > round
+    none => true
+  }
+}
+
 // Returns the players of the round at this index.
 fn present(members: [Member], index: Size) -> List<Player> {
-  claim every player: Player {
-    result.has(player)
-      == (player < members.size
-        and not (members[player].last_round is some(last) and last < index + 1))
-  }
+  claim every player: Player { result.has(player) == plays_after(members, player, index) }
 
   var players = List<Player>()
   for player, member in members {
