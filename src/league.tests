@@ -73,3 +73,12 @@ test "a season agrees with a plain list of who plays each round" (
     }
   }
 }
+
+test "a saved league with more repeats than the old module's is refused" {
+  saved = json.encode(league_of(16, 5))
+  swapped = saved
+    .replace(`"rounds"`, `"swap"`)
+    .replace(`"old_rounds"`, `"rounds"`)
+    .replace(`"swap"`, `"old_rounds"`)
+  expect json.decode_saved<League>(swapped) fails json.Error { .. }
+}

@@ -1,0 +1,29 @@
+#!/bin/sh
+# Runs a year of weekly rounds for a thousand players through each command of $PROGRAM.
+set -eu
+
+seq -f 'Player %g' 1001 > players.txt
+"$PROGRAM" plan league.json --players players.txt --rounds 52
+"$PROGRAM" played league.json 20
+"$PROGRAM" leave league.json 'Player 500' 'Player 501' --after 20
+
+"$PROGRAM" compare league.json > comparison
+grep -Eq '^Total +[1-9][0-9]+ +0$' comparison
+grep -Eq '^Turns each .* 0 to 1$' comparison
+
+# This counts seats and repeats from the printed cards alone, without the program's own counting.
+"$PROGRAM" cards league.json > cards
+counts=$(awk '
+  $2 == "Round" { round = $3; size = 0 }
+  $2 == "Seat" {
+    seats++
+    if (seated[round, $5]++) doubled++
+    for (other = 0; other < size; other++) {
+      if (met[$5, table[other]]++) repeats++
+      met[table[other], $5]++
+    }
+    table[size++] = $5
+  }
+  END { print seats, doubled + 0, repeats + 0 }
+' cards)
+[ "$counts" = "$((20 * 1001 + 32 * 999)) 0 0" ]
