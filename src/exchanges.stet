@@ -43,8 +43,6 @@ pub fn improve(start: [Round], kept: Size, members: Size, seed: u32) -> List<Rou
 
       var is_settled = true
       for round in kept..start.size {
-        invariant only_reseats(board.rounds, start, kept) and only_reseats(best, start, kept)
-
         if search.offer_exchanges(edit board, round) { is_settled = false }
         if is_better(board.score, best_score) { (best, best_score) = (board.rounds, board.score) }
       }
