@@ -3,6 +3,7 @@
 ## Open questions
 - **What should happen with five players?** They can't all sit at tables of three or four, and nor can fewer than three. A plan or a departure that leaves a round with such a number is refused, and nothing is saved.
 - **What is "the old one" after a departure?** Here it's the old module's seating for the same players, following the same kept rounds. It can't be the plan from before the departure, since fewer players may have to meet more often.
+- **Do fewer repeats or more even turns matter more?** In a small league they can conflict. The search accepts one more repeat only if that evens out the turns by more than four steps, where a step is moving one turn to a player who has two fewer. So players' turns can differ by more than one.
 
 ## Rules that must always hold
 1. Each player present has exactly one seat per round, and nobody else has one.
@@ -12,4 +13,13 @@
 5. A command that's refused or interrupted never leaves the league half changed.
 
 ## Other rules
-- A repeated pairing is each time that two players share a table after their first, so a third meeting makes two repeats.
+- The old module sets as many tables for four as it can, and numbers them first.
+- Turns at tables for three are never less even than in the old module's seating, going by the sum of the squares of the members' turns.
+- Among equally good seatings, the search prefers several pairs meeting twice to one pair meeting often.
+- Recording a round as played also records all those before it, and can't be undone.
+- A departure can be given ahead of time. It keeps the rounds up to `--after`, but doesn't record them as played.
+- A departure can be moved earlier, but not later or withdrawn, and nobody can join.
+- Two names are the same if they differ only in case, spacing or Unicode form. Weiß and Weiss are different. A name that's listed twice, or has a control character, is refused.
+- `plan` never replaces an existing file.
+- In `compare`, both columns have the same rounds up to the departure that was entered last, and the turns leave out members who depart.
+- The exit code is 1 for a refusal or a file that can't be used, and 2 for a wrong command line.
