@@ -39,6 +39,7 @@ These hold for every league that the command makes, and the first three are also
 
 ## What's only tested
 - The C module, and reading the names.
+- The few lines that count a player's seats and gather each table's pairings, which the proofs take as definitions.
 - How well the search does. It needn't find the fewest repeats possible, or the most even turns.
 - The text of the cards and the comparison.
 - That a league reads back as it was saved, and that a crash, a failing disk or two commands at once never leave it half changed.
