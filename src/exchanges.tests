@@ -19,12 +19,33 @@ test "a seating with nothing to mend is left alone" {
   expect improve(start, 0, 40, 1) == start
 }
 
-test "nothing gets worse" (members: Members, rounds: Rounds, kept: u8, seed: u32) {
+// A league would fall back on the old seating if the search made anything worse, and so lose all
+// that the search had gained.
+fn expect_no_worse(members: Members, rounds: Rounds, kept: Size, seed: u32) {
   start = old_seating(members, rounds, seed)
-  improved = improve(start, Int(kept) % (rounds + 1), members, seed)
+  improved = improve(start, kept, members, seed)
   expect repeats.count(improved) <= repeats.count(start)
   expect turns_at_threes(improved, members).sum(turns => turns * turns)
     <= turns_at_threes(start, members).sum(turns => turns * turns)
+}
+
+test "nothing gets worse" (members: Members, rounds: Rounds, kept: u8, seed: u32) {
+  expect_no_worse(members, rounds, Int(kept) % (rounds + 1), seed)
+}
+
+test "turns don't get less even, though that would save repeats" {
+  expect_no_worse(members: 13, rounds: 4, kept: 0, seed: 2)
+}
+
+test "no gain makes up for being worse than the start in another way" {
+  expect not is_better(Score { repeats: -100, uneven_turns: 1 }, Score {})
+  expect not is_better(Score { repeats: 1, uneven_turns: -100 }, Score {})
+}
+
+test "one more repeat has to even out the turns by more than four steps" {
+  best = Score { repeats: -2 }
+  expect not is_better(Score { repeats: -1, uneven_turns: -4 }, best)
+  expect is_better(Score { repeats: -1, uneven_turns: -5 }, best)
 }
 
 test "turns at tables for three are shared out, even if there are no repeats to mend" {

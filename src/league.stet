@@ -4,7 +4,7 @@ import ./exchanges
 import ./old_plan { Draw }
 import ./repeats
 import ./roster { Name }
-import ./seating { Player, Round }
+import ./seating { Player, Round, count_unevenness, unevenness }
 
 // People count rounds from 1, so round n is at index n - 1.
 pub type RoundNumber = Size where it >= 1
@@ -28,6 +28,9 @@ pub type League {
   // The accepted seating has the old one's table sizes, and never has more repeated pairings.
   claim have_same_sizes(@rounds, @old_rounds)
   claim repeats.count(@rounds) <= repeats.count(@old_rounds)
+
+  // Its turns at tables for three are never less even than the old one's.
+  claim unevenness(@rounds, @members.size) <= unevenness(@old_rounds, @members.size)
 
   // Rounds already played never change.
   claim every method { keeps_played(old self, self) }
@@ -195,6 +198,10 @@ fn plan_after(kept: [Round], members: [Member], round_count: Size, draw: Draw) -
     repeats.count(result.accepted) <= repeats.count(result.shuffled)
   }
 
+  claim if succeeds {
+    unevenness(result.accepted, members.size) <= unevenness(result.shuffled, members.size)
+  }
+
   // What it's compared with really is the old module's answer.
   claim if succeeds {
     any old_plan.complete returned answer { answer == result.shuffled }
@@ -209,7 +216,8 @@ fn plan_after(kept: [Round], members: [Member], round_count: Size, draw: Draw) -
     seating.rearranging_seats_the_same(proposed[index], shuffled[index], attendance[index])
   }
 
-  // The search keeps its own count, which isn't proved, so the repeats are counted afresh.
+  // The search keeps its own score, which isn't proved, so repeats and turns are counted afresh.
   is_no_worse = repeats.count(proposed) <= repeats.count(shuffled)
+    and count_unevenness(proposed, members.size) <= count_unevenness(shuffled, members.size)
   Seatings { accepted: if is_no_worse { proposed } else { shuffled }, shuffled }
 }

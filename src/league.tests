@@ -82,3 +82,21 @@ test "a saved league with more repeats than the old module's is refused" {
     .replace(`"swap"`, `"old_rounds"`)
   expect json.decode_saved<League>(swapped) fails json.Error { .. }
 }
+
+// Returns a file for seven members and two rounds. Its two seatings have these tables in round 2.
+fn saved_with(accepted: Str, shuffled: Str) -> Text {
+  members = ["A", "B", "C", "D", "E", "F", "G"].map(name => "\{\"name\":\"{name}\"}").join(",")
+  first = `{"tables":[[0,1,2,3],[4,5,6]]}`
+  """
+    \{"members":[{members}],"draw":\{"seed":1,"shuffles":1},"played":0,
+    "rounds":[{first},\{"tables":{accepted}}],"old_rounds":[{first},\{"tables":{shuffled}}]}
+    """
+}
+
+test "a saved league with less even turns than the old module's is refused" {
+  // The second has fewer repeats, but gives G a second turn.
+  (even, uneven) = ("[[3,4,5,6],[0,1,2]]", "[[0,1,4,5],[2,3,6]]")
+  expect json.decode_saved<League>(saved_with(even, even)) succeeds
+  expect json.decode_saved<League>(saved_with(uneven, uneven)) succeeds
+  expect json.decode_saved<League>(saved_with(uneven, even)) fails json.Error { .. }
+}

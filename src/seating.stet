@@ -1,4 +1,5 @@
 // Who sits where in a round.
+part proofs/seating
 
 // A player's position in the league's list of members.
 pub type Player = Size
@@ -17,17 +18,41 @@ pub fn Round.seats_exactly(self, present: [Player]) -> Bool {
     and @tables.all(seats => seats.all(player => present.has(player)))
 }
 
+spec fn turns_of(rounds: [Round], player: Int) -> Int {
+  rounds.sum(round => round.tables.sum(seats => if seats.size == 3 {
+    seats.count(seated => seated == player)
+  } else {
+    0
+  }))
+}
+
+// The sum of the squares of the members' turns at tables for three, which is lowest when they're
+// shared evenly.
+pub spec fn unevenness(rounds: [Round], members: Size) -> Int {
+  turns_at_threes(rounds, members).sum(turns => turns * turns)
+}
+
+pub fn count_unevenness(rounds: [Round], members: Size) -> Int {
+  claim result == unevenness(rounds, members)
+
+  turns_at_threes(rounds, members).sum(turns => turns * turns)
+}
+
 // Returns how many turns each member has at a table for three.
 pub fn turns_at_threes(rounds: [Round], members: Size) -> List<Int> {
-  var turns = List.filled(members, 0)
-  for round in rounds {
-    for seats in round.tables {
-      if seats.size != 3 { continue }
-      for player in seats { turns[player] += 1 }
-    }
+  claim result.size == members
+  claim every player, turns in result { turns == turns_of(rounds, player) }
+
+  seated = rounds.flat_map(round => round.players_at_threes())
+  prove every player in 0..members { seated.count_of(player) == turns_of(rounds, player) } by {
+    turns_are_listed(rounds, player)
   }
 
-  turns
+  List.filled_by(members, player => seated.count(each => each == player))
+}
+
+fn Round.players_at_threes(self) -> List<Player> {
+  @tables.filter(seats => seats.size == 3).flat_map(seats => seats)
 }
 
 pub data Seat { table: Size, place: Size }
