@@ -1,3 +1,4 @@
+import ./meetings { Meetings }
 import ./repeats
 import ./samples { Members, Rounds, old_seating }
 import ./seating { turns_at_threes }
@@ -66,4 +67,27 @@ test "a slightly more even share isn't worth a repeat" {
   improved = improve(old_seating(13, 4), 0, 13, 1)
   expect repeats.count(improved) == 0
   expect not turns_at_threes(improved, 13).all(turns => 2 <= turns <= 3)
+}
+
+test "if everyone has to meet again, the meetings are spread evenly" {
+  // Once all have met, each seating has as many repeats as any other.
+  (members, rounds, meetings_each) = each((8, 7, 3), (9, 8, 2))
+  seed = u32(each(0..3))
+  meetings = Meetings(members, improve(old_seating(members, rounds, seed), 0, members, seed))
+  for a in 0..members {
+    for b in 0..a { expect meetings.between(a, b) == meetings_each }
+  }
+}
+
+test "spreading the repeats out breaks a tie between seatings, but is never worth a repeat" {
+  best = Score { repeats: -1 }
+  expect is_better(Score { ..best, pile_up: -1 }, best)
+  expect not is_better(Score { ..best, pile_up: 1 }, best)
+  expect not is_better(Score { repeats: 0, pile_up: -100 }, best)
+}
+
+test "an exchange that piles repeats on one pair is more harmful" {
+  search = Search { rng: random.new(1), turn_weight: each(turn_weights), temperature: 1.0 }
+  expect search.harm(Score { repeats: 1, pile_up: 2 })
+    > search.harm(Score { repeats: 1, pile_up: 1 })
 }
