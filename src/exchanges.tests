@@ -15,6 +15,11 @@ test "it removes the repeats that shuffling leaves in a league of forty" {
   expect repeats.count(improve(start, 0, 40, 1)) == 0
 }
 
+test "another seed leads from the same start to another seating" {
+  start = old_seating(40, 8)
+  expect improve(start, 0, 40, each(0, 2, 4_294_967_295)) != improve(start, 0, 40, 1)
+}
+
 test "a seating with nothing to mend is left alone" {
   start = old_seating(40, 2)
   expect improve(start, 0, 40, 1) == start

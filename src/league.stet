@@ -35,6 +35,9 @@ pub type League {
   // Rounds already played never change.
   claim every method { keeps_played(old self, self) }
 
+  // The seed and the shuffles stay as they were planned.
+  claim every method { @draw == old @draw }
+
 pub spec fn keeps_played(was: League, now: League) -> Bool {
   was.played <= now.played
     and now.rounds.size == was.rounds.size
@@ -69,6 +72,8 @@ pub fn League.round(self, number: RoundNumber) -> read Round {
 pub type Change = played(RoundNumber) | departure(names: List<Text>, after: Size)
 
 pub fn League.apply(edit self, change: Change) {
+  claim before plan_after(_, _, _, draw) { draw == old @draw }
+
   match change {
     :played(number) => @mark_played(number)
     :departure(names, after) => @depart(names.map(name => @find_leaver(name, after)), after)
@@ -174,6 +179,8 @@ fn have_same_sizes(rounds: [Round], others: [Round]) -> Bool {
 pub fn League.plan(names: [Name], round_count: RoundNumber, draw: Draw) -> League {
   claim if succeeds { result.rounds.size == round_count and result.played == 0 }
   claim if succeeds { result.members == names.map(name => Member { name }) }
+  claim if succeeds { result.draw == draw }
+  claim before plan_after(_, _, _, used) { used == draw }
 
   members = names.map(name => Member { name })
   seatings = plan_after([], members, round_count, draw)
@@ -206,6 +213,9 @@ fn plan_after(kept: [Round], members: [Member], round_count: Size, draw: Draw) -
   claim if succeeds {
     any old_plan.complete returned answer { answer == result.shuffled }
   }
+
+  claim before old_plan.complete(_, _, _, used) { used == draw }
+  claim before exchanges.improve(_, _, _, seed) { seed == draw.seed }
 
   attendance = List.filled_by(round_count, index => present(members, index))
   shuffled = old_plan.complete(kept, attendance, members.size, draw)

@@ -13,6 +13,13 @@ import ./roster
 // A league can only be replaced by `update`, which keeps its played rounds.
 claim never uses files except [files.read, io.save_new, league_file.update]
 
+// A league is planned with the options that the organizer gave.
+claim before League.plan(_, rounds, draw) {
+  any cli.read<Command>(_, _, _, _, _) returned :plan(_, options) {
+    rounds == options.rounds and draw.seed == options.seed and draw.shuffles == options.shuffles
+  }
+}
+
 // Seats a Skat league over several rounds, with few repeat opponents.
 type Command =
   | plan(league: cli.File, PlanOptions)           // seat every round, and save a new league file

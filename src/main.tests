@@ -1,4 +1,5 @@
 // These tests run the real main, and the real C, on a simulated machine.
+import json
 import server/scenarios {
   CommandResult, check_all_or_nothing, check_concurrent, read_file, run_command, write_file,
 }
@@ -50,6 +51,31 @@ fn output_of(arguments: Str) -> Text {
   outcome = run_command(arguments)
   expect outcome.stderr == "" and outcome.exit_code == 0
   outcome.stdout
+}
+
+type FewShuffles = Int where 1 <= it <= 2000
+
+test "a plan uses the seed and the shuffles that it's given" (seed: u32, shuffles: FewShuffles)
+    with scenarios {
+  with_players(() => expect_planned_with("--seed {seed} --shuffles {shuffles}", Draw {
+    seed,
+    shuffles,
+  }))
+}
+
+test "the seed and the shuffles have defaults, and can be below or above them" with scenarios {
+  (options, draw) = each(
+    ("", Draw { seed: 1, shuffles: 1000 }),
+    ("--seed 0 --shuffles 1", Draw { seed: 0, shuffles: 1 }),
+    ("--seed 2 --shuffles 999", Draw { seed: 2, shuffles: 999 }),
+    ("--seed 4294967295 --shuffles 1001", Draw { seed: 4294967295, shuffles: 1001 }),
+  )
+  with_players(() => expect_planned_with(options, draw))
+}
+
+fn expect_planned_with(options: Str, draw: Draw) {
+  _ = output_of("{plan_league} {options}")
+  expect read_file("league.json") == json.encode(League.plan(roster.parse(players), 3, draw)) + "\n"
 }
 
 test "the cards name each player once in each round" with scenarios {

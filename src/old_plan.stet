@@ -37,6 +37,9 @@ pub fn complete(
     every at in kept.size..result.size { result[at].seats_exactly(attendance[at]) }
   }
 
+  claim before OldModule.best_shuffle(_, _, _, shuffles, _) { shuffles == draw.shuffles }
+  claim before random.stream(seed, _) { seed == draw.seed }
+
   var rounds: List<Round> = copy kept
   var meetings = Meetings(members, kept)
   for next in kept.size..attendance.size {

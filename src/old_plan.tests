@@ -9,6 +9,13 @@ test "more shuffles find fewer repeats" {
   expect repeats.count(complete([], attendance, 24, draw)) < repeats.count(hasty)
 }
 
+test "each seed and each round has shuffles of its own" {
+  attendance = List.filled(3, List<Player>.filled_by(24, player => player))
+  seeds: List<u32> = [0, 1, 2, 65_537, 4_294_967_295]
+  rounds = seeds.flat_map(seed => complete([], attendance, 24, Draw { seed, shuffles: 1 }))
+  expect rounds.all(round => rounds.count(other => other == round) == 1)
+}
+
 test "new rounds avoid the pairings of kept ones" {
   kept = Round { tables: [[0, 1, 2], [3, 4, 5], [6, 7, 8]] }
   nine = six + [6, 7, 8]
