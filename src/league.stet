@@ -1,7 +1,7 @@
 // A league's members and seating. The claims on League are the rules that its members rely on.
 import json { Json }
 import ./exchanges
-import ./old_plan { Draw }
+import ./old_plan { Draw, has_module_sizes }
 import ./repeats
 import ./roster { Name }
 import ./seating { Player, Round, count_unevenness, unevenness }
@@ -109,6 +109,7 @@ fn League.depart(edit self, leavers: [Player], after: Size) {
   claim if fails { self == old self }
   claim if succeeds { @rounds[..after] == (old @rounds)[..after] }
   claim if succeeds { @members == with_leavers(old @members, leavers, after) }
+  claim if succeeds { have_module_sizes(@rounds, after, @members) }
 
   // Those who leave have no later seat, and nobody else gains or loses one.
   claim if succeeds {
@@ -172,6 +173,13 @@ fn seats_everyone(rounds: [Round], members: [Member]) -> Bool {
   every index, round in rounds { round.seats_exactly(present(members, index)) }
 }
 
+// True if each round after the kept ones has the table sizes that the C set for its players.
+spec fn have_module_sizes(rounds: [Round], kept: Size, members: [Member]) -> Bool {
+  every index in kept..rounds.size {
+    has_module_sizes(rounds[index], present(members, index).size)
+  }
+}
+
 fn have_same_sizes(rounds: [Round], others: [Round]) -> Bool {
   rounds.size == others.size and every index, round in rounds { round.has_sizes_of(others[index]) }
 }
@@ -179,6 +187,7 @@ fn have_same_sizes(rounds: [Round], others: [Round]) -> Bool {
 pub fn League.plan(names: [Name], round_count: RoundNumber, draw: Draw) -> League {
   claim if succeeds { result.rounds.size == round_count and result.played == 0 }
   claim if succeeds { result.members == names.map(name => Member { name }) }
+  claim if succeeds { have_module_sizes(result.rounds, 0, result.members) }
   claim if succeeds { result.draw == draw }
   claim before plan_after(_, _, _, used) { used == draw }
 
@@ -201,6 +210,7 @@ fn plan_after(kept: [Round], members: [Member], round_count: Size, draw: Draw) -
   }
 
   claim if succeeds { have_same_sizes(result.accepted, result.shuffled) }
+  claim if succeeds { have_module_sizes(result.accepted, kept.size, members) }
   claim if succeeds {
     repeats.count(result.accepted) <= repeats.count(result.shuffled)
   }

@@ -20,6 +20,24 @@ pub PlanError is Shown {
   }
 }
 
+// True if the C was asked to seat this many players, and answered with this round's table sizes.
+pub spec fn has_module_sizes(round: Round, players: Int) -> Bool {
+  any OldModule.table_sizes(asked) returned some(sizes) {
+    asked == players and has_sizes(round, sizes)
+  }
+}
+
+spec fn has_sizes(round: Round, sizes: [TableSize]) -> Bool {
+  round.tables.size == sizes.size and every at, size in sizes { round.tables[at].size == size }
+}
+
+// True if the C was asked to shuffle these players, and answered with this round's order of seats.
+spec fn has_module_order(round: Round, present: [Player]) -> Bool {
+  any OldModule.best_shuffle(asked, _, _, _, _) returned order {
+    asked == present and round.tables.flat_map(seats => seats) == order
+  }
+}
+
 // Returns the kept rounds and then new ones. `attendance` has the players of every round, including
 // those that are kept.
 pub fn complete(
@@ -37,12 +55,24 @@ pub fn complete(
     every at in kept.size..result.size { result[at].seats_exactly(attendance[at]) }
   }
 
+  // Each new round is just what the C answered.
+  claim if succeeds {
+    every at in kept.size..result.size {
+      has_module_sizes(result[at], attendance[at].size)
+        and has_module_order(result[at], attendance[at])
+    }
+  }
+
   claim before OldModule.best_shuffle(_, _, _, shuffles, _) { shuffles == draw.shuffles }
   claim before random.stream(seed, _) { seed == draw.seed }
 
   var rounds: List<Round> = copy kept
   var meetings = Meetings(members, kept)
   for next in kept.size..attendance.size {
+    invariant rounds.size == next
+    invariant every at in kept.size..next { has_module_sizes(rounds[at], attendance[at].size) }
+    invariant every at in kept.size..next { has_module_order(rounds[at], attendance[at]) }
+
     present = attendance[next]
     sizes = OldModule.table_sizes(present.size)
       else fail PlanError.unseatable(round: next + 1, players: present.size)
@@ -59,14 +89,21 @@ pub fn complete(
   rounds
 }
 
-// Returns none if there are too few players for these tables.
+// Returns none if there are too few or too many players for these tables.
 fn fill_tables(order: [Player], sizes: [TableSize]) -> Round? {
+  claim if result is some(round) {
+    has_sizes(round, sizes) and round.tables.flat_map(seats => seats) == order
+  }
+
   var tables = List<Table>(), waiting = order
-  for size in sizes {
+  for at, size in sizes {
+    invariant tables.size == at and every table in 0..at { tables[table].size == sizes[table] }
+    invariant tables.flat_map(seats => seats) + waiting == order
+
     if waiting.size < size { return none }
     tables.push(copy waiting[..size])
     waiting = waiting[size..]
   }
 
-  Round { tables }
+  if waiting.is_empty() { Round { tables } } else { none }
 }

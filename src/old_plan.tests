@@ -1,4 +1,5 @@
 import ./repeats
+import ./samples { Members, Rounds }
 
 const draw = Draw { seed: 1, shuffles: 100 }
 const six: List<Player> = [0, 1, 2, 3, 4, 5]
@@ -36,4 +37,30 @@ test "tables with too few or too many seats are refused" {
   sizes: List<TableSize> = each([4], [4, 3])
   OldModule.table_sizes.answer_next(sizes)
   expect complete([], [six], 6, draw) fails PlanError.wrong_answer
+}
+
+test "a shuffle with a player left over is refused" {
+  OldModule.best_shuffle.answer_next(six + [0])
+  expect complete([], [six], 6, draw) fails PlanError.wrong_answer
+}
+
+test "the tables are filled as the C answers, even if it puts a table for three first" {
+  OldModule.table_sizes.answer_next([3, 4])
+  OldModule.best_shuffle.answer_next([6, 2, 4, 0, 5, 1, 3])
+  expect complete([], [six + [6]], 7, draw) == [Round { tables: [[6, 2, 4], [0, 5, 1, 3]] }]
+}
+
+// A weaker old seating would be easier to beat, and no claim would notice.
+test "the C is told of every earlier meeting" (members: Members, count: Rounds, seed: u32) {
+  kept = Round { tables: [[2, 0, 1]] }
+  everyone = List<Player>.filled_by(members, player => player)
+  rounds = complete([kept], List.filled(count + 1, everyone), members, Draw { ..draw, seed })
+  expect OldModule.best_shuffle.calls.size == count
+  for index, call in OldModule.best_shuffle.calls {
+    earlier = rounds[..index + 1].flat_map(round => round.tables)
+    for cell, told in call.args.meetings {
+      (a, b) = (cell / members, cell % members)
+      expect told == earlier.count(seats => a != b and seats.has(a) and seats.has(b))
+    }
+  }
 }
