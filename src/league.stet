@@ -21,6 +21,9 @@ pub type League {
 }
   claim @played <= @rounds.size
 
+  // A name on a card, or in a departure, means one member.
+  claim not roster.has_duplicate(names_of(@members))
+
   // Each player present has exactly one seat per round, and nobody else has one.
   claim seats_everyone(@rounds, @members)
   claim seats_everyone(@old_rounds, @members)
@@ -37,6 +40,8 @@ pub type League {
 
   // The seed and the shuffles stay as they were planned.
   claim every method { @draw == old @draw }
+
+fn names_of(members: [Member]) -> List<Name> { members.map(member => member.name) }
 
 pub spec fn keeps_played(was: League, now: League) -> Bool {
   was.played <= now.played
@@ -185,6 +190,7 @@ fn have_same_sizes(rounds: [Round], others: [Round]) -> Bool {
 }
 
 pub fn League.plan(names: [Name], round_count: RoundNumber, draw: Draw) -> League {
+  proved require roster.are_distinct(names)
   claim if succeeds { result.rounds.size == round_count and result.played == 0 }
   claim if succeeds { result.members == names.map(name => Member { name }) }
   claim if succeeds { have_module_sizes(result.rounds, 0, result.members) }

@@ -109,6 +109,16 @@ test "a league file that's damaged or breaks a rule is refused" with scenarios {
   })
 }
 
+test "a league file in which two members have one name is refused" with scenarios {
+  with_players(() => {
+    saved = league_file_with("[[2,0,1]]").replace(`"C"`, each(`"A"`, `"b"`, `" B "`))
+    write_file("league.json", saved)
+    outcome = run_command(each("cards league.json", "played league.json 1"))
+    expect outcome.exit_code == 1 and outcome.stderr.contains("isn't a valid league file")
+    expect read_file("league.json") == saved
+  })
+}
+
 test "rounds stay played" with scenarios {
   with_players(() => {
     expect run_command("played league.json 1") == refusal(`"league.json": no such file or folder`)
