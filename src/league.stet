@@ -35,7 +35,7 @@ pub type League {
   // Its turns at tables for three are never less even than the old one's.
   claim unevenness(@rounds, @members.size) <= unevenness(@old_rounds, @members.size)
 
-  // Rounds already played never change.
+  // Rounds already played never change, and nor do the names on their cards.
   claim every method { keeps_played(old self, self) }
 
   // The seed and the shuffles stay as they were planned.
@@ -45,6 +45,7 @@ fn names_of(members: [Member]) -> List<Name> { members.map(member => member.name
 
 pub spec fn keeps_played(was: League, now: League) -> Bool {
   was.played <= now.played
+    and names_of(now.members) == names_of(was.members)
     and now.rounds.size == was.rounds.size
     and now.rounds[..was.played] == was.rounds[..was.played]
 }
@@ -76,7 +77,38 @@ pub fn League.round(self, number: RoundNumber) -> read Round {
 
 pub type Change = played(RoundNumber) | departure(names: List<Text>, after: Size)
 
+// True if this change was made, and it left the rest alone.
+pub spec fn has_made(change: Change, was: League, now: League) -> Bool {
+  match change {
+    :played(number) => now.played == max(was.played, number)
+      and now.rounds == was.rounds
+      and now.members == was.members
+    :departure(names, after) => now.played == was.played and has_unseated(names, after, was, now)
+  }
+}
+
+// True if the rounds up to `after` are as they were. In the later ones, each name's member has no
+// seat, and nobody with another name has gained or lost one.
+spec fn has_unseated(names: [Text], after: Size, was: League, now: League) -> Bool {
+  after < was.rounds.size == now.rounds.size
+    and now.rounds[..after] == was.rounds[..after]
+    and every name in names {
+      any player, member in was.members {
+        member.is_named(name)
+          and every round in now.rounds[after..] { round.seat_count(player) == 0 }
+      }
+    }
+    and every player, member in was.members {
+      (any name in names { member.is_named(name) }) or every index in after..was.rounds.size {
+        now.rounds[index].seat_count(player) == was.rounds[index].seat_count(player)
+      }
+    }
+}
+
+spec fn Member.is_named(self, name: Str) -> Bool { roster.key(@name) == roster.key(name) }
+
 pub fn League.apply(edit self, change: Change) {
+  claim if succeeds { has_made(change, old self, self) } else { self == old self }
   claim before plan_after(_, _, _, draw) { draw == old @draw }
 
   match change {
@@ -96,7 +128,9 @@ fn League.mark_played(edit self, number: RoundNumber) {
 }
 
 fn League.find_leaver(self, name: Str, after: Size) -> Player {
-  claim if succeeds { plays_after(@members, result, after) }
+  claim if succeeds {
+    plays_after(@members, result, after) and @members[result].is_named(name)
+  }
 
   player = @members.find_where(member => roster.key(member.name) == roster.key(name))
     else fail Refusal.no_such_member(name)

@@ -24,6 +24,17 @@ test "six can drop to four, but not to five" {
   expect league.rounds[2].tables.map(seats => seats.sorted()) == [[1, 2, 3, 5]]
 }
 
+test "only the whole name finds a member, however it's spelled" {
+  var league = League.plan(
+    ["Sepp Maier", "Weiß", "Sepp", "Weiss", "Jörg", "Jorg", "Resi"],
+    1,
+    Draw { seed: 1, shuffles: 1 },
+  )
+  expect league.apply(:departure(["Maier"], 0)) fails Refusal.no_such_member("Maier")
+  league.apply(:departure([" SEPP ", "weiss", "Jo\u{308}rg", "Sepp"], 0))
+  expect league.rounds[0].tables.map(seats => seats.sorted()) == [[0, 1, 5, 6]]
+}
+
 test "a departure is refused if a later one would then leave five" {
   var league = league_of(7, 4)
   league.apply(:departure(["P0"], 3))

@@ -2,7 +2,7 @@
 // damaged or edited to break one is refused.
 import io
 import json
-import ./league { Change, League, keeps_played }
+import ./league { Change, League, has_made, keeps_played }
 
 pub type InvalidFile { reason: json.Error }
 
@@ -18,6 +18,7 @@ pub fn load(path: Path) -> League { decode(io.read(path)) }
 // Returns the league as it's saved. Other runs wait for their turn, and a refusal saves nothing.
 pub fn update(path: Path, change: Change) -> League {
   claim before encode(now) { last decode returned was and keeps_played(was, now) }
+  claim before encode(now) { last decode returned was and has_made(change, was, now) }
 
   var changed: League? = none
   io.update(path, saved => {

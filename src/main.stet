@@ -3,7 +3,7 @@ import cli
 import io
 import ./cards
 import ./comparison
-import ./league { League, RoundNumber }
+import ./league { Change, League, RoundNumber }
 import ./league_file
 import ./old_module { Shuffles }
 import ./old_plan { Draw }
@@ -17,6 +17,19 @@ claim never uses files except [files.read, io.save_new, league_file.update]
 claim before League.plan(_, rounds, draw) {
   any cli.read<Command>(_, _, _, _, _) returned :plan(_, options) {
     rounds == options.rounds and draw.seed == options.seed and draw.shuffles == options.shuffles
+  }
+}
+
+// A league is only changed as the organizer asked.
+claim before league_file.update(_, change) {
+  any cli.read<Command>(_, _, _, _, _) returned command { asks_for(command, change) }
+}
+
+spec fn asks_for(command: Command, change: Change) -> Bool {
+  match change {
+    :played(number) => command is :played(_, round) and round == number
+    :departure(leavers, after) =>
+      command is :leave(_, names, options) and names == leavers and options.after == after
   }
 }
 
