@@ -41,6 +41,18 @@ pub type League {
   // The seed and the shuffles stay as they were planned.
   claim every method { @draw == old @draw }
 
+// The rule on seats, without the functions that the code checks it by.
+pub proof fn everyone_present_has_one_seat(league: League, index: Size, player: Player) {
+  require index < league.rounds.size
+  claim if plays_after(league.members, player, index) {
+    league.rounds[index].has_one_seat_for(player)
+  } else {
+    league.rounds[index].tables.all(seats => not seats.has(player))
+  }
+
+  seating.seat_count_is_right(league.rounds[index], player)
+}
+
 fn names_of(members: [Member]) -> List<Name> { members.map(member => member.name) }
 
 pub spec fn keeps_played(was: League, now: League) -> Bool {

@@ -18,6 +18,24 @@ pub fn Round.seats_exactly(self, present: [Player]) -> Bool {
     and @tables.all(seats => seats.all(player => present.has(player)))
 }
 
+// This says the same by the seats themselves, so that it doesn't rest on `seat_count`.
+pub spec fn Round.has_one_seat_for(self, player: Player) -> Bool {
+  @tables.any(seats => seats.has(player)) and every a: Seat {
+    every b: Seat {
+      if @holds(a, player) and @holds(b, player) { a == b }
+    }
+  }
+}
+
+spec fn Round.holds(self, seat: Seat, player: Player) -> Bool {
+  seat.table < @tables.size and @tables[seat.table].get(seat.place) == player
+}
+
+pub proof fn seat_count_is_right(round: Round, player: Player) {
+  claim (round.seat_count(player) == 0) == round.tables.all(seats => not seats.has(player))
+  claim if round.seat_count(player) == 1 { round.has_one_seat_for(player) }
+}
+
 spec fn turns_of(rounds: [Round], player: Int) -> Int {
   rounds.sum(round => round.tables.sum(seats => if seats.size == 3 {
     seats.count(seated => seated == player)
