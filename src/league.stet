@@ -1,4 +1,6 @@
 // A league's members and seating. The claims on League are the rules that its members rely on.
+part proofs/league
+
 import json { Json }
 import ./exchanges
 import ./old_plan { Draw, has_module_sizes }
@@ -51,6 +53,17 @@ pub proof fn everyone_present_has_one_seat(league: League, index: Size, player: 
   }
 
   seating.seat_count_is_right(league.rounds[index], player)
+}
+
+// The rule on repeats, in the same way. The totals that the command prints are these.
+pub proof fn has_no_more_repeats(league: League) {
+  claim repeats.count(league.rounds) == repeats.by_members(league.rounds, league.members.size)
+  claim repeats.count(league.old_rounds)
+    == repeats.by_members(league.old_rounds, league.members.size)
+  claim repeats.count(league.rounds) <= repeats.count(league.old_rounds)
+
+  tables_are_proper(league.rounds, league.members)
+  tables_are_proper(league.old_rounds, league.members)
 }
 
 fn names_of(members: [Member]) -> List<Name> { members.map(member => member.name) }

@@ -1,4 +1,6 @@
 // Counts repeated pairings, which is how one seating is judged against another.
+part proofs/repeats
+
 import ./seating { Player, Round, Table }
 
 // Two players who share a table. The lower number comes first.
@@ -32,11 +34,43 @@ spec fn seen_before(all: [Pairing]) -> Int {
   seen_before(earlier) + Int(earlier.has(last))
 }
 
+spec fn times_met(rounds: [Round], a: Player, b: Player) -> Int {
+  rounds.sum(round => round.tables.count(seats => seats.has(a) and seats.has(b)))
+}
+
+// The repeats as the members would count them: for each two, the tables that they share after their
+// first. It shares nothing with the code, so a slip in `pairings` can't change it too.
+pub spec fn by_members(rounds: [Round], members: Size) -> Int {
+  range_list(0, members).sum(b => range_list(0, b).sum(a => max(times_met(rounds, a, b) - 1, 0)))
+}
+
+// True if only members are seated, and nobody has two seats at one table.
+pub spec fn is_proper(seats: Table, members: Int) -> Bool {
+  every j in 0..seats.size {
+    seats[j] < members and every i in 0..j { seats[i] != seats[j] }
+  }
+}
+
+pub spec fn are_proper(rounds: [Round], members: Int) -> Bool {
+  every round in rounds {
+    every seats in round.tables { is_proper(seats, members) }
+  }
+}
+
 // Counts each time that two players share a table after their first.
 pub fn count(rounds: [Round]) -> Int {
   claim result == seen_before(pairings(rounds))
+  claim every members: Size {
+    if are_proper(rounds, members) { result == by_members(rounds, members) }
+  }
 
   all = pairings(rounds)
+  prove every members: Size {
+    if are_proper(rounds, members) { seen_before(all) == by_members(rounds, members) }
+  } by {
+    pairings_give_the_repeats(rounds, members, all)
+  }
+
   var seen = Set<Pairing>(), repeated = 0
   for at, pair in all {
     invariant repeated == seen_before(all[..at])
