@@ -33,6 +33,12 @@ spec fn asks_for(command: Command, change: Change) -> Bool {
   }
 }
 
+// The cards are those that the organizer asked for, from the league that was read.
+claim before print_cards(league, only) {
+  (any league_file.load(_) returned loaded { loaded == league })
+    and any cli.read<Command>(_, _, _, _, _) returned :cards(_, round) { round == only }
+}
+
 // Seats a Skat league over several rounds, with few repeat opponents.
 type Command =
   | plan(league: cli.File, PlanOptions)           // seat every round, and save a new league file
@@ -73,10 +79,28 @@ fn print_repeats(league: League) {
 }
 
 fn print_cards(league: League, only: RoundNumber?) {
-  for number in (only else 1)..=(only else league.rounds.size) {
-    for card in cards.for_round(number, league.round(number), league.members) {
-      Console.print("{card}\n")
-    }
+  // It prints the round that was asked for, or else each one in order.
+  claim before print_round(shown, number) {
+    shown == league and number == (only else 1) + print_round.calls.size
+  }
+
+  claim if succeeds {
+    print_round.calls.size == if only is none { league.rounds.size } else { 1 }
+  }
+
+  for number in (only else 1)..=(only else league.rounds.size) { print_round(league, number) }
+}
+
+fn print_round(league: League, number: RoundNumber) {
+  // It prints each card of the accepted seating once, and nothing else.
+  claim if succeeds {
+    io.printed() == cards.for_round(number, league.rounds[number - 1], league.members)
+      .flat_map(card => card.flat_map(line => "{line}\n".bytes) + "\n".bytes)
+  }
+
+  for card in cards.for_round(number, league.round(number), league.members) {
+    for line in card { Console.print(line) }
+    Console.print("")
   }
 }
 
