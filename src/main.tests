@@ -3,6 +3,7 @@ import json
 import server/scenarios {
   CommandResult, check_all_or_nothing, check_concurrent, read_file, run_command, write_file,
 }
+import ./old_module { OldModule, TableSize }
 
 const players = "Resi\nSepp\nVroni\nXaver\nZenzi\nJörg\nWastl\nLiesl\nKorbinian\n"
 const plan_league = "plan league.json --players players.txt --rounds 3"
@@ -165,6 +166,104 @@ test "a departure that's refused says why, and changes nothing" with scenarios {
     ] {
       expect run_command("leave league.json {arguments}") == refusal(reason)
       expect read_file("league.json") == saved
+    }
+  })
+}
+
+type NamedTable = List<Text>
+
+// Reads a round's tables off its cards, as a player would.
+fn read_cards(printed: Str, round: Int) -> List<NamedTable> {
+  var tables = List<NamedTable>()
+  for line in printed.lines() {
+    inside = line.strip_prefix("│ ") else continue
+    text = inside.trim_suffix("│").trim_end()
+    if text == "Round {round}, table {tables.size + 1}" {
+      tables.push([])
+    } else {
+      edit seats = tables[tables.size - 1]
+      seats.push(text.strip_prefix("Seat {seats.size + 1}  ") else panic("a card says {text}"))
+    }
+  }
+
+  tables
+}
+
+// These two count by name, and share nothing with the program's own counting.
+fn repeats_among(names: [Text], tables: [NamedTable]) -> Int {
+  names.sum(a => names.sum(b => if a < b {
+    max(tables.count(seats => seats.has(a) and seats.has(b)) - 1, 0)
+  } else {
+    0
+  }))
+}
+
+fn squared_turns_among(names: [Text], tables: [NamedTable]) -> Int {
+  names.sum(name => tables.count(seats => seats.size == 3 and seats.has(name)).pow(2))
+}
+
+// Checks the saved league's cards against who should play each round, and returns them.
+fn checked_cards(names: [Text], playing: [List<Text>]) -> List<Text> {
+  printed = List.filled_by(playing.size, index => output_of("cards league.json {index + 1}"))
+  var accepted = List<NamedTable>()
+  for index, cards in printed {
+    tables = read_cards(cards, index + 1)
+    expect tables.flat_map(seats => seats).sorted() == playing[index].sorted()
+    expect OldModule.table_sizes(playing[index].size) == tables.map(seats => TableSize(seats.size))
+    accepted.append(tables)
+  }
+
+  league = json.decode_saved<League>(read_file("league.json") else panic("the league is gone"))
+  shuffled = league.old_rounds.flat_map(
+    round => round.tables.map(seats => seats.map(player => names[player]))
+  )
+  (now, was) = (repeats_among(names, accepted), repeats_among(names, shuffled))
+  expect now <= was
+  expect squared_turns_among(names, accepted) <= squared_turns_among(names, shuffled)
+  expect output_of("compare league.json")
+    .lines()
+    .any(line => line.words().list() == ["Total", "{was}", "{now}"])
+  printed
+}
+
+// Ten or more can lose four and still be seated.
+type Founders = Int where 10 <= it <= 14
+type Event = play(Day) | leave(pick: u8, before: Day)
+type Day = Int where 1 <= it <= 4
+
+test "the cards keep every rule through a season" (
+  founders: Founders,
+  seed: u32,
+  events: [Event; 4],
+) with scenarios {
+  // Some names begin with others, as P1 and P10 do.
+  names = List<Text>.filled_by(founders, player => "P{founders - player}")
+  with_players(() => {
+    write_file("players.txt", names.join("\n"))
+    _ = output_of("plan league.json --players players.txt --rounds 4 --seed {seed}")
+    var playing = List.filled(4, names), played = 0
+    var cards = checked_cards(names, playing)
+    for event in events {
+      var kept = 4
+      match event {
+        :play(round) => {
+          _ = output_of("played league.json {round}")
+          played = max(played, round)
+        }
+        :leave(pick, before) => {
+          (name, after) = (names[Int(pick) % founders], before - 1)
+          is_allowed = after >= played and playing[after].has(name)
+          outcome = run_command("leave league.json {name.lower_ascii()} --after {after}")
+          expect outcome.exit_code == if is_allowed { 0 } else { 1 }
+          if is_allowed {
+            for edit round in playing[after..] { round.retain(other => other != name) }
+            kept = after
+          }
+        }
+      }
+
+      earlier = replace(edit cards, checked_cards(names, playing))
+      expect cards[..kept] == earlier[..kept]
     }
   })
 }
