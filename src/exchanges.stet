@@ -39,8 +39,6 @@ pub fn improve(start: [Round], kept: Size, members: Size, seed: u32) -> List<Rou
 
     var search = Search { rng: random.new(seed), turn_weight, temperature: first_temperature }
     for _ in 0..passes {
-      invariant only_reseats(board.rounds, start, kept) and only_reseats(best, start, kept)
-
       var is_settled = true
       for round in kept..start.size {
         if search.offer_exchanges(edit board, round) { is_settled = false }

@@ -62,7 +62,10 @@ pub proof fn has_no_more_repeats(league: League) {
     == repeats.by_members(league.old_rounds, league.members.size)
   claim repeats.count(league.rounds) <= repeats.count(league.old_rounds)
 
+  // The two ways of counting only agree if nobody has two seats at one table.
   tables_are_proper(league.rounds, league.members)
+
+  // The same goes for the old seating.
   tables_are_proper(league.old_rounds, league.members)
 }
 

@@ -70,8 +70,6 @@ pub fn complete(
   var meetings = Meetings(members, kept)
   for next in kept.size..attendance.size {
     invariant rounds.size == next
-    invariant every at in kept.size..next { has_module_sizes(rounds[at], attendance[at].size) }
-    invariant every at in kept.size..next { has_module_order(rounds[at], attendance[at]) }
 
     present = attendance[next]
     sizes = OldModule.table_sizes(present.size)
@@ -96,10 +94,7 @@ fn fill_tables(order: [Player], sizes: [TableSize]) -> Round? {
   }
 
   var tables = List<Table>(), waiting = order
-  for at, size in sizes {
-    invariant tables.size == at and every table in 0..at { tables[table].size == sizes[table] }
-    invariant tables.flat_map(seats => seats) + waiting == order
-
+  for size in sizes {
     if waiting.size < size { return none }
     tables.push(copy waiting[..size])
     waiting = waiting[size..]

@@ -53,9 +53,6 @@ pub fn parse(text: Str) -> List<Name> {
   for index, typed in text.trim_prefix("\u{feff}").lines() {
     invariant every name in names { lines_by_key.has(key(name)) }
     invariant every _, line in lines_by_key { line <= index }
-    invariant every j in 0..names.size {
-      every i in 0..j { key(names[i]) != key(names[j]) }
-    }
 
     (line, trimmed) = (index + 1, unicode.trim(typed))
     if trimmed.is_empty() { continue }

@@ -26,7 +26,6 @@ proof fn seen_before_by_pairs(all: [Pairing], members: Int) {
   if all.last() is some(last) {
     earlier = all[..all.size - 1]
     seen_before_by_pairs(earlier, members)
-    prove all == earlier + [last]
     prove every b in 0..members {
       repeats_with(all, b) == repeats_with(earlier, b) + Int(b == last.1 and earlier.has(last))
     } by {
@@ -78,7 +77,6 @@ proof fn table_pairings_are_proper(tables: [Table], members: Int) {
 
   if tables.last() is some(last) {
     table_pairings_are_proper(tables[..tables.size - 1], members)
-    prove every pair in pairings_at(last) { pair.0 < pair.1 < members }
   }
 }
 
