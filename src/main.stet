@@ -1,7 +1,7 @@
 // The skat command, which reads the arguments and prints the results.
 import cli
 import io
-import ./cards
+import ./cards { Card }
 import ./comparison
 import ./league { Change, League, RoundNumber }
 import ./league_file
@@ -91,17 +91,24 @@ fn print_cards(league: League, only: RoundNumber?) {
   for number in (only else 1)..=(only else league.rounds.size) { print_round(league, number) }
 }
 
+// A card's lines, and then a blank one.
+spec fn as_printed(card: Card) -> [u8] { card.flat_map(line => line.bytes + ['\n']) + ['\n'] }
+
 fn print_round(league: League, number: RoundNumber) {
   // It prints each card of the accepted seating once, and nothing else.
   claim if succeeds {
     io.printed() == cards.for_round(number, league.rounds[number - 1], league.members)
-      .flat_map(card => card.flat_map(line => "{line}\n".bytes) + "\n".bytes)
+      .flat_map(card => as_printed(card))
   }
 
-  for card in cards.for_round(number, league.round(number), league.members) {
-    for line in card { Console.print(line) }
-    Console.print("")
-  }
+  for card in cards.for_round(number, league.round(number), league.members) { print_card(card) }
+}
+
+fn print_card(card: Card) {
+  claim io.printed() == as_printed(card)
+
+  for line in card { Console.print(line) }
+  Console.print("")
 }
 
 fn mark_played(path: Path, round: RoundNumber) {
