@@ -10,16 +10,18 @@
 2. Every table has three or four players, and the sizes are those that the old module set.
 3. Rounds already played never change.
 4. The accepted seating never has more repeated pairings than the old module's.
-5. A command that's refused or interrupted never leaves the league half changed.
+5. Turns at tables for three are never less even than in the old module's seating, going by the sum of the squares of the members' turns.
+6. No two members have the same name.
+7. A command that's refused or interrupted never leaves the league half changed.
 
 ## Other rules
 - The old module sets as many tables for four as it can, and numbers them first.
-- Turns at tables for three are never less even than in the old module's seating, going by the sum of the squares of the members' turns.
 - Among equally good seatings, the search prefers several pairs meeting twice to one pair meeting often.
 - Recording a round as played also records all those before it, and can't be undone.
 - A departure can be given ahead of time. It keeps the rounds up to `--after`, but doesn't record them as played.
 - A departure can be moved earlier, but not later or withdrawn, and nobody can join.
 - Two names are the same if they differ only in case, spacing or Unicode form. Weiß and Weiss are different. A name that's listed twice, or has a control character, is refused.
+- A league file is refused if it breaks a rule on seats, repeats, turns or names, as it may after an edit by hand.
 - `plan` never replaces an existing file.
 - In `compare`, both columns have the same rounds up to the departure that was entered last, and the turns leave out members who depart.
 - The exit code is 1 for a refusal or a file that can't be used, and 2 for a wrong command line.
