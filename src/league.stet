@@ -3,7 +3,7 @@ part proofs/league
 
 import json { Json }
 import ./exchanges
-import ./old_plan { Draw, has_module_sizes }
+import ./old_plan { Draw, has_module_order, has_module_sizes }
 import ./repeats
 import ./roster { Name }
 import ./seating { Player, Round, count_unevenness, unevenness }
@@ -55,7 +55,7 @@ pub proof fn everyone_present_has_one_seat(league: League, index: Size, player: 
   seating.seat_count_is_right(league.rounds[index], player)
 }
 
-// The rule on repeats, in the same way. The totals that the command prints are these.
+// The rule on repeats, in the same way.
 pub proof fn has_no_more_repeats(league: League) {
   claim repeats.count(league.rounds) == repeats.by_members(league.rounds, league.members.size)
   claim repeats.count(league.old_rounds)
@@ -133,10 +133,19 @@ spec fn has_unseated(names: [Text], after: Size, was: League, now: League) -> Bo
     }
 }
 
+// True if both seatings share the kept rounds, and the C set the later ones' sizes and old seating.
+spec fn is_replanned_by_module(league: League, kept: Size) -> Bool {
+  kept <= league.rounds.size
+    and league.old_rounds[..kept] == league.rounds[..kept]
+    and have_module_sizes(league.rounds, kept, league.members)
+    and have_module_order(league.old_rounds, kept, league.members)
+}
+
 spec fn Member.is_named(self, name: Str) -> Bool { roster.key(@name) == roster.key(name) }
 
 pub fn League.apply(edit self, change: Change) {
   claim if succeeds { has_made(change, old self, self) } else { self == old self }
+  claim if succeeds and change is :departure(_, after) { is_replanned_by_module(self, after) }
   claim before plan_after(_, _, _, draw) { draw == old @draw }
 
   match change {
@@ -176,7 +185,7 @@ fn League.depart(edit self, leavers: [Player], after: Size) {
   claim if fails { self == old self }
   claim if succeeds { @rounds[..after] == (old @rounds)[..after] }
   claim if succeeds { @members == with_leavers(old @members, leavers, after) }
-  claim if succeeds { have_module_sizes(@rounds, after, @members) }
+  claim if succeeds { is_replanned_by_module(self, after) }
 
   // Those who leave have no later seat, and nobody else gains or loses one.
   claim if succeeds {
@@ -247,6 +256,11 @@ spec fn have_module_sizes(rounds: [Round], kept: Size, members: [Member]) -> Boo
   }
 }
 
+// True if each round after the kept ones is the C's shuffle of its players.
+spec fn have_module_order(rounds: [Round], kept: Size, members: [Member]) -> Bool {
+  every index in kept..rounds.size { has_module_order(rounds[index], present(members, index)) }
+}
+
 fn have_same_sizes(rounds: [Round], others: [Round]) -> Bool {
   rounds.size == others.size and every index, round in rounds { round.has_sizes_of(others[index]) }
 }
@@ -256,6 +270,7 @@ pub fn League.plan(names: [Name], round_count: RoundNumber, draw: Draw) -> Leagu
   claim if succeeds { result.rounds.size == round_count and result.played == 0 }
   claim if succeeds { result.members == names.map(name => Member { name }) }
   claim if succeeds { have_module_sizes(result.rounds, 0, result.members) }
+  claim if succeeds { have_module_order(result.old_rounds, 0, result.members) }
   claim if succeeds { result.draw == draw }
   claim before plan_after(_, _, _, used) { used == draw }
 
@@ -288,6 +303,10 @@ fn plan_after(kept: [Round], members: [Member], round_count: Size, draw: Draw) -
   }
 
   // What it's compared with really is the old module's answer.
+  claim if succeeds {
+    result.shuffled[..kept.size] == kept and have_module_order(result.shuffled, kept.size, members)
+  }
+
   claim if succeeds {
     any old_plan.complete returned answer { answer == result.shuffled }
   }

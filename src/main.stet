@@ -123,6 +123,16 @@ fn leave(path: Path, names: Names, after: Size) {
 }
 
 fn run(command: Command) {
+  // A command that succeeds has done its job.
+  claim if succeeds and command is :plan(_, _) {
+    any league_file.create(_, saved) returned _ {
+      any League.plan returned planned { planned == saved }
+    }
+  }
+
+  claim if succeeds and command is :cards(_, _) { print_cards returned _ }
+  claim if succeeds and command is :played(_, _) | :leave(_, _, _) { league_file.update returned _ }
+
   match command {
     :plan(file, options) => plan(file.path(), options)
     :cards(file, round) => print_cards(league_file.load(file.path()), round)

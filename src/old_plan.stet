@@ -32,7 +32,7 @@ spec fn has_sizes(round: Round, sizes: [TableSize]) -> Bool {
 }
 
 // True if the C was asked to shuffle these players, and answered with this round's order of seats.
-spec fn has_module_order(round: Round, present: [Player]) -> Bool {
+pub spec fn has_module_order(round: Round, present: [Player]) -> Bool {
   any OldModule.best_shuffle(asked, _, _, _, _) returned order {
     asked == present and round.tables.flat_map(seats => seats) == order
   }
