@@ -69,8 +69,6 @@ pub fn complete(
   var rounds: List<Round> = copy kept
   var meetings = Meetings(members, kept)
   for next in kept.size..attendance.size {
-    invariant rounds.size == next
-
     present = attendance[next]
     sizes = OldModule.table_sizes(present.size)
       else fail PlanError.unseatable(round: next + 1, players: present.size)
