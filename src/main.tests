@@ -147,6 +147,31 @@ test "a departure changes only the later cards" with scenarios {
   })
 }
 
+test "a player who is on two joined lists isn't seated twice" with scenarios {
+  with_players(() => {
+    // A Windows editor began each list with a byte-order mark.
+    write_file("players.txt", "\u{feff}Resi\r\nSepp\r\nVroni\r\n" + "\u{feff}Resi\r\n")
+    expect run_command(plan_league) == refusal("the name on line 4 is already on line 1")
+  })
+}
+
+test "a line that looks blank gets no seat" with scenarios {
+  with_players(() => {
+    write_file("players.txt", "{players}\u{200b}\n")
+    expect output_of(plan_league).starts_with("Seated 9 players")
+  })
+}
+
+test "a player whose name was pasted in can leave by the name on their card" with scenarios {
+  (pasted, typed) = each(("Ober\u{ad}maier", "Obermaier"), ("Ho\u{fb00}mann", "Hoffmann"))
+  with_players(() => {
+    write_file("players.txt", "{players}{pasted}\n")
+    _ = output_of(plan_league)
+    _ = output_of("leave league.json {typed} --after 1")
+    expect output_of("cards league.json").count(pasted) == 1
+  })
+}
+
 test "a departure that's refused says why, and changes nothing" with scenarios {
   with_players(() => {
     for command in [plan_league, "played league.json 1", "leave league.json Resi --after 1"] {
