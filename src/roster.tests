@@ -16,3 +16,49 @@ test "a name can't have a control character" {
   control = each("\t", "\x1b", "\0", "\u{202e}")
   expect parse("Resi\nSepp{control}Huber") fails RosterError.unprintable(2)
 }
+
+// These are the ways to type what a reader takes for one letter, or one pair of them.
+table Letter | spellings: Str {
+  o          | "o O \u{ff4f}"
+  o_umlaut   | "ö Ö o\u{308} O\u{308} o\u{34f}\u{308}"
+  double_f   | "ff FF \u{fb00} f\u{200c}f f\u{ad}f"
+  double_s   | "ss SS \u{17f}s"
+  sharp_s    | "ß \u{1e9e}"
+  sigma      | "σ ς Σ"
+}
+
+fn spelled(letters: [Letter], picks: [u8]) -> Text {
+  var name = ""
+  for at, letter in letters {
+    spellings = letter.spellings.words().list()
+    name.add(spellings[Int(picks[at]) % spellings.size])
+  }
+
+  name
+}
+
+test "two lines are one player just if they read the same" (
+  letters: [Letter; 3],
+  last: Letter,
+  first_picks: [u8; 3],
+  second_picks: [u8; 3],
+) {
+  first = spelled(letters, first_picks)
+  expect parse("{first}\n{spelled(letters, second_picks)}") fails RosterError.duplicate(2, 1)
+  if last != letters[2] {
+    other = spelled([letters[0], letters[1], last], second_picks)
+    expect parse("{first}\n{other}") == [first, other]
+  }
+}
+
+test "no invisible character makes another player" {
+  for code in 0..=0xe0fff {
+    char = Char.of(u32(code)) else continue
+    if not unicode.is_default_ignorable(char) { continue }
+    for again in ["{char}Jo Huber", "J{char}o Huber", "Jo {char} Huber", "Jo Huber {char}"] {
+      expect parse("Jo Huber\n{again}") fails _
+    }
+
+    if not char.is_unsafe_to_print() { expect parse("{char}\n{char} {char}\nJo") == ["Jo"] }
+  }
+}
