@@ -20,7 +20,8 @@
 - Recording a round as played also records all those before it, and can't be undone.
 - A departure can be given ahead of time. It keeps the rounds up to `--after`, but doesn't record them as played.
 - A departure can be moved earlier, but not later or withdrawn, and nobody can join.
-- Two names are the same if they differ only in case, spacing or Unicode form. Weiß and Weiss are different. A name that's listed twice, or has a control character, is refused.
+- Two names are the same if they differ only in case, spacing, invisible characters or Unicode form, such as a ligature. Weiß and Weiss are different. A name that's listed twice, or has a control character, is refused, and a line that looks blank is skipped.
+- A league file is still read if two of its names differ only in invisible characters, ligatures and the like. `leave` then takes the one that's spelled as it was typed, or else the first.
 - A league file is refused if it breaks a rule on seats, repeats, turns or names, as it may after an edit by hand.
 - `plan` never replaces an existing file.
 - In `compare`, both columns have the same rounds up to the departure that was entered last, and the turns leave out members who depart.

@@ -47,7 +47,7 @@ The proofs begin at the parsed command line and the league as it was read, and e
 
 ## What's only tested
 - The C module, and that it's told who has met whom.
-- Reading the players' file, and which spellings count as one name (`roster.key`), which the proofs take as a definition.
+- Reading the players' file, and which spellings count as one name (`roster.key` and `roster.reading`), which the proofs take as definitions.
 - That a valid command is accepted, and the reason that's given for a refusal.
 - How well the search does, including that it spreads repeats over several pairs, and that another seed gives another seating. It needn't find the fewest repeats possible, or the most even turns.
 - The cards' frames, the comparison and the other messages.

@@ -141,7 +141,7 @@ spec fn is_replanned_by_module(league: League, kept: Size) -> Bool {
     and have_module_order(league.old_rounds, kept, league.members)
 }
 
-spec fn Member.is_named(self, name: Str) -> Bool { roster.key(@name) == roster.key(name) }
+spec fn Member.is_named(self, name: Str) -> Bool { roster.reading(@name) == roster.reading(name) }
 
 pub fn League.apply(edit self, change: Change) {
   claim if succeeds { has_made(change, old self, self) } else { self == old self }
@@ -169,7 +169,9 @@ fn League.find_leaver(self, name: Str, after: Size) -> Player {
     plays_after(@members, result, after) and @members[result].is_named(name)
   }
 
+  // The key comes first, since it tells apart the names in an older league that only look alike.
   player = @members.find_where(member => roster.key(member.name) == roster.key(name))
+    else @members.find_where(member => roster.reading(member.name) == roster.reading(name))
     else fail Refusal.no_such_member(name)
   if @members[player].last_round is some(last) and last <= after {
     fail Refusal.already_leaving(name, last)
@@ -266,7 +268,7 @@ fn have_same_sizes(rounds: [Round], others: [Round]) -> Bool {
 }
 
 pub fn League.plan(names: [Name], round_count: RoundNumber, draw: Draw) -> League {
-  proved require roster.are_distinct(names)
+  proved require roster.are_distinct(names) and roster.read_differently(names)
   claim if succeeds { result.rounds.size == round_count and result.played == 0 }
   claim if succeeds { result.members == names.map(name => Member { name }) }
   claim if succeeds { have_module_sizes(result.rounds, 0, result.members) }

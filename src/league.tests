@@ -35,6 +35,14 @@ test "only the whole name finds a member, however it's spelled" {
   expect league.rounds[0].tables.map(seats => seats.sorted()) == [[0, 1, 5, 6]]
 }
 
+test "an older league with names that look alike still reads, and each of them can leave" {
+  saved = json.encode(league_of(4, 1)).replace("P3", "\u{feff}P0")
+  (name, leaver) = each(("P0", 0), ("\u{feff}P0", 3))
+  var league = json.decode_saved<League>(saved)
+  league.apply(:departure([name], 0))
+  expect league.members.find_where(member => member.last_round == 0) == leaver
+}
+
 test "a departure is refused if a later one would then leave five" {
   var league = league_of(7, 4)
   league.apply(:departure(["P0"], 3))

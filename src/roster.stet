@@ -19,6 +19,22 @@ pub RosterError is Shown {
 // This isn't `unicode.name_key`, since that would take Weiß and Weiss for one person.
 pub fn key(name: Str) -> Text { unicode.words(unicode.nfc(unicode.lower(name))).join(" ") }
 
+// Names with one reading look alike on a card, since it also ignores invisible characters,
+// ligatures and the like. A saved league only has to have distinct keys, as older ones may have
+// such names.
+pub fn reading(name: Str) -> Text { reading_of_key(key(name)) }
+
+fn reading_of_key(name_key: Str) -> Text {
+  visible = unicode.split_where(name_key, char => unicode.is_default_ignorable(char)).join("")
+  unicode.words(unicode.fold_simple(unicode.nfkd(visible))).join(" ")
+}
+
+pub spec fn read_differently(names: [Name]) -> Bool {
+  every j in 0..names.size {
+    every i in 0..j { reading(names[i]) != reading(names[j]) }
+  }
+}
+
 // True if no name is there twice, however it's spelled.
 pub spec fn are_distinct(names: [Name]) -> Bool {
   every j in 0..names.size {
@@ -45,20 +61,23 @@ pub fn has_duplicate(names: [Name]) -> Bool {
   false
 }
 
-// Reads a name from each line that isn't blank.
+// Reads a name from each line that doesn't look blank.
 pub fn parse(text: Str) -> List<Name> {
-  claim if succeeds { are_distinct(result) }
+  claim if succeeds { are_distinct(result) and read_differently(result) }
 
-  var names = List<Name>(), lines_by_key = Map<Text, Int>()
+  var names = List<Name>(), lines_by_reading = Map<Text, Int>()
   for index, typed in text.trim_prefix("\u{feff}").lines() {
-    invariant every name in names { lines_by_key.has(key(name)) }
-    invariant every _, line in lines_by_key { line <= index }
+    invariant every name in names { lines_by_reading.has(reading(name)) }
+    invariant every name in names { reading(name) returns _ }
+    invariant are_distinct(names)
+    invariant every _, line in lines_by_reading { line <= index }
 
     (line, trimmed) = (index + 1, unicode.trim(typed))
-    if trimmed.is_empty() { continue }
+    if reading(trimmed).is_empty() { continue }
     name = Name.of(trimmed) else fail RosterError.unprintable(line)
-    first_line = lines_by_key.get_or_insert(key(name), line)
+    first_line = lines_by_reading.get_or_insert(reading(name), line)
     if first_line != line { fail RosterError.duplicate(line, first_line) }
+    prove every other in names { reading(other) != reading(name) and key(other) != key(name) }
     names.push(name)
   }
 
