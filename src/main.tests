@@ -47,6 +47,20 @@ test "a plan that's refused saves nothing" with scenarios {
   })
 }
 
+test "the organizer is never told that rounds begin at 0" with scenarios {
+  command = each(
+    "plan league.json --players players.txt --rounds",
+    "cards league.json",
+    "played league.json",
+  )
+  with_players(() => {
+    outcome = run_command("{command} {each(-1, 0)}")
+    expect outcome.exit_code == 2 and not outcome.stderr.contains("at least 0")
+    expect outcome == run_command("{command} 0")
+    expect not output_of("plan --help").contains("at least 0")
+  })
+}
+
 // Runs a command that has to succeed, and returns what it prints.
 fn output_of(arguments: Str) -> Text {
   outcome = run_command(arguments)
