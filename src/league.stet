@@ -8,8 +8,9 @@ import ./repeats
 import ./roster { Name }
 import ./seating { Player, Round, count_unevenness, unevenness }
 
-// People count rounds from 1, so round n is at index n - 1.
-pub type RoundNumber = Size where it >= 1
+// People count rounds from 1, so round n is at index n - 1. This has a Size's upper limit, but
+// isn't declared as one, since the help would then say "at least 0".
+pub type RoundNumber = Int where 1 <= it <= 1 << 56
 
 // `last_round` is none for a member who stays to the end, and 0 for one who never plays.
 pub data Member { name: Name, last_round: Size? = none }
