@@ -6,11 +6,12 @@ import ./seating { Round, turns_at_threes }
 
 pub fn report(league: League) -> Text {
   (shuffled, accepted) = (league.old_rounds, league.rounds)
+  (old_repeats, new_repeats) = (repeats.by_round(shuffled), repeats.by_round(accepted))
   var rows: List<List<Text>> = [["Repeated pairings", "Old module", "Accepted"]]
   for index, round in accepted {
     status = if index < league.played { ", played" } else { "" }
     label = "Round {index + 1}, {round.seats().size} players{status}"
-    rows.push([label, "{repeats_in(shuffled, index)}", "{repeats_in(accepted, index)}"])
+    rows.push([label, "{old_repeats[index]}", "{new_repeats[index]}"])
   }
 
   rows.push(["Total", "{repeats.count(shuffled)}", "{repeats.count(accepted)}"])
@@ -21,10 +22,6 @@ pub fn report(league: League) -> Text {
     turn_range(accepted, league.members),
   ])
   unicode.format_table(rows, [:left, :right, :right])
-}
-
-fn repeats_in(rounds: [Round], index: Size) -> Int {
-  repeats.count(rounds[..index + 1]) - repeats.count(rounds[..index])
 }
 
 // Those who leave early are left out, since they have fewer rounds in which to take a turn.

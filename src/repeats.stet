@@ -81,3 +81,18 @@ pub fn count(rounds: [Round]) -> Int {
 
   repeated
 }
+
+// Returns how many of those repeats fall in each round.
+pub fn by_round(rounds: [Round]) -> List<Int> {
+  var seen = Set<Pairing>(), counts = List<Int>()
+  for at in 0..rounds.size {
+    var repeated = 0
+    for pair in pairings(rounds[at..at + 1]) {
+      if not seen.add(pair) { repeated += 1 }
+    }
+
+    counts.push(repeated)
+  }
+
+  counts
+}

@@ -1,3 +1,5 @@
+import ./samples { Members, Rounds, old_seating }
+
 const rows = Round { tables: [[0, 1, 2], [3, 4, 5], [6, 7, 8]] }
 const columns = Round { tables: [[0, 3, 6], [1, 4, 7], [2, 5, 8]] }
 
@@ -17,4 +19,14 @@ test "a third meeting is a second repeat" {
 
 test "a table for four has six pairings" {
   expect count([Round { tables: [[0, 1, 2, 3]] }, Round { tables: [[3, 2, 1, 0]] }]) == 6
+}
+
+test "a round's repeats are those that it adds to the earlier rounds'" (
+  members: Members,
+  rounds: Rounds,
+  seed: u32,
+) {
+  season = old_seating(members, rounds, seed)
+  expect by_round(season)
+    == List.filled_by(rounds, at => count(season[..at + 1]) - count(season[..at]))
 }
