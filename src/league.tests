@@ -24,6 +24,13 @@ test "six can drop to four, but not to five" {
   expect league.rounds[2].tables.map(seats => seats.sorted()) == [[1, 2, 3, 5]]
 }
 
+test "a departure adds no repeat if the leaver can just be crossed off" {
+  var league = league_of(24, 5)
+  expect repeats.count(league.rounds) == 0
+  league.apply(:departure(["P23"], 4))
+  expect repeats.count(league.rounds) == 0
+}
+
 test "only the whole name finds a member, however it's spelled" {
   var league = League.plan(
     ["Sepp Maier", "Weiß", "Sepp", "Weiss", "Jörg", "Jorg", "Resi"],
