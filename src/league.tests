@@ -1,5 +1,6 @@
 import ./old_plan { PlanError }
 import ./samples { Members, league_of, old_seating }
+import ./seating { Table }
 
 test "a new league improves on the old module's seating" {
   league = league_of(16, 5)
@@ -29,6 +30,46 @@ test "a departure adds no repeat if the leaver can just be crossed off" {
   expect repeats.count(league.rounds) == 0
   league.apply(:departure(["P23"], 4))
   expect repeats.count(league.rounds) == 0
+}
+
+// In leagues of these sizes, a search from fresh shuffles often misses the best seating.
+type Crowd = Int where 20 <= it <= 28
+
+// Returns the rounds as an organizer would mend them with a pen, or none if a table gets too small.
+fn mended_by_hand(rounds: [Round], leavers: [Player], after: Size) -> List<Round>? {
+  var mended = copy rounds
+  for edit round in mended[after..] {
+    for edit seats in round.tables {
+      seats = try Table.of(seats.filter(player => not leavers.has(player)))
+    }
+  }
+
+  mended
+}
+
+fn sorted_sizes(rounds: [Round]) -> List<List<Int>> {
+  rounds.map(round => round.tables.map(seats => Int(seats.size)).sorted())
+}
+
+test "crossing the leavers off the cards never beats a replan" (
+  members: Crowd,
+  seed: u32,
+  picks: [u8; 2],
+) {
+  planned = league_of(members, 5, seed)
+  named = picks.map(pick => Player(Int(pick) % members))
+  for leavers in [copy named[..1], copy named[1..], named] {
+    for after in 2..5 {
+      by_hand = mended_by_hand(planned.rounds, leavers, after) else continue
+      var league = copy planned
+      league.apply(:departure(leavers.map(player => "P{player}"), after))
+      has_the_sizes = sorted_sizes(by_hand) == sorted_sizes(league.rounds)
+      is_as_even = count_unevenness(by_hand, members) <= count_unevenness(league.rounds, members)
+      if has_the_sizes and is_as_even {
+        expect repeats.count(league.rounds) <= repeats.count(by_hand)
+      }
+    }
+  }
 }
 
 test "only the whole name finds a member, however it's spelled" {
