@@ -19,6 +19,7 @@
 - Among equally good seatings, the search prefers several pairs meeting twice to one pair meeting often.
 - Recording a round as played also records all those before it, and can't be undone.
 - A departure can be given ahead of time. It keeps the rounds up to `--after`, but doesn't record them as played.
+- A replan is never beaten by crossing the leavers off the cards. If that gives the old module's table sizes, fewer repeats and turns that are as even, it's taken instead, with the tables for four numbered first.
 - A departure can be moved earlier, but not later or withdrawn, and nobody can join.
 - Two names are the same if they differ only in case, spacing, invisible characters or Unicode form, such as a ligature. Weiß and Weiss are different. A name that's listed twice, or has a control character, is refused, and a line that looks blank is skipped.
 - A league file is still read if two of its names differ only in invisible characters, ligatures and the like. `leave` then takes the one that's spelled as it was typed, or else the first.

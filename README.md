@@ -49,7 +49,7 @@ The proofs begin at the parsed command line and the league as it was read, and e
 - The C module, and that it's told who has met whom.
 - Reading the players' file, and which spellings count as one name (`roster.key` and `roster.reading`), which the proofs take as definitions.
 - That a valid command is accepted, and the reason that's given for a refusal.
-- How well the search does, including that it spreads repeats over several pairs, and that another seed gives another seating. It needn't find the fewest repeats possible, or the most even turns.
+- How well the search does, including that it spreads repeats over several pairs, that a replan is no worse than crossing the leavers off the cards, and that another seed gives another seating. It needn't find the fewest repeats possible, or the most even turns.
 - The cards' frames, the comparison and the other messages.
 - That a league reads back as it was saved, and that a crash, a failing disk or two commands at once never leave it half changed.
 

@@ -211,7 +211,35 @@ fn League.depart(edit self, leavers: [Player], after: Size) {
   }
 
   seatings = plan_after(@rounds[..after], members, @rounds.size, @draw)
-  (@members, @rounds, @old_rounds) = (members, seatings.accepted, seatings.shuffled)
+  accepted = or_crossed_off(seatings.accepted, @rounds, leavers, after, members)
+  (@members, @rounds, @old_rounds) = (members, accepted, seatings.shuffled)
+}
+
+// The search starts afresh, so it may miss a seating as good as the earlier one with the leavers
+// crossed off. That's taken if it has the same table sizes, fewer repeats and turns that are as
+// even.
+fn or_crossed_off(
+  replanned: [Round],
+  earlier: [Round],
+  leavers: [Player],
+  after: Size,
+  members: [Member],
+) -> List<Round> {
+  proved require after <= replanned.size == earlier.size and replanned[..after] == earlier[..after]
+  proved require seats_everyone(replanned, members)
+  claim result.size == replanned.size and result[..after] == replanned[..after]
+  claim seats_everyone(result, members) and have_same_sizes(result, replanned)
+  claim repeats.count(result) <= repeats.count(replanned)
+  claim unevenness(result, members.size) <= unevenness(replanned, members.size)
+
+  var mended: List<Round> = copy earlier[..after]
+  for round in earlier[after..] { mended.push(round.without(leavers) else return replanned) }
+  if not seats_everyone(mended, members) { panic("only the leavers were crossed off") }
+
+  is_better = have_same_sizes(mended, replanned)
+    and repeats.count(mended) < repeats.count(replanned)
+    and count_unevenness(mended, members.size) <= count_unevenness(replanned, members.size)
+  if is_better { mended } else { replanned }
 }
 
 fn with_leavers(members: [Member], leavers: [Player], after: Size) -> List<Member> {

@@ -106,6 +106,23 @@ pub proof fn rearranging_seats_the_same(now: Round, was: Round, present: [Player
   }
 }
 
+// Returns the round with these players crossed off and its tables for four first, or none if that
+// leaves one or two players at a table.
+pub fn Round.without(self, leavers: [Player]) -> Round? {
+  var fours = List<Table>(), threes = List<Table>()
+  for seats in @tables {
+    staying = seats.filter(player => not leavers.has(player))
+    match staying.size {
+      4 => fours.push(staying)
+      3 => threes.push(staying)
+      0 => {}
+      else => return none
+    }
+  }
+
+  Round { tables: fours + threes }
+}
+
 pub fn Round.exchange(edit self, a: Seat, b: Seat) {
   require a.table != b.table
   claim @rearranges(old self)
