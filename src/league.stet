@@ -123,14 +123,15 @@ spec fn has_unseated(names: [Text], after: Size, was: League, now: League) -> Bo
     and now.rounds[..after] == was.rounds[..after]
     and every name in names {
       any player, member in was.members {
-        member.is_named(name)
+        member.is_named(name, was.members)
           and every round in now.rounds[after..] { round.seat_count(player) == 0 }
       }
     }
     and every player, member in was.members {
-      (any name in names { member.is_named(name) }) or every index in after..was.rounds.size {
-        now.rounds[index].seat_count(player) == was.rounds[index].seat_count(player)
-      }
+      (any name in names { member.is_named(name, was.members) })
+        or every index in after..was.rounds.size {
+          now.rounds[index].seat_count(player) == was.rounds[index].seat_count(player)
+        }
     }
 }
 
@@ -142,7 +143,14 @@ spec fn is_replanned_by_module(league: League, kept: Size) -> Bool {
     and have_module_order(league.old_rounds, kept, league.members)
 }
 
-spec fn Member.is_named(self, name: Str) -> Bool { roster.reading(@name) == roster.reading(name) }
+// True if the name means this member. One who only looks alike never goes before one who matches.
+spec fn Member.is_named(self, name: Str, members: [Member]) -> Bool {
+  if any other in members { roster.key(other.name) == roster.key(name) } {
+    roster.key(@name) == roster.key(name)
+  } else {
+    roster.reading(@name) == roster.reading(name)
+  }
+}
 
 pub fn League.apply(edit self, change: Change) {
   claim if succeeds { has_made(change, old self, self) } else { self == old self }
@@ -167,7 +175,7 @@ fn League.mark_played(edit self, number: RoundNumber) {
 
 fn League.find_leaver(self, name: Str, after: Size) -> Player {
   claim if succeeds {
-    plays_after(@members, result, after) and @members[result].is_named(name)
+    plays_after(@members, result, after) and @members[result].is_named(name, @members)
   }
 
   // The key comes first, since it tells apart the names in an older league that only look alike.
