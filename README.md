@@ -34,20 +34,22 @@ These hold for every league that the command makes, and are also checked wheneve
 - Each player present has exactly one seat per round, and nobody else has one. The C's answers are checked for this on every call, and the exchanges are proved to keep it true.
 - Every table has three or four players, and the same size as in the old module's seating.
 - In total, the accepted seating never has more repeated pairings than the old module's, or less even turns at tables for three. This is checked on every call: both are counted afresh after each search, and the old seating is kept if it's better in either. The counts are proved to be those that you'd get pair by pair, and member by member.
-- No two members have the same name.
+- No two members have names that differ only in case, spacing or how an accent is encoded.
 
 These hold for what each command does:
 - Each round that's planned or replanned has the table sizes that the C answered for its players, and the old seating is the C's own shuffle of them. Reading a file doesn't ask the C again, so an edit that changes the sizes in both seatings isn't noticed.
+- A new league's members are just the names in the players' file, with nobody left out. No two of them differ only in invisible characters or ligatures either.
 - A league is planned with the `--rounds`, `--seed` and `--shuffles` that were given, and replanned with the same ones.
 - No command changes a round that's recorded as played, unlocks it or renames a member. `played` locks the rounds up to the one that it's given, and moves nobody.
 - `leave` keeps the rounds up to `--after`. In the later ones, the member with each of the names has no seat, and nobody with another name gains or loses one.
 - `cards` prints a card for each table of the accepted seating, in the round that was asked for or else in all. Each has its round, its table and its players' names in the order of their seats.
 
-The proofs begin at the parsed command line and the league as it was read, and end at the league that's handed over to be saved, or the lines that are printed. They don't say that a command succeeds.
+The proofs begin at the parsed command line and the players' file or the league as it was read, and end at the league that's handed over to be saved, or the lines that are printed. They don't say that a command succeeds.
 
 ## What's only tested
 - The C module, and that it's told who has met whom.
-- Reading the players' file, and which spellings count as one name (`roster.key` and `roster.reading`), which the proofs take as definitions.
+- That the files which are used are the ones that were named.
+- Splitting the players' file into lines, and which spellings count as blank or as one name (`roster.key` and `roster.reading`), which the proofs take as definitions.
 - That a valid command is accepted, and the reason that's given for a refusal.
 - How well the search does, including that it spreads repeats over several pairs, that a replan is no worse than crossing the leavers off the cards, and that another seed gives another seating. It needn't find the fewest repeats possible, or the most even turns.
 - The cards' frames, the comparison and the other messages.

@@ -20,6 +20,11 @@ claim before League.plan(_, rounds, draw) {
   }
 }
 
+// Its members are all those in the players' file.
+claim before League.plan(names, _, _) {
+  any roster.parse(text) returned listed { listed == names and io.read_text returned text }
+}
+
 // A league is only changed as the organizer asked.
 claim before league_file.update(_, change) {
   any cli.read<Command>(_, _, _, _, _) returned command { asks_for(command, change) }

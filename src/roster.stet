@@ -61,12 +61,27 @@ pub fn has_duplicate(names: [Name]) -> Bool {
   false
 }
 
+fn lines_of(text: Str) -> List<Str> { text.trim_prefix("\u{feff}").lines() }
+
 // Reads a name from each line that doesn't look blank.
 pub fn parse(text: Str) -> List<Name> {
   claim if succeeds { are_distinct(result) and read_differently(result) }
 
+  // Nobody who is listed is left out, and nobody is made up.
+  claim if succeeds {
+    every typed in lines_of(text) {
+      reading(unicode.trim(typed)).is_empty() or any name in result { name == unicode.trim(typed) }
+    }
+  }
+
+  claim if succeeds {
+    every name in result {
+      any typed in lines_of(text) { name == unicode.trim(typed) }
+    }
+  }
+
   var names = List<Name>(), lines_by_reading = Map<Text, Int>()
-  for index, typed in text.trim_prefix("\u{feff}").lines() {
+  for index, typed in lines_of(text) {
     invariant every name in names { lines_by_reading.has(reading(name)) }
     invariant every name in names { reading(name) returns _ }
     invariant are_distinct(names)
