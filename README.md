@@ -40,7 +40,7 @@ These hold for what each command does:
 - Each round that's planned or replanned has the table sizes that the C answered for its players, and the old seating is the C's own shuffle of them. Reading a file doesn't ask the C again, so an edit that changes the sizes in both seatings isn't noticed.
 - A new league's members are just the names in the players' file, with nobody left out. No two of them differ only in invisible characters or ligatures either.
 - A league is planned with the `--rounds`, `--seed` and `--shuffles` that were given, and replanned with the same ones.
-- No command changes a round that's recorded as played, unlocks it or renames a member. `played` locks the rounds up to the one that it's given, and moves nobody.
+- No command changes a round that's recorded as played, unlocks it or renames a member. `played` locks the rounds up to the one that it's given, and moves nobody in either seating.
 - `leave` keeps the rounds up to `--after`. In the later ones, the member with each of the names has no seat, and nobody with another name gains or loses one.
 - `cards` prints a card for each table of the accepted seating, in the round that was asked for or else in all. Each has its round, its table and its players' names in the order of their seats.
 

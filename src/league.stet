@@ -111,6 +111,7 @@ pub spec fn has_made(change: Change, was: League, now: League) -> Bool {
   match change {
     :played(number) => now.played == max(was.played, number)
       and now.rounds == was.rounds
+      and now.old_rounds == was.old_rounds
       and now.members == was.members
     :departure(names, after) => now.played == was.played and has_unseated(names, after, was, now)
   }
