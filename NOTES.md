@@ -1,9 +1,13 @@
 # Notes
 
 ## Open questions
-- **What should happen with five players?** They can't all sit at tables of three or four, and nor can fewer than three. A plan or a departure that leaves a round with such a number is refused, and nothing is saved.
-- **What is "the old one" after a departure?** Here it's the old module's seating for the same players, following the same kept rounds. It can't be the plan from before the departure, since fewer players may have to meet more often.
-- **Do fewer repeats or more even turns matter more?** In a small league they can conflict. The search accepts one more repeat only if that evens out the turns by more than four steps, where a step is moving one turn to a player who has two fewer. So players' turns can differ by more than one.
+- **Is the rule on repeats about the whole season, or about every stage of it?** Here it's the season's total, so repeats can come earlier than the old module's would. With 16 players and 8 rounds, both have 72 in all, but after round 3 the accepted seating has 13 and the old one 4. Holding the rule after every round would leave the search less room to lower the total and share out the turns.
+- **What is "the old one" after a departure?** Here it's the old module's seating for the same players, following the same kept rounds of the accepted seating. It can't be the plan from before the departure, since fewer players may have to meet more often. Nor is it the season that the old module would have run alone, which can have fewer repeats: if the second and third of those 16 leave after round 4, it has 55, while `compare` shows 61 for both. Played rounds can't change, so that could be shown in a third column, but not always beaten.
+- **Do fewer repeats or more even turns matter more?** In a small league they can conflict. The search accepts one more repeat only if that evens out the turns by more than four steps, where a step is moving one turn to a player who has two fewer. So players' turns can differ by more than one, and by more than in the old seating: 11 players over 3 rounds have 0 to 3 each with 4 repeats, where the old module has 0 to 2 with 5.
+- **What should happen with five players?** They can't all sit at tables of three or four, and nor can fewer than three. A plan or a departure that leaves a round with such a number is refused, and nothing is saved. The alternative is for someone to sit out, which breaks the rule on seats.
+- **Should `leave --after 3` record rounds 1 to 3 as played?** Here it doesn't, so that a departure can be given ahead of time. But if the organizer forgets `played`, a later `leave --after 1` reseats rounds 2 and 3 though they've been played.
+- **Should a departure be reversible?** Here it can be moved earlier, but not later or withdrawn, and nobody can join. So the wrong name, or too low an `--after`, can only be undone from a copy of the file.
+- **Should an edit by hand be noticed if it keeps the rules on seats, repeats, turns and names?** Here it isn't, even if it reseats a played round or changes the table sizes in both seatings. A checksum would notice it, but would also rule out mending a name by hand.
 
 ## Rules that must always hold
 1. Each player present has exactly one seat per round, and nobody else has one.
@@ -18,12 +22,10 @@
 - The old module sets as many tables for four as it can, and numbers them first.
 - Among equally good seatings, the search prefers several pairs meeting twice to one pair meeting often.
 - Recording a round as played also records all those before it, and can't be undone.
-- A departure can be given ahead of time. It keeps the rounds up to `--after`, but doesn't record them as played.
 - A replan is never beaten by crossing the leavers off the cards. If that gives the old module's table sizes, fewer repeats and turns that are as even, it's taken instead, with the tables for four numbered first.
-- A departure can be moved earlier, but not later or withdrawn, and nobody can join.
 - Two names are the same if they differ only in case, spacing, invisible characters or Unicode form, such as a ligature. Weiß and Weiss are different. A name that's listed twice, or has a control character, is refused, and a line that looks blank is skipped.
 - A league file is still read if two of its names differ only in invisible characters, ligatures and the like. `leave` then takes the one that's spelled as it was typed, or else the first.
 - A league file is refused if it breaks a rule on seats, repeats, turns or names, as it may after an edit by hand.
 - `plan` never replaces an existing file.
 - In `compare`, both columns have the same rounds up to the departure that was entered last, and the turns leave out members who depart.
-- The exit code is 1 for a refusal or a file that can't be used, and 2 for a wrong command line.
+- The exit code is 1 for a refusal or a file that can't be used, and 2 for a wrong command line. It's 101 if the output can't be written, or 141 if its pipe is closed, and any change has been saved by then. It's 102 if memory runs out.
