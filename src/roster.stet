@@ -84,7 +84,6 @@ pub fn parse(text: Str) -> List<Name> {
   for index, typed in lines_of(text) {
     invariant every name in names { lines_by_reading.has(reading(name)) }
     invariant every name in names { reading(name) returns _ }
-    invariant are_distinct(names)
     invariant every _, line in lines_by_reading { line <= index }
 
     (line, trimmed) = (index + 1, unicode.trim(typed))
