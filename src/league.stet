@@ -160,7 +160,22 @@ pub fn League.apply(edit self, change: Change) {
 
   match change {
     :played(number) => @mark_played(number)
-    :departure(names, after) => @depart(names.map(name => @find_leaver(name, after)), after)
+    :departure(names, after) => {
+      leavers = names.map(name => @find_leaver(name, after))
+
+      // The names and the leavers match both ways. Saying so shortens the proof's search.
+      prove every name in names {
+        any player in leavers {
+          player < @members.size and @members[player].is_named(name, @members)
+        }
+      }
+
+      prove every player in leavers {
+        player < @members.size and any name in names { @members[player].is_named(name, @members) }
+      }
+
+      @depart(leavers, after)
+    }
   }
 }
 
