@@ -329,3 +329,69 @@ test "whatever fails, the league is the old one or the new one" with scenarios {
     check_all_or_nothing(write.arguments)
   })
 }
+
+// An earlier version saved these. The first has its repeats sooner than the old module's seating,
+// and in the second, B has all three turns at the table for three.
+const saved_with_early_repeats = """
+  \{"members":[\{"name":"Resi Huber"},\{"name":"Sepp Maier"},\{"name":"Vroni Gruber"},
+  \{"name":"Xaver Brandl"},\{"name":"Zenzi Moser"},\{"name":"Jörg Weiß"},\{"name":"Wastl Lechner"},
+  \{"name":"Liesl Bauer"},\{"name":"Korbinian Grünwald"},\{"name":"Traudl Hofer"}],
+  "draw":\{"seed":1,"shuffles":1000},"played":0,"rounds":[
+  \{"tables":[[6,5,7,2],[0,1,4],[3,8,9]]},\{"tables":[[4,0,5,9],[3,2,7],[6,1,8]]},
+  \{"tables":[[5,8,3,0],[9,1,2],[6,4,7]]},\{"tables":[[9,7,1,8],[2,4,5],[3,6,0]]},
+  \{"tables":[[2,1,0,6],[8,5,7],[4,3,9]]},\{"tables":[[2,8,6,4],[9,7,0],[5,1,3]]},
+  \{"tables":[[3,4,7,1],[6,9,5],[8,0,2]]},\{"tables":[[3,9,2,6],[8,1,5],[7,4,0]]}],"old_rounds":[
+  \{"tables":[[3,5,2,1],[8,0,9],[7,6,4]]},\{"tables":[[4,2,3,9],[7,1,8],[6,0,5]]},
+  \{"tables":[[3,6,8,2],[0,4,1],[7,9,5]]},\{"tables":[[9,6,3,1],[2,7,0],[5,8,4]]},
+  \{"tables":[[0,7,3,4],[1,2,6],[5,8,9]]},\{"tables":[[8,3,0,2],[9,5,4],[7,1,6]]},
+  \{"tables":[[6,7,8,5],[1,9,4],[3,2,0]]},\{"tables":[[2,9,4,3],[8,1,7],[6,0,5]]}]}
+  """
+
+const saved_with_many_turns = """
+  \{"members":[\{"name":"A"},\{"name":"B"},\{"name":"C"},\{"name":"D"},\{"name":"E"},\{"name":"F"},
+  \{"name":"G"},\{"name":"H"},\{"name":"I"},\{"name":"J"},\{"name":"K"}],
+  "draw":\{"seed":1,"shuffles":1000},"played":0,"rounds":[
+  \{"tables":[[4,2,9,5],[0,10,8,6],[7,1,3]]},\{"tables":[[3,5,0,10],[8,2,7,4],[9,1,6]]},
+  \{"tables":[[2,6,3,4],[7,9,10,0],[1,5,8]]}],"old_rounds":[
+  \{"tables":[[5,0,1,6],[9,10,2,4],[7,8,3]]},\{"tables":[[3,4,1,6],[10,7,5,2],[8,9,0]]},
+  \{"tables":[[8,2,1,10],[3,6,5,9],[0,7,4]]}]}
+  """
+
+test "an older league keeps its comparison, though it's behind the old module" with scenarios {
+  with_players(() => {
+    write_file("league.json", saved_with_early_repeats)
+    expect output_of("compare league.json") == """
+      Repeated pairings               Old module  Accepted
+      Round 1, 10 players                      0         0
+      Round 2, 10 players                      1         2
+      Round 3, 10 players                      1         3
+      Round 4, 10 players                      3         6
+      Round 5, 10 players                     10        10
+      Round 6, 10 players                     12         7
+      Round 7, 10 players                     12        11
+      Round 8, 10 players                     12        12
+      Total                                   51        51
+
+      Turns each at tables for three      1 to 6    4 to 5
+
+      """
+
+    write_file("league.json", saved_with_many_turns)
+    expect output_of("compare league.json").ends_with("0 to 2    0 to 3\n")
+  })
+}
+
+test "an older league keeps its cards, and its rounds can be recorded as played" with scenarios {
+  (saved, third_table) = each(
+    (saved_with_early_repeats, "Xaver Brandl, Korbinian Grünwald, Traudl Hofer"),
+    (saved_with_many_turns, "H, B, D"),
+  )
+  with_players(() => {
+    write_file("league.json", saved)
+    expect read_cards(output_of("cards league.json 1"), 1)[2].join(", ") == third_table
+
+    _ = output_of("played league.json 2")
+    expect read_file("league.json")
+      == saved.replace("\n", "").replace(`"played":0`, `"played":2`) + "\n"
+  })
+}
