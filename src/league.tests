@@ -8,6 +8,12 @@ test "a new league improves on the old module's seating" {
   expect repeats.count(league.old_rounds) == 19 and repeats.count(league.rounds) == 0
 }
 
+test "sixteen players have no more repeats by round 3 than the old module's four" {
+  league = league_of(16, 8)
+  expect repeats.count(league.old_rounds[..3]) == 4
+  expect repeats.count(league.rounds[..3]) <= 4
+}
+
 test "a league that can't be seated is refused" {
   members = each(0, 1, 2, 5)
   expect league_of(members, 3) fails PlanError.unseatable(1, _)

@@ -395,3 +395,44 @@ test "an older league keeps its cards, and its rounds can be recorded as played"
       == saved.replace("\n", "").replace(`"played":0`, `"played":2`) + "\n"
   })
 }
+
+fn plan_for(members: Size, rounds: Int) -> Text {
+  write_file("players.txt", List.filled_by(members, player => "P{player}").join("\n"))
+  output_of("plan league.json --players players.txt --rounds {rounds}")
+}
+
+const nine_over_eight_rounds = """
+  Repeated pairings               Old module  Accepted
+  Round 1, 9 players                       0         0
+  Round 2, 9 players                       0         0
+  Round 3, 9 players                       0         0
+  Round 4, 9 players                       0         0
+  Round 5, 9 players                       9         9
+  Round 6, 9 players                       9         9
+  Round 7, 9 players                       9         9
+  Round 8, 9 players                       9         9
+  Total                                   36        36
+
+  Turns each at tables for three           8         8
+
+  """
+
+test "nine players don't meet again until round 5" with scenarios {
+  with_players(() => {
+    expect plan_for(members: 9, rounds: 8)
+      == "Seated 9 players for 8 rounds.\nRepeated pairings: 36 (the old module had 36).\n"
+    expect output_of("compare league.json") == nine_over_eight_rounds
+  })
+}
+
+test "a departure brings an older league's repeats into line" with scenarios {
+  with_players(() => {
+    write_file("league.json", saved_with_early_repeats)
+    expect output_of("leave league.json 'Traudl Hofer' --after 0") == """
+      Replanned from round 1, so print those cards again.
+      Repeated pairings: 36 (the old module had 36).
+
+      """
+    expect output_of("compare league.json") == nine_over_eight_rounds
+  })
+}
