@@ -38,6 +38,13 @@ pub type League {
   // Its turns at tables for three are never less even than the old one's.
   claim unevenness(@rounds, @members.size) <= unevenness(@old_rounds, @members.size)
 
+  // Whatever changes a seating leaves it fair. This isn't claimed of every League, since a file
+  // that an earlier version saved may not be, and has to open all the same.
+  claim every method {
+    (@rounds == old @rounds and @old_rounds == old @old_rounds and @members == old @members)
+      or is_fair(@rounds, @old_rounds, @members)
+  }
+
   // Rounds already played never change, and nor do the names on their cards.
   claim every method { keeps_played(old self, self) }
 
@@ -68,6 +75,11 @@ pub proof fn has_no_more_repeats(league: League) {
 
   // The same goes for the old seating.
   tables_are_proper(league.old_rounds, league.members)
+}
+
+// True if the members are no worse off than with the old module, at any stage of the season.
+spec fn is_fair(rounds: [Round], old_rounds: [Round], members: [Member]) -> Bool {
+  repeats.is_never_behind(rounds, old_rounds, members.size)
 }
 
 fn names_of(members: [Member]) -> List<Name> { members.map(member => member.name) }
@@ -326,6 +338,7 @@ pub fn League.plan(names: [Name], round_count: RoundNumber, draw: Draw) -> Leagu
   claim if succeeds { result.members == names.map(name => Member { name }) }
   claim if succeeds { have_module_sizes(result.rounds, 0, result.members) }
   claim if succeeds { have_module_order(result.old_rounds, 0, result.members) }
+  claim if succeeds { is_fair(result.rounds, result.old_rounds, result.members) }
   claim if succeeds { result.draw == draw }
   claim before plan_after(_, _, _, used) { used == draw }
 

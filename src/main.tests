@@ -253,9 +253,12 @@ fn checked_cards(names: [Text], playing: [List<Text>]) -> List<Text> {
   }
 
   league = json.decode_saved<League>(read_file("league.json") else panic("the league is gone"))
-  shuffled = league.old_rounds.flat_map(
-    round => round.tables.map(seats => seats.map(player => names[player]))
-  )
+  var shuffled = List<NamedTable>()
+  for round in league.old_rounds {
+    shuffled.append(round.tables.map(seats => seats.map(player => names[player])))
+    expect repeats_among(names, accepted[..shuffled.size]) <= repeats_among(names, shuffled)
+  }
+
   (now, was) = (repeats_among(names, accepted), repeats_among(names, shuffled))
   expect now <= was
   expect squared_turns_among(names, accepted) <= squared_turns_among(names, shuffled)

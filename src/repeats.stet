@@ -44,6 +44,13 @@ pub spec fn by_members(rounds: [Round], members: Size) -> Int {
   range_list(0, members).sum(b => range_list(0, b).sum(a => max(times_met(rounds, a, b) - 1, 0)))
 }
 
+// True if, wherever the season is cut short, it has had no more repeats by then than the other.
+pub spec fn is_never_behind(rounds: [Round], others: [Round], members: Size) -> Bool {
+  rounds.size == others.size and every last in 0..rounds.size {
+    by_members(rounds[..last + 1], members) <= by_members(others[..last + 1], members)
+  }
+}
+
 // True if only members are seated, and nobody has two seats at one table.
 pub spec fn is_proper(seats: Table, members: Int) -> Bool {
   every j in 0..seats.size {
