@@ -1,7 +1,6 @@
 # Notes
 
 ## Open questions
-- **Is the rule on repeats about the whole season, or about every stage of it?** Here it's the season's total, so repeats can come earlier than the old module's would. With 16 players and 8 rounds, both have 72 in all, but after round 3 the accepted seating has 13 and the old one 4. Holding the rule after every round would leave the search less room to lower the total and share out the turns.
 - **What is "the old one" after a departure?** Here it's the old module's seating for the same players, following the same kept rounds of the accepted seating. It can't be the plan from before the departure, since fewer players may have to meet more often. Nor is it the season that the old module would have run alone, which can have fewer repeats: if the second and third of those 16 leave after round 4, it has 55, while `compare` shows 61 for both. Played rounds can't change, so that could be shown in a third column, but not always beaten.
 - **Do fewer repeats or more even turns matter more?** In a small league they can conflict. The search accepts one more repeat only if that evens out the turns by more than four steps, where a step is moving one turn to a player who has two fewer. So players' turns can differ by more than one, and by more than in the old seating: 11 players over 3 rounds have 0 to 3 each with 4 repeats, where the old module has 0 to 2 with 5.
 - **What should happen with five players?** They can't all sit at tables of three or four, and nor can fewer than three. A plan or a departure that leaves a round with such a number is refused, and nothing is saved. The alternative is for someone to sit out, which breaks the rule on seats.
@@ -13,7 +12,7 @@
 1. Each player present has exactly one seat per round, and nobody else has one.
 2. Every table has three or four players, and the sizes are those that the old module set.
 3. Rounds already played never change.
-4. The accepted seating never has more repeated pairings than the old module's.
+4. After each round of a plan or a replan, the accepted seating's repeated pairings so far are no more than the old module's so far.
 5. Turns at tables for three are never less even than in the old module's seating, going by the sum of the squares of the members' turns.
 6. No two members have the same name.
 7. A command that's refused or interrupted never leaves the league half changed.

@@ -82,6 +82,16 @@ spec fn is_fair(rounds: [Round], old_rounds: [Round], members: [Member]) -> Bool
   repeats.is_never_behind(rounds, old_rounds, members.size)
 }
 
+fn checks_as_fair(rounds: [Round], old_rounds: [Round], members: [Member]) -> Bool {
+  proved require rounds.size == old_rounds.size
+  proved require seats_everyone(rounds, members) and seats_everyone(old_rounds, members)
+  claim result == is_fair(rounds, old_rounds, members)
+
+  proof tables_are_proper(rounds, members)
+  proof tables_are_proper(old_rounds, members)
+  repeats.keeps_pace(rounds, old_rounds)
+}
+
 fn names_of(members: [Member]) -> List<Name> { members.map(member => member.name) }
 
 pub spec fn keeps_played(was: League, now: League) -> Bool {
@@ -247,22 +257,35 @@ fn League.depart(edit self, leavers: [Player], after: Size) {
   }
 
   seatings = plan_after(@rounds[..after], members, @rounds.size, @draw)
-  accepted = or_crossed_off(seatings.accepted, @rounds, leavers, after, members)
+  accepted = or_crossed_off(seatings.accepted, seatings.shuffled, @rounds, leavers, after, members)
+  prove every index in after..@rounds.size {
+    every player: Player {
+      accepted[index].seat_count(player)
+        == if leavers.has(player) { 0 } else { @rounds[index].seat_count(player) }
+    }
+  } by {
+    seats_follow_attendance(accepted, members, index, player)
+    seats_follow_attendance(@rounds, @members, index, player)
+  }
+
   (@members, @rounds, @old_rounds) = (members, accepted, seatings.shuffled)
 }
 
 // The search starts afresh, so it may miss a seating as good as the earlier one with the leavers
 // crossed off. That's taken if it has the same table sizes, fewer repeats and turns that are as
-// even.
+// even, and is fair too.
 fn or_crossed_off(
   replanned: [Round],
+  shuffled: [Round],
   earlier: [Round],
   leavers: [Player],
   after: Size,
   members: [Member],
 ) -> List<Round> {
   proved require after <= replanned.size == earlier.size and replanned[..after] == earlier[..after]
-  proved require seats_everyone(replanned, members)
+  proved require seats_everyone(replanned, members) and seats_everyone(shuffled, members)
+  proved require is_fair(replanned, shuffled, members)
+  claim is_fair(result, shuffled, members)
   claim result.size == replanned.size and result[..after] == replanned[..after]
   claim seats_everyone(result, members) and have_same_sizes(result, replanned)
   claim repeats.count(result) <= repeats.count(replanned)
@@ -275,6 +298,7 @@ fn or_crossed_off(
   is_better = have_same_sizes(mended, replanned)
     and repeats.count(mended) < repeats.count(replanned)
     and count_unevenness(mended, members.size) <= count_unevenness(replanned, members.size)
+    and checks_as_fair(mended, shuffled, members)
   if is_better { mended } else { replanned }
 }
 
@@ -370,6 +394,8 @@ fn plan_after(kept: [Round], members: [Member], round_count: Size, draw: Draw) -
     unevenness(result.accepted, members.size) <= unevenness(result.shuffled, members.size)
   }
 
+  claim if succeeds { is_fair(result.accepted, result.shuffled, members) }
+
   // What it's compared with really is the old module's answer.
   claim if succeeds {
     result.shuffled[..kept.size] == kept and have_module_order(result.shuffled, kept.size, members)
@@ -394,5 +420,6 @@ fn plan_after(kept: [Round], members: [Member], round_count: Size, draw: Draw) -
   // The search keeps its own score, which isn't proved, so repeats and turns are counted afresh.
   is_no_worse = repeats.count(proposed) <= repeats.count(shuffled)
     and count_unevenness(proposed, members.size) <= count_unevenness(shuffled, members.size)
+    and checks_as_fair(proposed, shuffled, members)
   Seatings { accepted: if is_no_worse { proposed } else { shuffled }, shuffled }
 }

@@ -71,10 +71,34 @@ test "crossing the leavers off the cards never beats a replan" (
       league.apply(:departure(leavers.map(player => "P{player}"), after))
       has_the_sizes = sorted_sizes(by_hand) == sorted_sizes(league.rounds)
       is_as_even = count_unevenness(by_hand, members) <= count_unevenness(league.rounds, members)
-      if has_the_sizes and is_as_even {
+      is_never_behind = every done in 1..=5 {
+        repeats.count(by_hand[..done]) <= repeats.count(league.old_rounds[..done])
+      }
+
+      if has_the_sizes and is_as_even and is_never_behind {
         expect repeats.count(league.rounds) <= repeats.count(by_hand)
       }
     }
+  }
+}
+
+test "crossed-off cards aren't taken if their repeats come sooner than the old module's" {
+  rows = Round { tables: [[0, 1, 2], [3, 4, 5], [6, 7, 8]] }
+  columns = Round { tables: [[0, 3, 6], [1, 4, 7], [2, 5, 8]] }
+  diagonals = Round { tables: [[0, 4, 8], [1, 5, 6], [2, 3, 7]] }
+  mixed = Round { tables: [[0, 1, 3], [2, 4, 6], [5, 7, 8]] }
+  members = List.filled_by(10, player => Member { name: "P{player}" })
+  shuffled = [rows, columns, rows]
+  for (crossed_off, is_taken) in [
+    ([rows, diagonals, mixed], true),
+    ([rows, mixed, diagonals], false),
+  ] {
+    expect repeats.count(crossed_off) < repeats.count(shuffled)
+
+    var earlier = copy crossed_off
+    for edit round in earlier { round.tables[0].push(9) }
+    expect or_crossed_off(shuffled, shuffled, earlier, [9], 0, with_leavers(members, [9], 0))
+      == if is_taken { crossed_off } else { shuffled }
   }
 }
 

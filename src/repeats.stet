@@ -28,6 +28,11 @@ fn pairings(rounds: [Round]) -> List<Pairing> {
   rounds.flat_map(round => round.tables.flat_map(seats => pairings_at(seats)))
 }
 
+// This is `pairings` for proofs, which can then speak of rounds that the code never lists at once.
+spec fn listed(rounds: [Round]) -> [Pairing] {
+  rounds.flat_map(round => round.tables.flat_map(seats => pairings_at(seats)))
+}
+
 spec fn seen_before(all: [Pairing]) -> Int {
   last = all.last() else return 0
   earlier = all[..all.size - 1]
@@ -89,17 +94,62 @@ pub fn count(rounds: [Round]) -> Int {
   repeated
 }
 
-// Returns how many of those repeats fall in each round.
-pub fn by_round(rounds: [Round]) -> List<Int> {
-  var seen = Set<Pairing>(), counts = List<Int>()
+// Returns how many of those repeats there have been by the end of each round.
+fn running_counts(rounds: [Round]) -> List<Int> {
+  claim result.size == rounds.size
+  claim every last in 0..rounds.size { result[last] == seen_before(listed(rounds[..last + 1])) }
+
+  var seen = Set<Pairing>(), repeated = 0, counts = List<Int>()
   for at in 0..rounds.size {
-    var repeated = 0
-    for pair in pairings(rounds[at..at + 1]) {
+    invariant repeated == seen_before(listed(rounds[..at]))
+    invariant every other: Pairing { seen.has(other) == listed(rounds[..at]).has(other) }
+    invariant counts.size == at
+    invariant every last in 0..at { counts[last] == seen_before(listed(rounds[..last + 1])) }
+
+    spec earlier = listed(rounds[..at])
+    added = pairings(rounds[at..at + 1])
+    for done, pair in added {
+      invariant repeated == seen_before(earlier + added[..done])
+      invariant every other: Pairing { seen.has(other) == (earlier + added[..done]).has(other) }
+
       if not seen.add(pair) { repeated += 1 }
     }
+
+    prove listed(rounds[..at + 1]) == earlier + added
 
     counts.push(repeated)
   }
 
   counts
+}
+
+// Returns how many of them fall in each round.
+pub fn by_round(rounds: [Round]) -> List<Int> {
+  counts = running_counts(rounds)
+  List.filled_by(counts.size, at => if at == 0 { counts[at] } else { counts[at] - counts[at - 1] })
+}
+
+// True if these rounds have no more repeats so far than the others, after each of them.
+pub fn keeps_pace(rounds: [Round], others: [Round]) -> Bool {
+  require rounds.size == others.size
+  claim every members: Size {
+    if are_proper(rounds, members) and are_proper(others, members) {
+      result == is_never_behind(rounds, others, members)
+    }
+  }
+
+  (counts, limits) = (running_counts(rounds), running_counts(others))
+  prove every members: Size {
+    every last in 0..rounds.size {
+      if are_proper(rounds, members) and are_proper(others, members) {
+        counts[last] == by_members(rounds[..last + 1], members)
+          and limits[last] == by_members(others[..last + 1], members)
+      }
+    }
+  } by {
+    pairings_give_the_repeats(rounds[..last + 1], members, listed(rounds[..last + 1]))
+    pairings_give_the_repeats(others[..last + 1], members, listed(others[..last + 1]))
+  }
+
+  every last, so_far in counts { so_far <= limits[last] }
 }

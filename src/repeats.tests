@@ -30,3 +30,9 @@ test "a round's repeats are those that it adds to the earlier rounds'" (
   expect by_round(season)
     == List.filled_by(rounds, at => count(season[..at + 1]) - count(season[..at]))
 }
+
+test "a round may have more repeats than the other's, but only if earlier ones saved as many" {
+  expect keeps_pace([rows, columns, rows], [rows, rows, columns])
+  expect not keeps_pace([rows, rows, columns], [rows, columns, rows])
+  expect not keeps_pace([rows, rows], [rows, columns])
+}

@@ -22,3 +22,8 @@ proof fn table_is_proper(round: Round, table: Size, players: [Player], members: 
     round.tables[table].count(seated => seated == player) <= 1
   }
 }
+
+proof fn seats_follow_attendance(rounds: [Round], members: [Member], index: Size, player: Player) {
+  require seats_everyone(rounds, members), index < rounds.size
+  claim rounds[index].seat_count(player) == Int(plays_after(members, player, index))
+}
