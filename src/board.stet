@@ -1,5 +1,6 @@
 // A seating that's being improved, with running totals that say what an exchange would do.
 import ./meetings { Meetings }
+import ./pace { Pace }
 import ./seating { Player, Round, Seat, turns_at_threes }
 
 // A change in what's wrong with a seating, so lower is better.
@@ -26,12 +27,22 @@ pub type Board {
   pub readonly rounds: List<Round>,
   pub readonly score: Score = Score {},  // This is the change since the board was made.
   meetings: Meetings,
+  pace: Pace,
   turns: List<Int>,  // These are each member's turns at tables for three.
 }
 
 pub fn Board.new(rounds: [Round], members: Size) -> Board {
-  Board { rounds, meetings: Meetings(members, rounds), turns: turns_at_threes(rounds, members) }
+  Board {
+    rounds,
+    meetings: Meetings(members, rounds),
+    pace: Pace(rounds, members),
+    turns: turns_at_threes(rounds, members),
+  }
 }
+
+// Returns how far the seating is from being as fair as the one that the board was made with, or 0
+// if it's as fair.
+pub fn Board.debt(self) -> Int { @pace.arrears }
 
 // True if the player in this seat meets one of the table's others in another round too.
 pub fn Board.causes_repeat(self, round: Size, seat: Seat) -> Bool {
@@ -102,5 +113,9 @@ fn Board.count_newcomer(edit self, round: Size, seat: Seat, from: Seat) {
     if other == leaver { continue }
     @meetings.remove(leaver, other)
     @meetings.add(newcomer, other)
+    @pace.count_meeting(round, leaver, other, change: -1)
+    @pace.count_meeting(round, newcomer, other, change: 1)
   }
+
+  @pace.seat(round, newcomer, seat.table)
 }

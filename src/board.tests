@@ -18,6 +18,15 @@ fn slow_score(rounds: [Round], members: Size) -> Score {
   score
 }
 
+fn slow_debt(rounds: [Round], start: [Round]) -> Int {
+  var debt = 0
+  for done in 1..=rounds.size {
+    debt += max(repeats.count(rounds[..done]) - repeats.count(start[..done]), 0)
+  }
+
+  debt
+}
+
 test "the running score agrees with a fresh count" (
   members: Members,
   rounds: Rounds,
@@ -34,6 +43,16 @@ test "the running score agrees with a fresh count" (
   fresh = slow_score(board.rounds, members)
   expect slow_score(start, members).plus(board.score) == fresh
   expect repeats.count(board.rounds) == fresh.repeats
+  expect board.debt() == slow_debt(board.rounds, start)
+}
+
+test "two who are both absent from a round don't meet in it" {
+  first = Round { tables: [[0, 1, 2], [3, 4, 5]] }
+  start = [Round { tables: [[0, 1, 2]] }, first, Round { tables: [[0, 1, 3], [2, 4, 5]] }]
+  var board = Board(start, 6)
+  board.exchange(1, Seat { table: 0, place: each(0..3) }, Seat { table: 1, place: each(0..3) })
+  board.exchange(2, Seat { table: 0, place: each(0..3) }, Seat { table: 1, place: each(0..3) })
+  expect board.debt() == slow_debt(board.rounds, start)
 }
 
 test "only those who meet again cause a repeat" {

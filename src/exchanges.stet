@@ -1,7 +1,8 @@
 // Improves a seating by moving the players who cause repeats, or who have more than their share of
 // turns at tables for three. Each pass offers every such player their best exchange with someone at
 // another table. A harmful one is sometimes made too, less often in later passes, so that the
-// search doesn't stop at its first dead end (simulated annealing).
+// search doesn't stop at its first dead end (simulated annealing). In the same way, it may run up a
+// debt against the start (`Board.debt`), but only keeps a seating that has none.
 import random { Rng }
 import ./board { Board, Score }
 import ./seating { Round, Seat }
@@ -14,6 +15,7 @@ const most_passes = 4_000
 // These did well in trials on leagues of 7 to 99 players. No one weight for turns suited them all,
 // since a heavy one can hide the seatings with the fewest repeats. So there's a search for each.
 const repeat_weight = 4
+const debt_weight = 4
 const turn_weights = [1, 2, 4]
 const first_temperature = 3.0
 const last_temperature = 0.3
@@ -42,7 +44,9 @@ pub fn improve(start: [Round], kept: Size, members: Size, seed: u32) -> List<Rou
       var is_settled = true
       for round in kept..start.size {
         if search.offer_exchanges(edit board, round) { is_settled = false }
-        if is_better(board.score, best_score) { (best, best_score) = (board.rounds, board.score) }
+        if board.debt() == 0 and is_better(board.score, best_score) {
+          (best, best_score) = (board.rounds, board.score)
+        }
       }
 
       if is_settled { break }
@@ -79,7 +83,13 @@ fn Search.offer_exchanges(edit self, edit board: Board, round: Size) -> Bool {
     if not is_unfair and not board.causes_repeat(round, seat) { continue }
     (partner, harm) = @best_partner(board, round, seat, seats) else continue
     found_reason = true
-    if @accepts(harm) { board.exchange(round, seat, partner) }
+    if not @accepts(harm) { continue }
+
+    // The debt is too slow to work out for every partner, so the exchange is made and may be
+    // undone.
+    debt = board.debt()
+    board.exchange(round, seat, partner)
+    if not @accepts(debt_weight * (board.debt() - debt)) { board.exchange(round, seat, partner) }
   }
 
   found_reason

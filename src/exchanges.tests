@@ -30,7 +30,10 @@ test "a seating with nothing to mend is left alone" {
 fn expect_no_worse(members: Members, rounds: Rounds, kept: Size, seed: u32) {
   start = old_seating(members, rounds, seed)
   improved = improve(start, kept, members, seed)
-  expect repeats.count(improved) <= repeats.count(start)
+  for done in 1..=rounds {
+    expect repeats.count(improved[..done]) <= repeats.count(start[..done])
+  }
+
   expect turns_at_threes(improved, members).sum(turns => turns * turns)
     <= turns_at_threes(start, members).sum(turns => turns * turns)
 }

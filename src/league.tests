@@ -8,6 +8,11 @@ test "a new league improves on the old module's seating" {
   expect repeats.count(league.old_rounds) == 19 and repeats.count(league.rounds) == 0
 }
 
+test "larger leagues that can avoid repeats do so" {
+  (members, rounds) = each((20, 5), (28, 6))
+  expect repeats.count(league_of(members, rounds).rounds) == 0
+}
+
 test "sixteen players have no more repeats by round 3 than the old module's four" {
   league = league_of(16, 8)
   expect repeats.count(league.old_rounds[..3]) == 4

@@ -439,3 +439,10 @@ test "a departure brings an older league's repeats into line" with scenarios {
     expect output_of("compare league.json") == nine_over_eight_rounds
   })
 }
+
+test "sixteen players still have no repeats in five rounds" with scenarios {
+  with_players(() => {
+    expect plan_for(members: 16, rounds: 5)
+      == "Seated 16 players for 5 rounds.\nRepeated pairings: 0 (the old module had 19).\n"
+  })
+}

@@ -1,0 +1,40 @@
+// How far a seating that's being improved is behind the one that it started from, round by round.
+import ./seating { Player, Round }
+
+pub type Pace {
+  tables: List<List<Size?>>,  // These are each member's table in each round.
+
+  // After each round, this many more pairs have met than at the start. Exchanges don't change the
+  // number of pairings, so that's also how many fewer repeats there have been.
+  leads: List<Int>,
+
+  // This adds up the repeats too many so far, after each round, so it's 0 just if there are none.
+  pub readonly arrears: Int = 0,
+}
+
+pub fn Pace.new(rounds: [Round], members: Size) -> Pace {
+  var tables = List.filled(members, List<Size?>.filled(rounds.size, none))
+  for index, round in rounds {
+    for table, seats in round.tables {
+      for player in seats { tables[player][index] = table }
+    }
+  }
+
+  Pace { tables, leads: List.filled(rounds.size, 0) }
+}
+
+pub fn Pace.seat(edit self, round: Size, player: Player, table: Size) {
+  @tables[player][round] = table
+}
+
+// Counts that these two now meet in this round, if `change` is 1, or no longer do, if it's -1. That
+// decides whether they've met from this round until the first other one in which they meet.
+pub fn Pace.count_meeting(edit self, round: Size, a: Player, b: Player, change: Int) {
+  for index, table in @tables[a] {
+    if index != round and table is not none and table == @tables[b][index] { return }
+    if index < round { continue }
+    lead = @leads[index]
+    @arrears += min(lead, 0) - min(lead + change, 0)
+    @leads[index] = lead + change
+  }
+}
