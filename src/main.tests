@@ -446,3 +446,38 @@ test "sixteen players still have no repeats in five rounds" with scenarios {
       == "Seated 16 players for 5 rounds.\nRepeated pairings: 0 (the old module had 19).\n"
   })
 }
+
+test "none of eleven players sits at the table for three all evening" with scenarios {
+  with_players(() => {
+    expect plan_for(members: 11, rounds: 3)
+      == "Seated 11 players for 3 rounds.\nRepeated pairings: 5 (the old module had 5).\n"
+    expect output_of("compare league.json") == """
+      Repeated pairings               Old module  Accepted
+      Round 1, 11 players                      0         0
+      Round 2, 11 players                      2         2
+      Round 3, 11 players                      3         3
+      Total                                    5         5
+
+      Turns each at tables for three      0 to 2    0 to 2
+
+      """
+  })
+}
+
+test "nor does one of them after a twelfth has left" with scenarios {
+  // Crossing L off these cards would save a repeat, but give B all three turns.
+  rounds = `[{"tables":[[4,2,9,5],[0,10,8,6],[7,1,3,11]]},`
+    + `{"tables":[[3,5,0,10],[8,2,7,4],[9,1,6,11]]},{"tables":[[2,6,3,4],[7,9,10,0],[1,5,8,11]]}]`
+  members = "A B C D E F G H I J K L".words().map(name => "\{\"name\":\"{name}\"}").join(",")
+  with_players(() => {
+    write_file(
+      "league.json",
+      """
+        \{"members":[{members}],"draw":\{"seed":1,"shuffles":1000},"played":0,
+        "rounds":{rounds},"old_rounds":{rounds}}
+        """,
+    )
+    _ = output_of("leave league.json L --after 0")
+    expect output_of("compare league.json").ends_with("0 to 2    0 to 2\n")
+  })
+}
