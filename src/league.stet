@@ -6,7 +6,7 @@ import ./exchanges
 import ./old_plan { Draw, has_module_order, has_module_sizes }
 import ./repeats
 import ./roster { Name }
-import ./seating { Player, Round, count_unevenness, unevenness }
+import ./seating { Player, Round, count_unevenness, turns_of, unevenness }
 
 // People count rounds from 1, so round n is at index n - 1. This has a Size's upper limit, but
 // isn't declared as one, since the help would then say "at least 0".
@@ -77,9 +77,20 @@ pub proof fn has_no_more_repeats(league: League) {
   tables_are_proper(league.old_rounds, league.members)
 }
 
-// True if the members are no worse off than with the old module, at any stage of the season.
+// True if repeats come no sooner than with the old module, and nobody bears more of the turns.
 spec fn is_fair(rounds: [Round], old_rounds: [Round], members: [Member]) -> Bool {
   repeats.is_never_behind(rounds, old_rounds, members.size)
+    and keeps_turns_down(rounds, old_rounds, members)
+}
+
+// True if nobody who stays has more turns at tables for three than the old seating gives to
+// someone who stays.
+spec fn keeps_turns_down(rounds: [Round], old_rounds: [Round], members: [Member]) -> Bool {
+  every player in 0..members.size {
+    members[player].last_round is not none or any other in 0..members.size {
+      members[other].last_round is none and turns_of(rounds, player) <= turns_of(old_rounds, other)
+    }
+  }
 }
 
 fn checks_as_fair(rounds: [Round], old_rounds: [Round], members: [Member]) -> Bool {

@@ -237,8 +237,8 @@ fn repeats_among(names: [Text], tables: [NamedTable]) -> Int {
   }))
 }
 
-fn squared_turns_among(names: [Text], tables: [NamedTable]) -> Int {
-  names.sum(name => tables.count(seats => seats.size == 3 and seats.has(name)).pow(2))
+fn turns_among(names: [Text], tables: [NamedTable]) -> List<Int> {
+  names.map(name => Int(tables.count(seats => seats.size == 3 and seats.has(name))))
 }
 
 // Checks the saved league's cards against who should play each round, and returns them.
@@ -261,7 +261,12 @@ fn checked_cards(names: [Text], playing: [List<Text>]) -> List<Text> {
 
   (now, was) = (repeats_among(names, accepted), repeats_among(names, shuffled))
   expect now <= was
-  expect squared_turns_among(names, accepted) <= squared_turns_among(names, shuffled)
+  expect turns_among(names, accepted).sum(turns => turns * turns)
+    <= turns_among(names, shuffled).sum(turns => turns * turns)
+
+  staying = playing[playing.size - 1]
+  most = turns_among(staying, shuffled).max() else panic("nobody stays")
+  expect turns_among(staying, accepted).all(turns => turns <= most)
   expect output_of("compare league.json")
     .lines()
     .any(line => line.words().list() == ["Total", "{was}", "{now}"])

@@ -36,7 +36,7 @@ pub proof fn seat_count_is_right(round: Round, player: Player) {
   claim if round.seat_count(player) == 1 { round.has_one_seat_for(player) }
 }
 
-spec fn turns_of(rounds: [Round], player: Int) -> Int {
+pub spec fn turns_of(rounds: [Round], player: Int) -> Int {
   rounds.sum(round => round.tables.sum(seats => if seats.size == 3 {
     seats.count(seated => seated == player)
   } else {
