@@ -1,8 +1,8 @@
 // Sets the old module's seating beside the accepted one.
 import unicode
-import ./league { League, Member }
+import ./league { League, Member, turns_of_staying }
 import ./repeats
-import ./seating { Round, turns_at_threes }
+import ./seating { Round }
 
 pub fn report(league: League) -> Text {
   (shuffled, accepted) = (league.old_rounds, league.rounds)
@@ -24,13 +24,8 @@ pub fn report(league: League) -> Text {
   unicode.format_table(rows, [:left, :right, :right])
 }
 
-// Those who leave early are left out, since they have fewer rounds in which to take a turn.
 fn turn_range(rounds: [Round], members: [Member]) -> Text {
-  var staying = List<Int>()
-  for player, turns in turns_at_threes(rounds, members.size) {
-    if members[player].last_round is none { staying.push(turns) }
-  }
-
+  staying = turns_of_staying(rounds, members)
   (some(fewest), some(most)) = (staying.min(), staying.max()) else return "-"
   if fewest == most { "{most}" } else { "{fewest} to {most}" }
 }

@@ -6,7 +6,7 @@ import ./exchanges
 import ./old_plan { Draw, has_module_order, has_module_sizes }
 import ./repeats
 import ./roster { Name }
-import ./seating { Player, Round, count_unevenness, turns_of, unevenness }
+import ./seating { Player, Round, count_unevenness, turns_at_threes, turns_of, unevenness }
 
 // People count rounds from 1, so round n is at index n - 1. This has a Size's upper limit, but
 // isn't declared as one, since the help would then say "at least 0".
@@ -100,7 +100,30 @@ fn checks_as_fair(rounds: [Round], old_rounds: [Round], members: [Member]) -> Bo
 
   proof tables_are_proper(rounds, members)
   proof tables_are_proper(old_rounds, members)
+  most = turns_of_staying(old_rounds, members).max()
   repeats.keeps_pace(rounds, old_rounds)
+    and turns_of_staying(rounds, members).all(turns => most is some(limit) and turns <= limit)
+}
+
+// Returns the turns at tables for three of those who stay to the end. The others are left out,
+// since they have fewer rounds in which to take a turn.
+pub fn turns_of_staying(rounds: [Round], members: [Member]) -> List<Int> {
+  claim every player, member in members {
+    if member.last_round is none { result.has(turns_of(rounds, player)) }
+  }
+
+  claim every turns in result {
+    any player, member in members {
+      member.last_round is none and turns == turns_of(rounds, player)
+    }
+  }
+
+  var staying = List<Int>()
+  for player, turns in turns_at_threes(rounds, members.size) {
+    if members[player].last_round is none { staying.push(turns) }
+  }
+
+  staying
 }
 
 fn names_of(members: [Member]) -> List<Name> { members.map(member => member.name) }

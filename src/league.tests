@@ -80,7 +80,9 @@ test "crossing the leavers off the cards never beats a replan" (
         repeats.count(by_hand[..done]) <= repeats.count(league.old_rounds[..done])
       }
 
-      if has_the_sizes and is_as_even and is_never_behind {
+      most = turns_of_staying(league.old_rounds, league.members).max() else panic("nobody stays")
+      keeps_turns_down = turns_of_staying(by_hand, league.members).all(turns => turns <= most)
+      if has_the_sizes and is_as_even and is_never_behind and keeps_turns_down {
         expect repeats.count(league.rounds) <= repeats.count(by_hand)
       }
     }
