@@ -28,21 +28,33 @@ pub type Board {
   pub readonly score: Score = Score {},  // This is the change since the board was made.
   meetings: Meetings,
   pace: Pace,
-  turns: List<Int>,  // These are each member's turns at tables for three.
+  turns: List<Int>,       // These are each member's turns at tables for three.
+  stays: List<Bool>,      // This says which members stay to the end.
+  most_turns: Int,        // This is the most that any of those had when the board was made.
+  excess_turns: Int = 0,  // This adds up the turns that they now have beyond that.
 }
 
-pub fn Board.new(rounds: [Round], members: Size) -> Board {
+pub fn Board.new(rounds: [Round], stays: [Bool]) -> Board {
+  members = stays.size
+  turns = turns_at_threes(rounds, members)
+  var most_turns = 0
+  for player, taken in turns {
+    if stays[player] { most_turns = max(most_turns, taken) }
+  }
+
   Board {
     rounds,
     meetings: Meetings(members, rounds),
     pace: Pace(rounds, members),
-    turns: turns_at_threes(rounds, members),
+    turns,
+    stays,
+    most_turns,
   }
 }
 
 // Returns how far the seating is from being as fair as the one that the board was made with, or 0
 // if it's as fair.
-pub fn Board.debt(self) -> Int { @pace.arrears }
+pub fn Board.debt(self) -> Int { @pace.arrears + @excess_turns }
 
 // True if the player in this seat meets one of the table's others in another round too.
 pub fn Board.causes_repeat(self, round: Size, seat: Seat) -> Bool {
@@ -108,7 +120,7 @@ pub fn Board.exchange(edit self, round: Size, a: Seat, b: Seat) {
 
 fn Board.count_newcomer(edit self, round: Size, seat: Seat, from: Seat) {
   (leaver, newcomer) = (@rounds[round].player_at(seat), @rounds[round].player_at(from))
-  @turns[newcomer] += turns_gained(@rounds[round], from, seat)
+  @add_turns(newcomer, turns_gained(@rounds[round], from, seat))
   for other in @rounds[round].tables[seat.table] {
     if other == leaver { continue }
     @meetings.remove(leaver, other)
@@ -118,4 +130,13 @@ fn Board.count_newcomer(edit self, round: Size, seat: Seat, from: Seat) {
   }
 
   @pace.seat(round, newcomer, seat.table)
+}
+
+fn Board.add_turns(edit self, player: Player, gained: Int) {
+  (was, now) = (@turns[player], @turns[player] + gained)
+  if @stays[player] {
+    @excess_turns += max(now, @most_turns) - max(was, @most_turns)
+  }
+
+  @turns[player] = now
 }

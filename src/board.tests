@@ -1,5 +1,5 @@
 import ./repeats
-import ./samples { Members, Rounds, old_seating }
+import ./samples { Members, Rounds, all_stay, old_seating }
 
 // Works out the score from the seats alone.
 fn slow_score(rounds: [Round], members: Size) -> Score {
@@ -18,8 +18,11 @@ fn slow_score(rounds: [Round], members: Size) -> Score {
   score
 }
 
-fn slow_debt(rounds: [Round], start: [Round]) -> Int {
-  var debt = 0
+fn slow_debt(rounds: [Round], start: [Round], stays: [Bool]) -> Int {
+  (now, was) = (turns_at_threes(rounds, stays.size), turns_at_threes(start, stays.size))
+  staying = List.filled_by(stays.size, player => player).filter(player => stays[player])
+  most = staying.map(player => was[player]).max() else 0
+  var debt = staying.sum(player => max(now[player] - most, 0))
   for done in 1..=rounds.size {
     debt += max(repeats.count(rounds[..done]) - repeats.count(start[..done]), 0)
   }
@@ -31,10 +34,11 @@ test "the running score agrees with a fresh count" (
   members: Members,
   rounds: Rounds,
   picks: List<(u8, u8, u8)>,
+  stays: [Bool; 19],
 ) {
   start = old_seating(members, rounds)
   seats = start[0].seats()
-  var board = Board(start, members)
+  var board = Board(start, stays[..members])
   for (round, first, second) in picks {
     (a, b) = (seats[Int(first) % members], seats[Int(second) % members])
     if a.table != b.table { board.exchange(Int(round) % rounds, a, b) }
@@ -43,19 +47,20 @@ test "the running score agrees with a fresh count" (
   fresh = slow_score(board.rounds, members)
   expect slow_score(start, members).plus(board.score) == fresh
   expect repeats.count(board.rounds) == fresh.repeats
-  expect board.debt() == slow_debt(board.rounds, start)
+  expect board.debt() == slow_debt(board.rounds, start, stays[..members])
 }
 
 test "two who are both absent from a round don't meet in it" {
   first = Round { tables: [[0, 1, 2], [3, 4, 5]] }
   start = [Round { tables: [[0, 1, 2]] }, first, Round { tables: [[0, 1, 3], [2, 4, 5]] }]
-  var board = Board(start, 6)
+  var board = Board(start, all_stay(6))
   board.exchange(1, Seat { table: 0, place: each(0..3) }, Seat { table: 1, place: each(0..3) })
   board.exchange(2, Seat { table: 0, place: each(0..3) }, Seat { table: 1, place: each(0..3) })
-  expect board.debt() == slow_debt(board.rounds, start)
+  expect board.debt() == slow_debt(board.rounds, start, all_stay(6))
 }
 
 test "only those who meet again cause a repeat" {
-  board = Board([Round { tables: [[0, 1, 2], [3, 4, 5]] }, Round { tables: [[0, 3, 1]] }], 6)
+  board =
+    Board([Round { tables: [[0, 1, 2], [3, 4, 5]] }, Round { tables: [[0, 3, 1]] }], all_stay(6))
   expect board.rounds[1].seats().map(seat => board.causes_repeat(1, seat)) == [true, false, true]
 }

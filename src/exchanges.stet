@@ -29,11 +29,12 @@ pub spec fn only_reseats(now: [Round], was: [Round], kept: Int) -> Bool {
   }
 }
 
-// Returns the best seating that it finds. The first `kept` rounds count, but don't change.
-pub fn improve(start: [Round], kept: Size, members: Size, seed: u32) -> List<Round> {
+// Returns the best seating that it finds. The first `kept` rounds count, but don't change. `stays`
+// says of each member whether they stay to the end.
+pub fn improve(start: [Round], kept: Size, stays: [Bool], seed: u32) -> List<Round> {
   claim only_reseats(result, start, kept)
 
-  var board = Board(start, members)
+  var board = Board(start, stays)
   var best = board.rounds, best_score = board.score
   passes = pass_count(start[kept..])
   for turn_weight in turn_weights {

@@ -1,41 +1,44 @@
 import ./meetings { Meetings }
 import ./repeats
-import ./samples { Members, Rounds, old_seating }
+import ./samples { Members, Rounds, all_stay, old_seating }
 import ./seating { turns_at_threes }
 
 test "it finds seatings in which everyone meets exactly once" {
   (members, rounds) = each((9, 4), (16, 5))
   seed = u32(each(0..5))
-  expect repeats.count(improve(old_seating(members, rounds, seed), 0, members, seed)) == 0
+  expect repeats.count(improve(old_seating(members, rounds, seed), 0, all_stay(members), seed)) == 0
 }
 
 test "it removes the repeats that shuffling leaves in a league of forty" {
   start = old_seating(40, 8)
   expect repeats.count(start) > 20
-  expect repeats.count(improve(start, 0, 40, 1)) == 0
+  expect repeats.count(improve(start, 0, all_stay(40), 1)) == 0
 }
 
 test "another seed leads from the same start to another seating" {
   start = old_seating(40, 8)
-  expect improve(start, 0, 40, each(0, 2, 4_294_967_295)) != improve(start, 0, 40, 1)
+  expect improve(start, 0, all_stay(40), each(0, 2, 4_294_967_295))
+    != improve(start, 0, all_stay(40), 1)
 }
 
 test "a seating with nothing to mend is left alone" {
   start = old_seating(40, 2)
-  expect improve(start, 0, 40, 1) == start
+  expect improve(start, 0, all_stay(40), 1) == start
 }
 
 // A league would fall back on the old seating if the search made anything worse, and so lose all
 // that the search had gained.
 fn expect_no_worse(members: Members, rounds: Rounds, kept: Size, seed: u32) {
   start = old_seating(members, rounds, seed)
-  improved = improve(start, kept, members, seed)
+  improved = improve(start, kept, all_stay(members), seed)
   for done in 1..=rounds {
     expect repeats.count(improved[..done]) <= repeats.count(start[..done])
   }
 
   expect turns_at_threes(improved, members).sum(turns => turns * turns)
     <= turns_at_threes(start, members).sum(turns => turns * turns)
+  most = turns_at_threes(start, members).max() else panic("a league has members")
+  expect turns_at_threes(improved, members).all(turns => turns <= most)
 }
 
 test "nothing gets worse" (members: Members, rounds: Rounds, kept: u8, seed: u32) {
@@ -44,6 +47,10 @@ test "nothing gets worse" (members: Members, rounds: Rounds, kept: u8, seed: u32
 
 test "turns don't get less even, though that would save repeats" {
   expect_no_worse(members: 13, rounds: 4, kept: 0, seed: 2)
+}
+
+test "nobody gets more turns than the most at the start, though that would save a repeat" {
+  expect_no_worse(members: 11, rounds: 3, kept: 0, seed: u32(each(0..5)))
 }
 
 test "no gain makes up for being worse than the start in another way" {
@@ -61,18 +68,18 @@ test "turns at tables for three are shared out, even if there are no repeats to 
   start = old_seating(41, 2)
   expect repeats.count(start) == 0 and turns_at_threes(start, 41).max() == 2
 
-  improved = improve(start, 0, 41, 1)
+  improved = improve(start, 0, all_stay(41), 1)
   expect repeats.count(improved) == 0 and turns_at_threes(improved, 41).max() == 1
 }
 
 test "turns in a kept round count too" {
   // Seven rounds have 42 seats at tables for three, which is one for each player.
-  improved = improve(old_seating(42, 7), 1, 42, 1)
+  improved = improve(old_seating(42, 7), 1, all_stay(42), 1)
   expect turns_at_threes(improved, 42) == List.filled(42, 1)
 }
 
 test "a slightly more even share isn't worth a repeat" {
-  improved = improve(old_seating(13, 4), 0, 13, 1)
+  improved = improve(old_seating(13, 4), 0, all_stay(13), 1)
   expect repeats.count(improved) == 0
   expect not turns_at_threes(improved, 13).all(turns => 2 <= turns <= 3)
 }
@@ -81,7 +88,8 @@ test "if everyone has to meet again, the meetings are spread evenly" {
   // Once all have met, each seating has as many repeats as any other.
   (members, rounds, meetings_each) = each((8, 7, 3), (9, 8, 2))
   seed = u32(each(0..3))
-  meetings = Meetings(members, improve(old_seating(members, rounds, seed), 0, members, seed))
+  meetings =
+    Meetings(members, improve(old_seating(members, rounds, seed), 0, all_stay(members), seed))
   for a in 0..members {
     for b in 0..a { expect meetings.between(a, b) == meetings_each }
   }

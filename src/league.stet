@@ -441,10 +441,14 @@ fn plan_after(kept: [Round], members: [Member], round_count: Size, draw: Draw) -
 
   claim before old_plan.complete(_, _, _, used) { used == draw }
   claim before exchanges.improve(_, _, _, seed) { seed == draw.seed }
+  claim before exchanges.improve(_, _, stays, _) {
+    stays == members.map(member => member.last_round is none)
+  }
 
   attendance = List.filled_by(round_count, index => present(members, index))
   shuffled = old_plan.complete(kept, attendance, members.size, draw)
-  proposed = exchanges.improve(shuffled, kept.size, members.size, draw.seed)
+  stays = members.map(member => member.last_round is none)
+  proposed = exchanges.improve(shuffled, kept.size, stays, draw.seed)
   prove every index in kept.size..round_count {
     proposed[index].seats_exactly(attendance[index])
   } by {

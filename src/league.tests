@@ -43,6 +43,13 @@ test "a departure adds no repeat if the leaver can just be crossed off" {
   expect repeats.count(league.rounds) == 0
 }
 
+test "a replan keeps its gain where the limit on turns gets in the way" {
+  (members, seed, leaver, after) = each((23, u32(2), "P8", 3), (18, u32(1), "P0", 4))
+  var league = league_of(members, 6, seed)
+  league.apply(:departure([leaver], after))
+  expect repeats.count(league.rounds) < repeats.count(league.old_rounds)
+}
+
 // In leagues of these sizes, a search from fresh shuffles often misses the best seating.
 type Crowd = Int where 20 <= it <= 28
 

@@ -14,6 +14,8 @@ pub fn old_seating(members: Size, rounds: Size, seed: u32 = 1) -> List<Round> {
   old_plan.complete([], List.filled(rounds, everyone), members, Draw { seed, shuffles: 1000 })
 }
 
+pub fn all_stay(members: Size) -> List<Bool> { List.filled(members, true) }
+
 // Returns a new league whose members are P0, P1 and so on.
 pub fn league_of(members: Size, rounds: Size, seed: u32 = 1) -> League {
   names = List<Name>.filled_by(members, player => "P{player}")
