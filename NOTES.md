@@ -1,11 +1,7 @@
 # Notes
 
 ## Open questions
-- **What is "the old one" after a departure?** Here it's the old module's seating for the same players, following the same kept rounds of the accepted seating. It can't be the plan from before the departure, since fewer players may have to meet more often. Nor is it the season that the old module would have run alone, which can have fewer repeats: if the second and third of those 16 leave after round 4, it has 55, while `compare` shows 61 for both. Played rounds can't change, so that could be shown in a third column, but not always beaten.
-- **What should happen with five players?** They can't all sit at tables of three or four, and nor can fewer than three. A plan or a departure that leaves a round with such a number is refused, and nothing is saved. The alternative is for someone to sit out, which breaks the rule on seats.
-- **Should `leave --after 3` record rounds 1 to 3 as played?** Here it doesn't, so that a departure can be given ahead of time. But if the organizer forgets `played`, a later `leave --after 1` reseats rounds 2 and 3 though they've been played.
-- **Should a departure be reversible?** Here it can be moved earlier, but not later or withdrawn, and nobody can join. So the wrong name, or too low an `--after`, can only be undone from a copy of the file.
-- **Should an edit by hand be noticed if it keeps the rules on seats, repeats, turns and names?** Here it isn't, even if it reseats a played round or changes the table sizes in both seatings. A checksum would notice it, but would also rule out mending a name by hand.
+None.
 
 ## Rules that must always hold
 1. Each player present has exactly one seat per round, and nobody else has one.
@@ -16,16 +12,21 @@
 6. In a plan or a replan, nobody who stays to the end has more turns at tables for three than the most that the old module gives to anyone who stays.
 7. No two members have the same name.
 8. A command that's refused or interrupted never leaves the league half changed.
+9. A league that an earlier version saved still opens, with the same cards, even if it breaks rule 4 or 6. Its total of repeats is still no more than the old module's.
 
 ## Other rules
 - The old module sets as many tables for four as it can, and numbers them first.
+- A round with five players, or fewer than three, can't be seated. A plan or a departure that would leave one is refused, and nothing is saved.
+- After a departure, "the old module's seating" is its seating for the same players, following the same kept rounds of the accepted seating. It isn't the season that the old module would have run alone.
 - Within the rules above, the search accepts one more repeat only if that evens out the turns by more than four steps, where a step is moving one turn to a player who has two fewer. So players' turns can differ by more than one.
 - Among equally good seatings, the search prefers several pairs meeting twice to one pair meeting often.
 - Recording a round as played also records all those before it, and can't be undone.
-- A replan is never beaten by crossing the leavers off the cards. If that gives the old module's table sizes, fewer repeats and turns that are as even, it's taken instead, with the tables for four numbered first.
+- `leave` records no round as played, so a departure can be given ahead of time. Until `played` locks them, another departure can reseat the rounds before it.
+- A departure can be moved earlier, but not later or withdrawn, and nobody can join.
+- The cards with the leavers crossed off are taken in place of a replan if they keep rules 2, 4 and 6, and have fewer repeats in total than the replan and turns that are as even. Their tables for four are then numbered first.
 - Two names are the same if they differ only in case, spacing, invisible characters or Unicode form, such as a ligature. Weiß and Weiss are different. A name that's listed twice, or has a control character, is refused, and a line that looks blank is skipped.
 - A league file is still read if two of its names differ only in invisible characters, ligatures and the like. `leave` then takes the one that's spelled as it was typed, or else the first.
-- A league file is refused if it breaks a rule on seats, repeats, turns or names, as it may after an edit by hand.
+- A league file is refused if it breaks a rule on seats, total repeats, even turns or names, as it may after an edit by hand. An edit that keeps those needn't be noticed, even if it reseats a played round. Nor is one that only breaks rule 4 or 6, since it can't be told from an earlier version's file.
 - `plan` never replaces an existing file.
 - In `compare`, both columns have the same rounds up to the departure that was entered last, and the turns leave out members who depart.
 - The exit code is 1 for a refusal or a file that can't be used, and 2 for a wrong command line. It's 101 if the output can't be written, or 141 if its pipe is closed, and any change has been saved by then. It's 102 if memory runs out.

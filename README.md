@@ -4,6 +4,10 @@
 
 A *repeated pairing* is each time that two players share a table after their first, so a third meeting makes two repeats.
 
+A plan or a replan is never behind the old module. After each round, it has had no more repeats so far, though a single round may have more if earlier ones saved as many. And nobody who stays to the end has more turns at tables for three than the most that the old module gives to anyone who stays.
+
+A league that was saved before those two rules still opens, even if its seating breaks them. Its cards and its comparison stay as they are until a departure replans it.
+
 ## Running it
 Build it with `stet release -o out/skat`, which needs a C compiler. Keep the folder out/ together.
 
@@ -18,10 +22,10 @@ The last command prints:
     Repeated pairings               Old module  Accepted
     Round 1, 16 players, played              0         0
     Round 2, 16 players, played              0         0
-    Round 3, 15 players                      3         0
+    Round 3, 15 players                      2         0
     Round 4, 15 players                      4         0
-    Round 5, 15 players                     10         0
-    Total                                   17         0
+    Round 5, 15 players                      9         0
+    Total                                   15         0
 
     Turns each at tables for three      0 to 2    0 to 1
 
@@ -37,6 +41,7 @@ These hold for every league that the command makes, and are also checked wheneve
 - No two members have names that differ only in case, spacing or how an accent is encoded.
 
 These hold for what each command does:
+- After no round of a plan or a replan are there more repeats so far than in the old module's seating. Nobody who stays has more turns at tables for three than the most that it gives to anyone who stays. Both are checked on every call, for the search's answer and for crossed-off cards, and a seating that fails isn't taken. The check is proved to agree with counting pair by pair, and member by member. Reading a file doesn't check them.
 - Each round that's planned or replanned has the table sizes that the C answered for its players, and the old seating is the C's own shuffle of them. Reading a file doesn't ask the C again, so an edit that changes the sizes in both seatings isn't noticed.
 - A new league's members are just the names in the players' file, with nobody left out. No two of them differ only in invisible characters or ligatures either.
 - A league is planned with the `--rounds`, `--seed` and `--shuffles` that were given, and replanned with the same ones.
@@ -51,7 +56,8 @@ The proofs begin at the parsed command line and the players' file or the league 
 - That the files which are used are the ones that were named.
 - Splitting the players' file into lines, and which spellings count as blank or as one name (`roster.key` and `roster.reading`), which the proofs take as definitions.
 - That a valid command is accepted, and the reason that's given for a refusal.
-- How well the search does, including that it spreads repeats over several pairs, that a replan is no worse than crossing the leavers off the cards, and that another seed gives another seating. It needn't find the fewest repeats possible, or the most even turns.
+- That a league which an earlier version saved still opens, with the same cards and comparison.
+- How well the search does. Leagues of 6 to 32 players over 3, 4, 6, 8, 10 and 12 rounds have to have at most 6,450 repeats in all, where the old module has 8,315. It's also tested that it spreads repeats over several pairs, that a replan is no worse than crossed-off cards that keep the rules, and that another seed gives another seating. It needn't find the fewest repeats possible, or the most even turns.
 - The cards' frames, the comparison and the other messages.
 - That a league reads back as it was saved, and that a crash, a failing disk or two commands at once never leave it half changed.
 
