@@ -212,6 +212,7 @@ spec fn Member.is_named(self, name: Str, members: [Member]) -> Bool {
 pub fn League.apply(edit self, change: Change) {
   claim if succeeds { has_made(change, old self, self) } else { self == old self }
   claim if succeeds and change is :departure(_, after) { is_replanned_by_module(self, after) }
+  claim if succeeds and change is :departure(_, _) { is_fair(@rounds, @old_rounds, @members) }
   claim before plan_after(_, _, _, draw) { draw == old @draw }
 
   match change {
@@ -269,6 +270,7 @@ fn League.depart(edit self, leavers: [Player], after: Size) {
   claim if succeeds { @rounds[..after] == (old @rounds)[..after] }
   claim if succeeds { @members == with_leavers(old @members, leavers, after) }
   claim if succeeds { is_replanned_by_module(self, after) }
+  claim if succeeds { is_fair(@rounds, @old_rounds, @members) }
 
   // Those who leave have no later seat, and nobody else gains or loses one.
   claim if succeeds {
