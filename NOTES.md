@@ -1,7 +1,7 @@
 # Notes
 
 ## Open questions
-None.
+- Rule 5 counts turns without regard to attendance, so it can favor a seating in which somebody catches up on rounds that they don't play. The ticket puts its rules first, so rule 5 wins where the two clash. Should it go by each member's share instead?
 
 ## Rules that must always hold
 1. Each player present has exactly one seat per round, and nobody else has one.
@@ -9,24 +9,30 @@ None.
 3. Rounds already played never change.
 4. After each round of a plan or a replan, the accepted seating's repeated pairings so far are no more than the old module's so far.
 5. Turns at tables for three are never less even than in the old module's seating, going by the sum of the squares of the members' turns.
-6. In a plan or a replan, nobody who stays to the end has more turns at tables for three than the most that the old module gives to anyone who stays.
+6. In a plan or a replan, nobody who stays to the end has more turns at tables for three than the most that the old module gives to anyone who stays. A member stays to the end if they have a seat in the last round.
 7. No two members have the same name.
 8. A command that's refused or interrupted never leaves the league half changed.
 9. A league that an earlier version saved still opens, with the same cards, even if it breaks rule 4 or 6. Its total of repeats is still no more than the old module's.
+10. A change of attendance (`leave`, `away`, `back` or `join`) gives or takes seats only for the members named, and only in the rounds named. Nobody moves in an earlier round. Each one is a replan, so rules 4 to 6 hold for it.
+11. `attendance` lists a round for a member exactly when they're on one of its cards.
 
 ## Other rules
 - The old module sets as many tables for four as it can, and numbers them first.
-- A round with five players, or fewer than three, can't be seated. A plan or a departure that would leave one is refused, and nothing is saved.
-- After a departure, "the old module's seating" is its seating for the same players, following the same kept rounds of the accepted seating. It isn't the season that the old module would have run alone.
-- Within the rules above, the search accepts one more repeat only if that evens out the turns by more than four steps, where a step is moving one turn to a player who has two fewer. So players' turns can differ by more than one.
+- A round with five players, or fewer than three, can't be seated. A plan or a change of attendance that would leave one is refused, and nothing is saved.
+- After a replan, "the old module's seating" is its seating for the same players, following the same kept rounds of the accepted seating. It isn't the season that the old module would have run alone.
+- Within the rules above, nobody is made to catch up on turns for rounds that they don't play: each member's turns are measured against their even share of the rounds that they do.
+- The search accepts one more repeat only if that evens out the turns by more than four steps, where a step is moving one turn to a player who has two fewer, allowing for their shares. So players' turns can differ by more than one.
 - Among equally good seatings, the search prefers several pairs meeting twice to one pair meeting often.
 - Recording a round as played also records all those before it, and can't be undone.
-- `leave` records no round as played, so a departure can be given ahead of time. Until `played` locks them, another departure can reseat the rounds before it.
-- A departure can be moved earlier, but not later or withdrawn, and nobody can join.
-- The cards with the leavers crossed off are taken in place of a replan if they keep rules 2, 4 and 6, and have fewer repeats in total than the replan and turns that are as even. Their tables for four are then numbered first.
+- A change of attendance records no round as played, so it can be given ahead of time. Until `played` locks them, another change can reseat the rounds before it.
+- `leave` takes away all of a member's later seats, including a planned return. `back` withdraws a departure only for the rounds that it's given, and replans them, so it doesn't restore the earlier cards.
+- A change is refused as a whole if it would change nothing for one of those named, or if `--from` is played, a round is past the last, or `--to` is before `--from`. A round of 0 is a wrong command line.
+- Naming a member twice in `leave`, `away` or `back` is the same as naming them once.
+- `join` trims each name, as in the players' file. It refuses one that's blank, has a control character, is given twice or is any member's, even one who's left.
+- After `leave` or `away`, the cards with those members crossed off are taken in place of a replan if they keep rules 2, 4 and 6, and have fewer repeats in total than the replan and turns that are as even. That goes both by rule 5 and, to within less than a step, by the members' shares. Their tables for four are then numbered first.
 - Two names are the same if they differ only in case, spacing, invisible characters or Unicode form, such as a ligature. Weiß and Weiss are different. A name that's listed twice, or has a control character, is refused, and a line that looks blank is skipped.
-- A league file is still read if two of its names differ only in invisible characters, ligatures and the like. `leave` then takes the one that's spelled as it was typed, or else the first.
+- A league file is still read if two of its names differ only in invisible characters, ligatures and the like. `leave`, `away` and `back` then take the one that's spelled as it was typed, or else the first.
 - A league file is refused if it breaks a rule on seats, total repeats, even turns or names, as it may after an edit by hand. An edit that keeps those needn't be noticed, even if it reseats a played round. Nor is one that only breaks rule 4 or 6, since it can't be told from an earlier version's file.
 - `plan` never replaces an existing file.
-- In `compare`, both columns have the same rounds up to the departure that was entered last, and the turns leave out members who depart.
+- In `compare`, both columns have the same rounds before the change of attendance that was entered last, and the turns leave out members who have no seat in the last round.
 - The exit code is 1 for a refusal or a file that can't be used, and 2 for a wrong command line. It's 101 if the output can't be written, or 141 if its pipe is closed, and any change has been saved by then. It's 102 if memory runs out.
