@@ -7,13 +7,12 @@ import ./old_plan { Draw, has_module_order, has_module_sizes }
 import ./repeats
 import ./roster { Name }
 import ./seating { Player, Round, count_unevenness, turns_at_threes, turns_of, unevenness }
-
-// People count rounds from 1, so round n is at index n - 1. This has a Size's upper limit, but
-// isn't declared as one, since the help would then say "at least 0".
-pub type RoundNumber = Int where 1 <= it <= 1 << 56
+import ./span { RoundNumber }
 
 // `last_round` is none for a member who stays to the end, and 0 for one who never plays.
 pub data Member { name: Name, last_round: Size? = none }
+
+pub fn Member.plays_in(self, round: Int) -> Bool { round <= (@last_round else round) }
 
 pub type League {
   pub readonly members: List<Member>,

@@ -1,14 +1,16 @@
 // The skat command, which reads the arguments and prints the results.
 import cli
 import io
+import ./attendance
 import ./cards { Card }
 import ./comparison
-import ./league { Change, League, RoundNumber }
+import ./league { Change, League }
 import ./league_file
 import ./old_module { Shuffles }
 import ./old_plan { Draw }
 import ./repeats
 import ./roster
+import ./span { RoundNumber }
 
 // A league can only be replaced by `update`, which keeps its played rounds.
 claim never uses files except [files.read, io.save_new, league_file.update]
@@ -44,6 +46,11 @@ claim before print_cards(league, only) {
     and any cli.read<Command>(_, _, _, _, _) returned :cards(_, round) { round == only }
 }
 
+// So is the attendance.
+claim before print_attendance(league) {
+  any league_file.load(_) returned loaded { loaded == league }
+}
+
 // Seats a Skat league over several rounds, with few repeat opponents.
 type Command =
   | plan(league: cli.File, PlanOptions)           // seat every round, and save a new league file
@@ -51,7 +58,8 @@ type Command =
   | played(league: cli.File, round: RoundNumber)  // lock the rounds up to this one
   // replan the later rounds without these players
   | leave(league: cli.File, names: Names, LeaveOptions)
-  | compare(league: cli.File)  // compare the repeats with the old module's
+  | attendance(league: cli.File)  // list the rounds that each member plays
+  | compare(league: cli.File)     // compare the repeats with the old module's
 
 data PlanOptions {
   players: cli.File,          // a text file with a name on each line
@@ -116,6 +124,13 @@ fn print_card(card: Card) {
   Console.print("")
 }
 
+fn print_attendance(league: League) {
+  // It prints each member's line once, and nothing else.
+  claim io.printed() == attendance.report(league).flat_map(line => line.bytes + ['\n'])
+
+  for line in attendance.report(league) { Console.print(line) }
+}
+
 fn mark_played(path: Path, round: RoundNumber) {
   _ = league_file.update(path, :played(round))
   Console.print("The rounds up to round {round} are played, and won't change.")
@@ -136,6 +151,7 @@ fn run(command: Command) {
   }
 
   claim if succeeds and command is :cards(_, _) { print_cards returned _ }
+  claim if succeeds and command is :attendance(_) { print_attendance returned _ }
   claim if succeeds and command is :played(_, _) | :leave(_, _, _) { league_file.update returned _ }
 
   match command {
@@ -143,6 +159,7 @@ fn run(command: Command) {
     :cards(file, round) => print_cards(league_file.load(file.path()), round)
     :played(file, round) => mark_played(file.path(), round)
     :leave(file, names, options) => leave(file.path(), names, options.after)
+    :attendance(file) => print_attendance(league_file.load(file.path()))
     :compare(file) => Console.print(comparison.report(league_file.load(file.path())).trim_end())
   }
 }

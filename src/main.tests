@@ -209,6 +209,28 @@ test "a departure that's refused says why, and changes nothing" with scenarios {
   })
 }
 
+test "attendance lists each member's rounds, in the order of the players' file" with scenarios {
+  with_players(() => {
+    _ = output_of(plan_league)
+    for departure in ["Sepp --after 0", "Vroni --after 1", "Jörg --after 2"] {
+      _ = output_of("leave league.json {departure}")
+    }
+
+    expect output_of("attendance league.json") == """
+      Resi: 1-3
+      Sepp: none
+      Vroni: 1
+      Xaver: 1-3
+      Zenzi: 1-3
+      Jörg: 1-2
+      Wastl: 1-3
+      Liesl: 1-3
+      Korbinian: 1-3
+
+      """
+  })
+}
+
 type NamedTable = List<Text>
 
 // Reads a round's tables off its cards, as a player would.
