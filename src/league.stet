@@ -7,12 +7,21 @@ import ./old_plan { Draw, has_module_order, has_module_sizes }
 import ./repeats
 import ./roster { Name }
 import ./seating { Player, Round, count_unevenness, turns_at_threes, turns_of, unevenness }
-import ./span { RoundNumber }
+import ./span { RoundNumber, Span }
 
 // `last_round` is none for a member who stays to the end, and 0 for one who never plays.
 pub data Member { name: Name, last_round: Size? = none }
 
 pub fn Member.plays_in(self, round: Int) -> Bool { round <= (@last_round else round) }
+
+// Returns the last of the season's rounds that the member plays, or 0 if there's none.
+fn Member.last_seat(self, round_count: Size) -> Size {
+  for index in reverse 0..round_count {
+    if @plays_in(index + 1) { return index + 1 }
+  }
+
+  0
+}
 
 pub type League {
   pub readonly members: List<Member>,
@@ -86,8 +95,9 @@ spec fn is_fair(rounds: [Round], old_rounds: [Round], members: [Member]) -> Bool
 // someone who stays.
 spec fn keeps_turns_down(rounds: [Round], old_rounds: [Round], members: [Member]) -> Bool {
   every player in 0..members.size {
-    members[player].last_round is not none or any other in 0..members.size {
-      members[other].last_round is none and turns_of(rounds, player) <= turns_of(old_rounds, other)
+    not plays_after(members, player, rounds.size - 1) or any other in 0..members.size {
+      plays_after(members, other, rounds.size - 1)
+        and turns_of(rounds, player) <= turns_of(old_rounds, other)
     }
   }
 }
@@ -104,22 +114,22 @@ fn checks_as_fair(rounds: [Round], old_rounds: [Round], members: [Member]) -> Bo
     and turns_of_staying(rounds, members).all(turns => most is some(limit) and turns <= limit)
 }
 
-// Returns the turns at tables for three of those who stay to the end. The others are left out,
-// since they have fewer rounds in which to take a turn.
+// Returns the turns at tables for three of those who stay to the end, which means that they have a
+// seat in the last round.
 pub fn turns_of_staying(rounds: [Round], members: [Member]) -> List<Int> {
   claim every player, member in members {
-    if member.last_round is none { result.has(turns_of(rounds, player)) }
+    if member.plays_in(rounds.size) { result.has(turns_of(rounds, player)) }
   }
 
   claim every turns in result {
     any player, member in members {
-      member.last_round is none and turns == turns_of(rounds, player)
+      member.plays_in(rounds.size) and turns == turns_of(rounds, player)
     }
   }
 
   var staying = List<Int>()
   for player, turns in turns_at_threes(rounds, members.size) {
-    if members[player].last_round is none { staying.push(turns) }
+    if members[player].plays_in(rounds.size) { staying.push(turns) }
   }
 
   staying
@@ -168,26 +178,40 @@ pub spec fn has_made(change: Change, was: League, now: League) -> Bool {
       and now.rounds == was.rounds
       and now.old_rounds == was.old_rounds
       and now.members == was.members
-    :departure(names, after) => now.played == was.played and has_unseated(names, after, was, now)
+    :departure(names, after) => has_set_seats(names, after + 1, was.rounds.size, false, was, now)
   }
 }
 
-// True if the rounds up to `after` are as they were. In the later ones, each name's member has no
-// seat, and nobody with another name has gained or lost one.
-spec fn has_unseated(names: [Text], after: Size, was: League, now: League) -> Bool {
-  after < was.rounds.size == now.rounds.size
-    and now.rounds[..after] == was.rounds[..after]
+// True if `from` is a round that hasn't been played, and those before it are as they were.
+spec fn has_replanned(from: Int, was: League, now: League) -> Bool {
+  now.played == was.played < from <= was.rounds.size == now.rounds.size
+    and now.rounds[..from - 1] == was.rounds[..from - 1]
+}
+
+// True if each name's member has a seat in all of these rounds, or else in none, and no other seat
+// has been gained or lost.
+spec fn has_set_seats(
+  names: [Text],
+  from: Int,
+  to: Int,
+  has_seat: Bool,
+  was: League,
+  now: League,
+) -> Bool {
+  has_replanned(from, was, now)
+    and from <= to <= was.rounds.size
+    and names_of(now.members) == names_of(was.members)
     and every name in names {
       any player, member in was.members {
         member.is_named(name, was.members)
-          and every round in now.rounds[after..] { round.seat_count(player) == 0 }
+          and every index in from - 1..to { now.rounds[index].seat_count(player) == Int(has_seat) }
       }
     }
     and every player, member in was.members {
-      (any name in names { member.is_named(name, was.members) })
-        or every index in after..was.rounds.size {
-          now.rounds[index].seat_count(player) == was.rounds[index].seat_count(player)
-        }
+      every index, round in was.rounds {
+        now.rounds[index].seat_count(player) == round.seat_count(player)
+          or (from <= index + 1 <= to and any name in names { member.is_named(name, was.members) })
+      }
     }
 }
 
@@ -216,22 +240,7 @@ pub fn League.apply(edit self, change: Change) {
 
   match change {
     :played(number) => @mark_played(number)
-    :departure(names, after) => {
-      leavers = names.map(name => @find_leaver(name, after))
-
-      // The names and the leavers match both ways. Saying so shortens the proof's search.
-      prove every name in names {
-        any player in leavers {
-          player < @members.size and @members[player].is_named(name, @members)
-        }
-      }
-
-      prove every player in leavers {
-        player < @members.size and any name in names { @members[player].is_named(name, @members) }
-      }
-
-      @depart(leavers, after)
-    }
+    :departure(names, after) => @depart(names, after)
   }
 }
 
@@ -245,75 +254,108 @@ fn League.mark_played(edit self, number: RoundNumber) {
   @played = max(@played, number)
 }
 
-fn League.find_leaver(self, name: Str, after: Size) -> Player {
+fn League.find_member(self, name: Str) -> Player {
   claim if succeeds {
-    plays_after(@members, result, after) and @members[result].is_named(name, @members)
+    result < @members.size and @members[result].is_named(name, @members)
   }
 
   // The key comes first, since it tells apart the names in an older league that only look alike.
-  player = @members.find_where(member => roster.key(member.name) == roster.key(name))
+  @members.find_where(member => roster.key(member.name) == roster.key(name))
     else @members.find_where(member => roster.reading(member.name) == roster.reading(name))
     else fail Refusal.no_such_member(name)
-  if @members[player].last_round is some(last) and last <= after {
-    fail Refusal.already_leaving(name, last)
-  }
-
-  player
 }
 
-// Replans the rounds after this one without these players. They go together, so that a league can
-// drop from six to four without having to seat five.
-fn League.depart(edit self, leavers: [Player], after: Size) {
-  proved require every player in leavers { plays_after(@members, player, after) }
+// Takes away all of these members' seats after this round.
+fn League.depart(edit self, names: [Text], after: Size) {
   claim if fails { self == old self }
-  claim if succeeds { @rounds[..after] == (old @rounds)[..after] }
-  claim if succeeds { @members == with_leavers(old @members, leavers, after) }
+  claim if succeeds {
+    has_set_seats(names, after + 1, @rounds.size, false, old self, self)
+  }
+
   claim if succeeds { is_replanned_by_module(self, after) }
   claim if succeeds { is_fair(@rounds, @old_rounds, @members) }
 
-  // Those who leave have no later seat, and nobody else gains or loses one.
-  claim if succeeds {
-    every index in after..@rounds.size {
-      every player: Player {
-        @rounds[index].seat_count(player)
-          == if leavers.has(player) { 0 } else { (old @rounds)[index].seat_count(player) }
-      }
-    }
+  for name in names {
+    last = @members[@find_member(name)].last_seat(@rounds.size)
+    if last <= after and last < @rounds.size { fail Refusal.already_leaving(name, last) }
   }
 
   if after < @played { fail Refusal.already_played(@played) }
   if after >= @rounds.size { fail Refusal.nothing_to_replan(@rounds.size) }
+  @take_seats(names, Span { from: after + 1, to: @rounds.size })
+}
 
-  members = with_leavers(@members, leavers, after)
-  prove every index in 0..after { @rounds[index].seats_exactly(present(members, index)) } by {
+// The members go together, so that a league can drop from six to four without having to seat five.
+fn League.take_seats(edit self, names: [Text], span: Span) {
+  proved require @played < span.from and span.to <= @rounds.size
+  claim if fails { self == old self }
+  claim if succeeds {
+    has_set_seats(names, span.from, span.to, false, old self, self)
+  }
+
+  claim if succeeds { is_replanned_by_module(self, span.from - 1) }
+  claim if succeeds { is_fair(@rounds, @old_rounds, @members) }
+
+  named = names.map(name => @find_member(name))
+  members = List.filled_by(@members.size, player => if named.has(player) {
+    Member { ..@members[player], last_round: span.from - 1 }
+  } else {
+    @members[player]
+  })
+
+  spec was = self
+  @replan(members, span.from - 1)
+  prove every index in 0..@rounds.size {
+    every player: Player {
+      @rounds[index].seat_count(player)
+        == if named.has(player) and span.covers(index + 1) {
+          0
+        } else {
+          was.rounds[index].seat_count(player)
+        }
+    }
+  } by {
+    seats_follow_attendance(@rounds, @members, index, player)
+    seats_follow_attendance(was.rounds, was.members, index, player)
+  }
+}
+
+// Makes these the members, and seats them afresh in the rounds after the kept ones.
+fn League.replan(edit self, members: [Member], kept: Size) {
+  proved require @played <= kept < @rounds.size
+  proved require names_of(members) == names_of(@members)
+  proved require every index in 0..kept {
+    every player: Player {
+      plays_after(members, player, index) == plays_after(@members, player, index)
+    }
+  }
+
+  claim if fails { self == old self }
+  claim if succeeds {
+    @members == members and has_replanned(kept + 1, old self, self)
+  }
+
+  claim if succeeds { is_replanned_by_module(self, kept) }
+  claim if succeeds { is_fair(@rounds, @old_rounds, @members) }
+
+  prove every index in 0..kept { @rounds[index].seats_exactly(present(members, index)) } by {
     prove every player: Player {
       present(members, index).has(player) == present(@members, index).has(player)
     }
   }
 
-  seatings = plan_after(@rounds[..after], members, @rounds.size, @draw)
-  accepted = or_crossed_off(seatings.accepted, seatings.shuffled, @rounds, leavers, after, members)
-  prove every index in after..@rounds.size {
-    every player: Player {
-      accepted[index].seat_count(player)
-        == if leavers.has(player) { 0 } else { @rounds[index].seat_count(player) }
-    }
-  } by {
-    seats_follow_attendance(accepted, members, index, player)
-    seats_follow_attendance(@rounds, @members, index, player)
-  }
-
+  seatings = plan_after(@rounds[..kept], members, @rounds.size, @draw)
+  accepted = or_crossed_off(seatings.accepted, seatings.shuffled, @rounds, kept, members)
   (@members, @rounds, @old_rounds) = (members, accepted, seatings.shuffled)
 }
 
-// The search starts afresh, so it may miss a seating as good as the earlier one with the leavers
-// crossed off. That's taken if it has the same table sizes, fewer repeats and turns that are as
-// even, and is fair too.
+// The search starts afresh, so it may miss a seating as good as the earlier one with the absent
+// members crossed off. That's taken if it seats everyone else at the same table sizes, has fewer
+// repeats and turns that are as even, and is fair too.
 fn or_crossed_off(
   replanned: [Round],
   shuffled: [Round],
   earlier: [Round],
-  leavers: [Player],
   after: Size,
   members: [Member],
 ) -> List<Round> {
@@ -327,28 +369,18 @@ fn or_crossed_off(
   claim unevenness(result, members.size) <= unevenness(replanned, members.size)
 
   var mended: List<Round> = copy earlier[..after]
-  for round in earlier[after..] { mended.push(round.without(leavers) else return replanned) }
-  if not seats_everyone(mended, members) { panic("only the leavers were crossed off") }
+  everyone = List<Player>.filled_by(members.size, player => player)
+  for index in after..earlier.size {
+    absent = everyone.filter(player => not members[player].plays_in(index + 1))
+    mended.push(earlier[index].without(absent) else return replanned)
+  }
 
-  is_better = have_same_sizes(mended, replanned)
+  is_better = seats_everyone(mended, members)
+    and have_same_sizes(mended, replanned)
     and repeats.count(mended) < repeats.count(replanned)
     and count_unevenness(mended, members.size) <= count_unevenness(replanned, members.size)
     and checks_as_fair(mended, shuffled, members)
   if is_better { mended } else { replanned }
-}
-
-fn with_leavers(members: [Member], leavers: [Player], after: Size) -> List<Member> {
-  claim result.size == members.size
-  claim every player, member in members {
-    result[player].name == member.name
-      and result[player].last_round == if leavers.has(player) { after } else { member.last_round }
-  }
-
-  List.filled_by(members.size, player => if leavers.has(player) {
-    Member { ..members[player], last_round: after }
-  } else {
-    members[player]
-  })
 }
 
 spec fn plays_after(members: [Member], player: Player, round: Int) -> Bool {
@@ -443,12 +475,12 @@ fn plan_after(kept: [Round], members: [Member], round_count: Size, draw: Draw) -
   claim before old_plan.complete(_, _, _, used) { used == draw }
   claim before exchanges.improve(_, _, _, seed) { seed == draw.seed }
   claim before exchanges.improve(_, _, stays, _) {
-    stays == members.map(member => member.last_round is none)
+    stays == members.map(member => member.plays_in(round_count))
   }
 
   attendance = List.filled_by(round_count, index => present(members, index))
   shuffled = old_plan.complete(kept, attendance, members.size, draw)
-  stays = members.map(member => member.last_round is none)
+  stays = members.map(member => member.plays_in(round_count))
   proposed = exchanges.improve(shuffled, kept.size, stays, draw.seed)
   prove every index in kept.size..round_count {
     proposed[index].seats_exactly(attendance[index])

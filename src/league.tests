@@ -101,7 +101,8 @@ test "crossed-off cards aren't taken if their repeats come sooner than the old m
   columns = Round { tables: [[0, 3, 6], [1, 4, 7], [2, 5, 8]] }
   diagonals = Round { tables: [[0, 4, 8], [1, 5, 6], [2, 3, 7]] }
   mixed = Round { tables: [[0, 1, 3], [2, 4, 6], [5, 7, 8]] }
-  members = List.filled_by(10, player => Member { name: "P{player}" })
+  members = List.filled_by(9, player => Member { name: "P{player}" })
+    + [Member { name: "P9", last_round: 0 }]
   shuffled = [rows, columns, rows]
   for (crossed_off, is_taken) in [
     ([rows, diagonals, mixed], true),
@@ -111,7 +112,7 @@ test "crossed-off cards aren't taken if their repeats come sooner than the old m
 
     var earlier = copy crossed_off
     for edit round in earlier { round.tables[0].push(9) }
-    expect or_crossed_off(shuffled, shuffled, earlier, [9], 0, with_leavers(members, [9], 0))
+    expect or_crossed_off(shuffled, shuffled, earlier, 0, members)
       == if is_taken { crossed_off } else { shuffled }
   }
 }
