@@ -21,3 +21,16 @@ test "repeats are counted by round, and turns for those who stay" {
 
     """
 }
+
+test "those who stay are those with a seat in the last round" {
+  // G is back for it, and has had no turn. C, E and F miss it, and have had two.
+  rounds = `[{"tables":[[0,1,2],[3,4,5]]},{"tables":[[0,1,3,6],[2,4,5]]},{"tables":[[0,1,3,6]]}]`
+  away = `"absences":[{"from":3,"to":3}]`
+  saved = """
+    \{"members":[\{"name":"A"},\{"name":"B"},\{"name":"C",{away}},\{"name":"D"},\{"name":"E",{away}},
+    \{"name":"F",{away}},\{"name":"G","absences":[\{"from":1,"to":1}]}],
+    "draw":\{"seed":1,"shuffles":1},"played":0,"rounds":{rounds},"old_rounds":{rounds}}
+    """
+
+  expect report(json.decode_saved<League>(saved)).ends_with("0 to 1    0 to 1\n")
+}

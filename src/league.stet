@@ -9,10 +9,26 @@ import ./roster { Name }
 import ./seating { Player, Round, count_unevenness, turns_at_threes, turns_of, unevenness }
 import ./span { RoundNumber, Span }
 
-// `last_round` is none for a member who stays to the end, and 0 for one who never plays.
-pub data Member { name: Name, last_round: Size? = none }
+// A member plays every round up to `last_round`, apart from their absences, which may overlap.
+// `last_round` is none if there's no such limit, and 0 for one who never plays.
+pub data Member { name: Name, last_round: Size? = none, absences: List<Span> = [] }
 
-pub fn Member.plays_in(self, round: Int) -> Bool { round <= (@last_round else round) }
+// A league without absences is saved just as earlier versions saved it.
+pub Member is Json { omits_defaults = true }
+
+pub fn Member.plays_in(self, round: Int) -> Bool {
+  round <= (@last_round else round) and not @absences.any(absence => absence.covers(round))
+}
+
+fn Member.without_seats(self, span: Span, round_count: Size) -> Member {
+  claim result.name == @name
+  claim every round in 1..=round_count {
+    result.plays_in(round) == (@plays_in(round) and not span.covers(round))
+  }
+
+  if span.to < round_count { return Member { ..self, absences: @absences + [span] } }
+  Member { ..self, last_round: min(span.from - 1, @last_round else round_count) }
+}
 
 // Returns the last of the season's rounds that the member plays, or 0 if there's none.
 fn Member.last_seat(self, round_count: Size) -> Size {
@@ -152,6 +168,9 @@ pub type Refusal =
   | nothing_to_replan(last: Int)
   | no_such_member(name: Text)
   | already_leaving(name: Text, after: Int)
+  | from_played(round: Int)
+  | backwards(from: Int, to: Int)
+  | already_away(name: Text, span: Span)
 
 pub Refusal is Shown {
   fn text(self) -> LogLine {
@@ -161,6 +180,9 @@ pub Refusal is Shown {
       :nothing_to_replan(last) => "there's nothing to replan: the last round is round {last}"
       :no_such_member(name) => "nobody in this league is named {name}"
       :already_leaving(name, after) => "there's already no seat for {name} after round {after}"
+      :from_played(round) => "round {round} has been played, so its seats can't change"
+      :backwards(from, to) => "--to is round {to}, which is before round {from}"
+      :already_away(name, span) => "there's already no seat for {name} in {span}"
     }
   }
 }
@@ -169,7 +191,19 @@ pub fn League.round(self, number: RoundNumber) -> read Round {
   @rounds.get(number - 1) else fail Refusal.no_such_round(number, @rounds.size)
 }
 
-pub type Change = played(RoundNumber) | departure(names: List<Text>, after: Size)
+pub type Change =
+  | played(RoundNumber)
+  | departure(names: List<Text>, after: Size)
+  | absence(names: List<Text>, from: RoundNumber, to: RoundNumber)
+
+// Returns how many rounds come before those that the change replans, or none if it replans nothing.
+spec fn Change.kept(self) -> Int? {
+  match self {
+    :played(_) => none
+    :departure(_, after) => after
+    :absence(_, from, _) => from - 1
+  }
+}
 
 // True if this change was made, and it left the rest alone.
 pub spec fn has_made(change: Change, was: League, now: League) -> Bool {
@@ -179,6 +213,7 @@ pub spec fn has_made(change: Change, was: League, now: League) -> Bool {
       and now.old_rounds == was.old_rounds
       and now.members == was.members
     :departure(names, after) => has_set_seats(names, after + 1, was.rounds.size, false, was, now)
+    :absence(names, from, to) => has_set_seats(names, from, to, false, was, now)
   }
 }
 
@@ -234,14 +269,27 @@ spec fn Member.is_named(self, name: Str, members: [Member]) -> Bool {
 
 pub fn League.apply(edit self, change: Change) {
   claim if succeeds { has_made(change, old self, self) } else { self == old self }
-  claim if succeeds and change is :departure(_, after) { is_replanned_by_module(self, after) }
-  claim if succeeds and change is :departure(_, _) { is_fair(@rounds, @old_rounds, @members) }
+  claim if succeeds and change.kept() is some(kept) { is_replanned_by_module(self, kept) }
+  claim if succeeds and change is not :played(_) { is_fair(@rounds, @old_rounds, @members) }
   claim before plan_after(_, _, _, draw) { draw == old @draw }
 
   match change {
     :played(number) => @mark_played(number)
     :departure(names, after) => @depart(names, after)
+    :absence(names, from, to) => @take_seats(names, @open_span(from, to))
   }
+}
+
+// Returns these rounds, if they're in the season and none of them has been played.
+fn League.open_span(self, from: RoundNumber, to: RoundNumber) -> Span {
+  claim succeeds == (@played < from <= to <= @rounds.size)
+  claim if succeeds { result.from == from and result.to == to }
+
+  if from > @rounds.size { fail Refusal.no_such_round(from, @rounds.size) }
+  if to > @rounds.size { fail Refusal.no_such_round(to, @rounds.size) }
+  if to < from { fail Refusal.backwards(from, to) }
+  if from <= @played { fail Refusal.from_played(from) }
+  Span { from, to }
 }
 
 // Records that this round and all those before it have been played. That can't be undone.
@@ -263,6 +311,20 @@ fn League.find_member(self, name: Str) -> Player {
   @members.find_where(member => roster.key(member.name) == roster.key(name))
     else @members.find_where(member => roster.reading(member.name) == roster.reading(name))
     else fail Refusal.no_such_member(name)
+}
+
+// Finds a member who has a seat to give up in one of these rounds.
+fn League.find_seated(self, name: Str, span: Span) -> Player {
+  claim if succeeds {
+    result < @members.size and @members[result].is_named(name, @members)
+  }
+
+  player = @find_member(name)
+  if every round in span.from..=span.to { not @members[player].plays_in(round) } {
+    fail Refusal.already_away(name, span)
+  }
+
+  player
 }
 
 // Takes away all of these members' seats after this round.
@@ -296,9 +358,9 @@ fn League.take_seats(edit self, names: [Text], span: Span) {
   claim if succeeds { is_replanned_by_module(self, span.from - 1) }
   claim if succeeds { is_fair(@rounds, @old_rounds, @members) }
 
-  named = names.map(name => @find_member(name))
+  named = names.map(name => @find_seated(name, span))
   members = List.filled_by(@members.size, player => if named.has(player) {
-    Member { ..@members[player], last_round: span.from - 1 }
+    @members[player].without_seats(span, @rounds.size)
   } else {
     @members[player]
   })
@@ -383,11 +445,16 @@ fn or_crossed_off(
   if is_better { mended } else { replanned }
 }
 
+// This says what `Member.plays_in` does for the round after this one, but shares no code with it.
 spec fn plays_after(members: [Member], player: Player, round: Int) -> Bool {
-  player < members.size and match members[player].last_round {
-    some(last) => last > round
-    none => true
-  }
+  player < members.size
+    and match members[player].last_round {
+      some(last) => last > round
+      none => true
+    }
+    and every absence in members[player].absences {
+      round + 1 < absence.from or absence.to <= round
+    }
 }
 
 // Returns the players of the round at this index.
@@ -396,8 +463,7 @@ fn present(members: [Member], index: Size) -> List<Player> {
 
   var players = List<Player>()
   for player, member in members {
-    if member.last_round is some(last) and last <= index { continue }
-    players.push(player)
+    if member.plays_in(index + 1) { players.push(player) }
   }
 
   players

@@ -43,6 +43,14 @@ test "a departure adds no repeat if the leaver can just be crossed off" {
   expect repeats.count(league.rounds) == 0
 }
 
+test "nor does an absence" {
+  planned = league_of(24, 5)
+  round = each(1..=5)
+  var league = copy planned
+  league.apply(:absence(["P23"], round, round))
+  expect repeats.count(league.rounds) == 0
+}
+
 test "a replan keeps its gain where the limit on turns gets in the way" {
   (members, seed, leaver, after) = each((23, u32(2), "P8", 3), (18, u32(1), "P0", 4))
   var league = league_of(members, 6, seed)

@@ -37,6 +37,10 @@ spec fn asks_for(command: Command, change: Change) -> Bool {
     :played(number) => command is :played(_, round) and round == number
     :departure(leavers, after) =>
       command is :leave(_, names, options) and names == leavers and options.after == after
+    :absence(absent, from, to) => command is :away(_, names, options)
+      and names == absent
+      and options.from == from
+      and options.to == to
   }
 }
 
@@ -58,8 +62,9 @@ type Command =
   | played(league: cli.File, round: RoundNumber)  // lock the rounds up to this one
   // replan the later rounds without these players
   | leave(league: cli.File, names: Names, LeaveOptions)
-  | attendance(league: cli.File)  // list the rounds that each member plays
-  | compare(league: cli.File)     // compare the repeats with the old module's
+  | away(league: cli.File, names: Names, AwayOptions)  // take away their seats in some rounds
+  | attendance(league: cli.File)                       // list the rounds that each member plays
+  | compare(league: cli.File)                          // compare the repeats with the old module's
 
 data PlanOptions {
   players: cli.File,          // a text file with a name on each line
@@ -74,8 +79,14 @@ data LeaveOptions {
   after: Size,  // the last round that they play, or 0 if they play none
 }
 
+data AwayOptions {
+  from: RoundNumber,  // the first round that they miss
+  to: RoundNumber,    // the last round that they miss
+}
+
 Command is cli.Cli
 LeaveOptions is cli.Cli { after as "--after ROUND" }
+AwayOptions is cli.Cli { from as "--from ROUND", to as "--to ROUND" }
 
 fn plan(path: Path, options: PlanOptions) {
   names = roster.parse(io.read_text(options.players.path()))
@@ -136,9 +147,9 @@ fn mark_played(path: Path, round: RoundNumber) {
   Console.print("The rounds up to round {round} are played, and won't change.")
 }
 
-fn leave(path: Path, names: Names, after: Size) {
-  league = league_file.update(path, :departure(names, after))
-  Console.print("Replanned from round {after + 1}, so print those cards again.")
+fn replan(path: Path, change: Change, from: Int) {
+  league = league_file.update(path, change)
+  Console.print("Replanned from round {from}, so print those cards again.")
   print_repeats(league)
 }
 
@@ -152,13 +163,18 @@ fn run(command: Command) {
 
   claim if succeeds and command is :cards(_, _) { print_cards returned _ }
   claim if succeeds and command is :attendance(_) { print_attendance returned _ }
-  claim if succeeds and command is :played(_, _) | :leave(_, _, _) { league_file.update returned _ }
+  claim if succeeds and command is not :plan(_, _) | :cards(_, _) | :attendance(_) | :compare(_) {
+    league_file.update returned _
+  }
 
   match command {
     :plan(file, options) => plan(file.path(), options)
     :cards(file, round) => print_cards(league_file.load(file.path()), round)
     :played(file, round) => mark_played(file.path(), round)
-    :leave(file, names, options) => leave(file.path(), names, options.after)
+    :leave(file, names, options) =>
+      replan(file.path(), :departure(names, options.after), options.after + 1)
+    :away(file, names, options) =>
+      replan(file.path(), :absence(names, options.from, options.to), options.from)
     :attendance(file) => print_attendance(league_file.load(file.path()))
     :compare(file) => Console.print(comparison.report(league_file.load(file.path())).trim_end())
   }

@@ -231,6 +231,68 @@ test "attendance lists each member's rounds, in the order of the players' file" 
   })
 }
 
+test "an absence changes no earlier card, and only takes the seats that it names" with scenarios {
+  with_players(() => {
+    _ = output_of(plan_league)
+    first_round = output_of("cards league.json 1")
+    expect output_of("away league.json JÖRG resi Jörg --from 2 --to 2")
+      .starts_with("Replanned from round 2, so print those cards again.\nRepeated pairings: ")
+    expect output_of("cards league.json 1") == first_round
+
+    (second, third) = (output_of("cards league.json 2"), output_of("cards league.json 3"))
+    expect players.lines().filter(name => not second.contains(name)) == ["Resi", "Jörg"]
+    expect players.lines().all(name => third.count(name) == 1)
+    expect output_of("attendance league.json").starts_with("Resi: 1, 3\nSepp: 1-3\n")
+  })
+}
+
+test "an absence may overlap another, and a departure takes the seats after it too" with scenarios {
+  with_players(() => {
+    _ = output_of("plan league.json --players players.txt --rounds 8")
+    for (command, rounds) in [
+      ("away league.json Resi --from 3 --to 3", "1-2, 4-8"),
+      ("away league.json Resi --from 6 --to 6", "1-2, 4-5, 7-8"),
+      ("away league.json Resi --from 3 --to 4", "1-2, 5, 7-8"),
+      ("leave league.json Resi --after 5", "1-2, 5"),
+      ("away league.json Resi --from 5 --to 7", "1-2"),
+    ] {
+      _ = output_of(command)
+      expect output_of("attendance league.json").starts_with("Resi: {rounds}\n")
+    }
+
+    expect run_command("leave league.json Resi --after 3")
+      == refusal("there's already no seat for Resi after round 2")
+  })
+}
+
+test "an absence that's refused says why, and changes nothing" with scenarios {
+  with_players(() => {
+    for command in [plan_league, "played league.json 1", "away league.json Resi --from 2 --to 3"] {
+      _ = output_of(command)
+    }
+
+    saved = read_file("league.json")
+    for (arguments, reason) in [
+      ("Sepp --from 1 --to 2", "round 1 has been played, so its seats can't change"),
+      ("Sepp --from 4 --to 5", "there's no round 4: the last is round 3"),
+      ("Sepp --from 2 --to 5", "there's no round 5: the last is round 3"),
+      ("Sepp --from 3 --to 2", "--to is round 2, which is before round 3"),
+      ("Sepp Alois --from 2 --to 2", "nobody in this league is named Alois"),
+      ("Sepp Resi --from 2 --to 2", "there's already no seat for Resi in round 2"),
+      ("Resi --from 2 --to 3", "there's already no seat for Resi in rounds 2 to 3"),
+      (
+        "Sepp Vroni Xaver --from 3 --to 3",
+        "round 3 can't be seated: tables of three or four can't hold exactly 5",
+      ),
+    ] {
+      expect run_command("away league.json {arguments}") == refusal(reason)
+      expect read_file("league.json") == saved
+    }
+
+    expect run_command("away league.json Sepp --from 2").exit_code == 2
+  })
+}
+
 type NamedTable = List<Text>
 
 // Reads a round's tables off its cards, as a player would.
