@@ -30,6 +30,25 @@ fn Member.without_seats(self, span: Span, round_count: Size) -> Member {
   Member { ..self, last_round: min(span.from - 1, @last_round else round_count) }
 }
 
+fn Member.with_seats(self, span: Span) -> Member {
+  claim result.name == @name
+  claim every round: Int {
+    result.plays_in(round) == (@plays_in(round) or span.covers(round))
+  }
+
+  var member = Member { ..self, absences: @absences.flat_map(absence => absence.outside(span)) }
+  if @last_round is some(last) and last < span.to {
+    // They had left, so they stay away until they're back, and leave again afterwards.
+    if last + 1 < span.from {
+      member.absences.push(Span { from: last + 1, to: span.from - 1 })
+    }
+
+    member.last_round = span.to
+  }
+
+  member
+}
+
 // Returns the last of the season's rounds that the member plays, or 0 if there's none.
 fn Member.last_seat(self, round_count: Size) -> Size {
   for index in reverse 0..round_count {
@@ -171,6 +190,7 @@ pub type Refusal =
   | from_played(round: Int)
   | backwards(from: Int, to: Int)
   | already_away(name: Text, span: Span)
+  | already_seated(name: Text, span: Span)
 
 pub Refusal is Shown {
   fn text(self) -> LogLine {
@@ -183,6 +203,7 @@ pub Refusal is Shown {
       :from_played(round) => "round {round} has been played, so its seats can't change"
       :backwards(from, to) => "--to is round {to}, which is before round {from}"
       :already_away(name, span) => "there's already no seat for {name} in {span}"
+      :already_seated(name, span) => "there's already a seat for {name} in {span}"
     }
   }
 }
@@ -191,17 +212,19 @@ pub fn League.round(self, number: RoundNumber) -> read Round {
   @rounds.get(number - 1) else fail Refusal.no_such_round(number, @rounds.size)
 }
 
+// A change whose `to` is none lasts to the end of the season.
 pub type Change =
   | played(RoundNumber)
   | departure(names: List<Text>, after: Size)
   | absence(names: List<Text>, from: RoundNumber, to: RoundNumber)
+  | comeback(names: List<Text>, from: RoundNumber, to: RoundNumber?)
 
 // Returns how many rounds come before those that the change replans, or none if it replans nothing.
 spec fn Change.kept(self) -> Int? {
   match self {
     :played(_) => none
     :departure(_, after) => after
-    :absence(_, from, _) => from - 1
+    :absence(_, from, _) | :comeback(_, from, _) => from - 1
   }
 }
 
@@ -214,6 +237,8 @@ pub spec fn has_made(change: Change, was: League, now: League) -> Bool {
       and now.members == was.members
     :departure(names, after) => has_set_seats(names, after + 1, was.rounds.size, false, was, now)
     :absence(names, from, to) => has_set_seats(names, from, to, false, was, now)
+    :comeback(names, from, to) =>
+      has_set_seats(names, from, to else was.rounds.size, true, was, now)
   }
 }
 
@@ -276,15 +301,19 @@ pub fn League.apply(edit self, change: Change) {
   match change {
     :played(number) => @mark_played(number)
     :departure(names, after) => @depart(names, after)
-    :absence(names, from, to) => @take_seats(names, @open_span(from, to))
+    :absence(names, from, to) => @set_seats(names, @open_span(from, to), has_seat: false)
+    :comeback(names, from, to) => @set_seats(names, @open_span(from, to), has_seat: true)
   }
 }
 
 // Returns these rounds, if they're in the season and none of them has been played.
-fn League.open_span(self, from: RoundNumber, to: RoundNumber) -> Span {
-  claim succeeds == (@played < from <= to <= @rounds.size)
-  claim if succeeds { result.from == from and result.to == to }
+fn League.open_span(self, from: RoundNumber, until: RoundNumber?) -> Span {
+  claim succeeds == (@played < from <= (until else @rounds.size) <= @rounds.size)
+  claim if succeeds {
+    result.from == from and result.to == (until else @rounds.size)
+  }
 
+  to = until else @rounds.size
   if from > @rounds.size { fail Refusal.no_such_round(from, @rounds.size) }
   if to > @rounds.size { fail Refusal.no_such_round(to, @rounds.size) }
   if to < from { fail Refusal.backwards(from, to) }
@@ -313,18 +342,18 @@ fn League.find_member(self, name: Str) -> Player {
     else fail Refusal.no_such_member(name)
 }
 
-// Finds a member who has a seat to give up in one of these rounds.
-fn League.find_seated(self, name: Str, span: Span) -> Player {
+// Finds a member who would gain a seat in one of these rounds, or else lose one.
+fn League.find_affected(self, name: Str, span: Span, has_seat: Bool) -> Player {
   claim if succeeds {
     result < @members.size and @members[result].is_named(name, @members)
   }
 
   player = @find_member(name)
-  if every round in span.from..=span.to { not @members[player].plays_in(round) } {
-    fail Refusal.already_away(name, span)
+  if any round in span.from..=span.to { @members[player].plays_in(round) != has_seat } {
+    return player
   }
 
-  player
+  fail if has_seat { Refusal.already_seated(name, span) } else { Refusal.already_away(name, span) }
 }
 
 // Takes away all of these members' seats after this round.
@@ -344,25 +373,28 @@ fn League.depart(edit self, names: [Text], after: Size) {
 
   if after < @played { fail Refusal.already_played(@played) }
   if after >= @rounds.size { fail Refusal.nothing_to_replan(@rounds.size) }
-  @take_seats(names, Span { from: after + 1, to: @rounds.size })
+  @set_seats(names, Span { from: after + 1, to: @rounds.size }, has_seat: false)
 }
 
-// The members go together, so that a league can drop from six to four without having to seat five.
-fn League.take_seats(edit self, names: [Text], span: Span) {
+// Gives these members seats in these rounds, or takes them away. They change together, so that a
+// league can go from six to four without having to seat five.
+fn League.set_seats(edit self, names: [Text], span: Span, has_seat: Bool) {
   proved require @played < span.from and span.to <= @rounds.size
   claim if fails { self == old self }
   claim if succeeds {
-    has_set_seats(names, span.from, span.to, false, old self, self)
+    has_set_seats(names, span.from, span.to, has_seat, old self, self)
   }
 
   claim if succeeds { is_replanned_by_module(self, span.from - 1) }
   claim if succeeds { is_fair(@rounds, @old_rounds, @members) }
 
-  named = names.map(name => @find_seated(name, span))
-  members = List.filled_by(@members.size, player => if named.has(player) {
-    @members[player].without_seats(span, @rounds.size)
-  } else {
+  named = names.map(name => @find_affected(name, span, has_seat))
+  members = List.filled_by(@members.size, player => if not named.has(player) {
     @members[player]
+  } else if has_seat {
+    @members[player].with_seats(span)
+  } else {
+    @members[player].without_seats(span, @rounds.size)
   })
 
   spec was = self
@@ -371,7 +403,7 @@ fn League.take_seats(edit self, names: [Text], span: Span) {
     every player: Player {
       @rounds[index].seat_count(player)
         == if named.has(player) and span.covers(index + 1) {
-          0
+          Int(has_seat)
         } else {
           was.rounds[index].seat_count(player)
         }

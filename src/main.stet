@@ -41,6 +41,10 @@ spec fn asks_for(command: Command, change: Change) -> Bool {
       and names == absent
       and options.from == from
       and options.to == to
+    :comeback(returning, from, to) => command is :back(_, names, options)
+      and names == returning
+      and options.from == from
+      and options.to == to
   }
 }
 
@@ -63,6 +67,7 @@ type Command =
   // replan the later rounds without these players
   | leave(league: cli.File, names: Names, LeaveOptions)
   | away(league: cli.File, names: Names, AwayOptions)  // take away their seats in some rounds
+  | back(league: cli.File, names: Names, PlayOptions)  // give them seats in some rounds
   | attendance(league: cli.File)                       // list the rounds that each member plays
   | compare(league: cli.File)                          // compare the repeats with the old module's
 
@@ -84,9 +89,15 @@ data AwayOptions {
   to: RoundNumber,    // the last round that they miss
 }
 
+data PlayOptions {
+  from: RoundNumber,  // the first round to seat them in
+  to: RoundNumber?,   // the last round to seat them in, if it isn't the season's last
+}
+
 Command is cli.Cli
 LeaveOptions is cli.Cli { after as "--after ROUND" }
 AwayOptions is cli.Cli { from as "--from ROUND", to as "--to ROUND" }
+PlayOptions is cli.Cli { from as "--from ROUND", to as "--to ROUND" }
 
 fn plan(path: Path, options: PlanOptions) {
   names = roster.parse(io.read_text(options.players.path()))
@@ -175,6 +186,8 @@ fn run(command: Command) {
       replan(file.path(), :departure(names, options.after), options.after + 1)
     :away(file, names, options) =>
       replan(file.path(), :absence(names, options.from, options.to), options.from)
+    :back(file, names, options) =>
+      replan(file.path(), :comeback(names, options.from, options.to), options.from)
     :attendance(file) => print_attendance(league_file.load(file.path()))
     :compare(file) => Console.print(comparison.report(league_file.load(file.path())).trim_end())
   }

@@ -293,6 +293,46 @@ test "an absence that's refused says why, and changes nothing" with scenarios {
   })
 }
 
+test "a member comes back for just the rounds that are named" with scenarios {
+  with_players(() => {
+    _ = output_of("plan league.json --players players.txt --rounds 8")
+    for (command, rounds) in [
+      ("away league.json Resi --from 2 --to 6", "1, 7-8"),
+      ("back league.json RESI --from 4 --to 4", "1, 4, 7-8"),
+      ("leave league.json Resi --after 2", "1"),  // That includes the planned returns.
+      ("back league.json Resi --from 5 --to 6", "1, 5-6"),
+      ("back league.json Resi --from 6", "1, 5-8"),
+      ("leave league.json Resi --after 0", "none"),
+      ("back league.json Resi --from 1", "1-8"),
+    ] {
+      _ = output_of(command)
+      expect output_of("attendance league.json").starts_with("Resi: {rounds}\n")
+    }
+  })
+}
+
+test "a return that's refused says why, and changes nothing" with scenarios {
+  with_players(() => {
+    departure = "leave league.json Resi Vroni Xaver Zenzi Jörg --after 2"
+    for command in [plan_league, "played league.json 1", departure] { _ = output_of(command) }
+
+    saved = read_file("league.json")
+    for (arguments, reason) in [
+      ("Resi --from 1", "round 1 has been played, so its seats can't change"),
+      ("Resi --from 4", "there's no round 4: the last is round 3"),
+      ("Resi --from 3 --to 4", "there's no round 4: the last is round 3"),
+      ("Resi --from 3 --to 2", "--to is round 2, which is before round 3"),
+      ("Resi Alois --from 3", "nobody in this league is named Alois"),
+      ("Resi Sepp --from 2", "there's already a seat for Sepp in rounds 2 to 3"),
+      ("Resi --from 2 --to 2", "there's already a seat for Resi in round 2"),
+      ("Resi --from 2", "round 3 can't be seated: tables of three or four can't hold exactly 5"),
+    ] {
+      expect run_command("back league.json {arguments}") == refusal(reason)
+      expect read_file("league.json") == saved
+    }
+  })
+}
+
 type NamedTable = List<Text>
 
 // Reads a round's tables off its cards, as a player would.

@@ -12,6 +12,24 @@ pub Span is Json
 
 pub fn Span.covers(self, round: Int) -> Bool { @from <= round <= @to }
 
+// Returns what's left of these rounds before and after the others.
+pub fn Span.outside(self, other: Span) -> List<Span> {
+  claim every round: Int {
+    result.any(piece => piece.covers(round)) == (@covers(round) and not other.covers(round))
+  }
+
+  var pieces = List<Span>()
+  if @from < other.from {
+    pieces.push(Span { from: @from, to: min(@to, other.from - 1) })
+  }
+
+  if other.to < @to {
+    pieces.push(Span { from: max(@from, other.to + 1), to: @to })
+  }
+
+  pieces
+}
+
 pub Span is Shown {
   fn text(self) -> LogLine {
     if @from == @to { "round {@from}" } else { "rounds {@from} to {@to}" }
