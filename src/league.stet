@@ -172,9 +172,14 @@ pub fn turns_of_staying(rounds: [Round], members: [Member]) -> List<Int> {
 
 fn names_of(members: [Member]) -> List<Name> { members.map(member => member.name) }
 
+// True if every member is still there, with the same name and number. Others may have joined.
+spec fn keeps_names(was: [Member], now: [Member]) -> Bool {
+  was.size <= now.size and every player, member in was { now[player].name == member.name }
+}
+
 pub spec fn keeps_played(was: League, now: League) -> Bool {
   was.played <= now.played
-    and names_of(now.members) == names_of(was.members)
+    and keeps_names(was.members, now.members)
     and now.rounds.size == was.rounds.size
     and now.rounds[..was.played] == was.rounds[..was.played]
 }
@@ -218,13 +223,14 @@ pub type Change =
   | departure(names: List<Text>, after: Size)
   | absence(names: List<Text>, from: RoundNumber, to: RoundNumber)
   | comeback(names: List<Text>, from: RoundNumber, to: RoundNumber?)
+  | arrival(names: List<Text>, from: RoundNumber, to: RoundNumber?)
 
 // Returns how many rounds come before those that the change replans, or none if it replans nothing.
 spec fn Change.kept(self) -> Int? {
   match self {
     :played(_) => none
     :departure(_, after) => after
-    :absence(_, from, _) | :comeback(_, from, _) => from - 1
+    :absence(_, from, _) | :comeback(_, from, _) | :arrival(_, from, _) => from - 1
   }
 }
 
@@ -239,6 +245,7 @@ pub spec fn has_made(change: Change, was: League, now: League) -> Bool {
     :absence(names, from, to) => has_set_seats(names, from, to, false, was, now)
     :comeback(names, from, to) =>
       has_set_seats(names, from, to else was.rounds.size, true, was, now)
+    :arrival(names, from, to) => has_joined(names, from, to else was.rounds.size, was, now)
   }
 }
 
@@ -275,6 +282,24 @@ spec fn has_set_seats(
     }
 }
 
+// True if each name is a new member's, who has a seat in just these rounds, and nobody else has
+// gained or lost one.
+spec fn has_joined(names: [Text], from: Int, to: Int, was: League, now: League) -> Bool {
+  has_replanned(from, was, now)
+    and from <= to <= was.rounds.size
+    and roster.has_added(names_of(now.members), names_of(was.members), names)
+    and every player in 0..now.members.size {
+      every index, round in was.rounds {
+        now.rounds[index].seat_count(player)
+          == if player < was.members.size {
+            round.seat_count(player)
+          } else {
+            Int(from <= index + 1 <= to)
+          }
+      }
+    }
+}
+
 // True if both seatings share the kept rounds, and the C set the later ones' sizes and old seating.
 spec fn is_replanned_by_module(league: League, kept: Size) -> Bool {
   kept <= league.rounds.size
@@ -303,6 +328,7 @@ pub fn League.apply(edit self, change: Change) {
     :departure(names, after) => @depart(names, after)
     :absence(names, from, to) => @set_seats(names, @open_span(from, to), has_seat: false)
     :comeback(names, from, to) => @set_seats(names, @open_span(from, to), has_seat: true)
+    :arrival(names, from, to) => @join(names, @open_span(from, to))
   }
 }
 
@@ -414,10 +440,28 @@ fn League.set_seats(edit self, names: [Text], span: Span, has_seat: Bool) {
   }
 }
 
+// Adds new members, who play just these rounds.
+fn League.join(edit self, newcomers: [Text], span: Span) {
+  proved require @played < span.from and span.to <= @rounds.size
+  claim if fails { self == old self }
+  claim if succeeds { has_joined(newcomers, span.from, span.to, old self, self) }
+  claim if succeeds { is_replanned_by_module(self, span.from - 1) }
+  claim if succeeds { is_fair(@rounds, @old_rounds, @members) }
+
+  names = roster.with_newcomers(names_of(@members), newcomers)
+  members = List.filled_by(names.size, player => if player < @members.size {
+    @members[player]
+  } else {
+    Member { name: names[player], last_round: 0 }.with_seats(span)
+  })
+
+  @replan(members, span.from - 1)
+}
+
 // Makes these the members, and seats them afresh in the rounds after the kept ones.
 fn League.replan(edit self, members: [Member], kept: Size) {
   proved require @played <= kept < @rounds.size
-  proved require names_of(members) == names_of(@members)
+  proved require keeps_names(@members, members) and roster.are_distinct(names_of(members))
   proved require every index in 0..kept {
     every player: Player {
       plays_after(members, player, index) == plays_after(@members, player, index)

@@ -45,6 +45,10 @@ spec fn asks_for(command: Command, change: Change) -> Bool {
       and names == returning
       and options.from == from
       and options.to == to
+    :arrival(newcomers, from, to) => command is :join(_, names, options)
+      and names == newcomers
+      and options.from == from
+      and options.to == to
   }
 }
 
@@ -68,6 +72,7 @@ type Command =
   | leave(league: cli.File, names: Names, LeaveOptions)
   | away(league: cli.File, names: Names, AwayOptions)  // take away their seats in some rounds
   | back(league: cli.File, names: Names, PlayOptions)  // give them seats in some rounds
+  | join(league: cli.File, names: Names, PlayOptions)  // add new members for some rounds
   | attendance(league: cli.File)                       // list the rounds that each member plays
   | compare(league: cli.File)                          // compare the repeats with the old module's
 
@@ -188,6 +193,8 @@ fn run(command: Command) {
       replan(file.path(), :absence(names, options.from, options.to), options.from)
     :back(file, names, options) =>
       replan(file.path(), :comeback(names, options.from, options.to), options.from)
+    :join(file, names, options) =>
+      replan(file.path(), :arrival(names, options.from, options.to), options.from)
     :attendance(file) => print_attendance(league_file.load(file.path()))
     :compare(file) => Console.print(comparison.report(league_file.load(file.path())).trim_end())
   }

@@ -333,6 +333,45 @@ test "a return that's refused says why, and changes nothing" with scenarios {
   })
 }
 
+test "newcomers play just their rounds, and are then members like any other" with scenarios {
+  with_players(() => {
+    _ = output_of(plan_league)
+    first_round = output_of("cards league.json 1")
+    _ = output_of("join league.json ' Toni Eder ' Alois --from 2 --to 2")
+    _ = output_of("join league.json Kathi --from 2")
+    expect output_of("cards league.json 1") == first_round
+    expect output_of("attendance league.json")
+      .ends_with("1-3\nToni Eder: 2\nAlois: 2\nKathi: 2-3\n")
+
+    _ = output_of("back league.json 'toni eder' --from 1")
+    _ = output_of("leave league.json Kathi --after 1")
+    expect output_of("attendance league.json").ends_with("Toni Eder: 1-3\nAlois: 2\nKathi: none\n")
+  })
+}
+
+test "a newcomer who's refused is told why, and isn't added" with scenarios {
+  with_players(() => {
+    departure = "leave league.json Resi Vroni Xaver Zenzi Jörg --after 2"
+    for command in [plan_league, "played league.json 1", departure] { _ = output_of(command) }
+
+    saved = read_file("league.json")
+    for (arguments, reason) in [
+      ("Toni --from 1 --to 2", "round 1 has been played, so its seats can't change"),
+      ("Toni --from 4", "there's no round 4: the last is round 3"),
+      ("Toni --from 2 --to 4", "there's no round 4: the last is round 3"),
+      ("Toni --from 3 --to 2", "--to is round 2, which is before round 3"),
+      ("Toni --from 2", "round 3 can't be seated: tables of three or four can't hold exactly 5"),
+      ("Toni '' --from 3", "a name can't be blank"),
+      ("Toni 'A\tB' --from 3", `the name "A\x09B" has a control character, such as a tab`),
+      ("Toni TONI --from 3", "the name TONI is given twice"),
+      ("Toni JÖRG --from 3", `there's already a member named "Jörg"`),
+    ] {
+      expect run_command("join league.json {arguments}") == refusal(reason)
+      expect read_file("league.json") == saved
+    }
+  })
+}
+
 type NamedTable = List<Text>
 
 // Reads a round's tables off its cards, as a player would.
@@ -608,5 +647,51 @@ test "nor does one of them after a twelfth has left" with scenarios {
     )
     _ = output_of("leave league.json L --after 0")
     expect output_of("compare league.json").ends_with("0 to 2    0 to 2\n")
+  })
+}
+
+// An earlier version saved this one too. Dora leaves after round 4.
+const saved_with_a_departure = """
+  \{"members":[\{"name":"Anna Huber"},\{"name":"Bert"},\{"name":"Cilli"},
+  \{"name":"Dora","last_round":4}],"draw":\{"seed":1,"shuffles":1000},"played":1,"rounds":[
+  \{"tables":[[3,1,0,2]]},\{"tables":[[1,2,0,3]]},\{"tables":[[1,3,0,2]]},\{"tables":[[0,2,1,3]]},
+  \{"tables":[[2,0,1]]},\{"tables":[[1,0,2]]}],"old_rounds":[
+  \{"tables":[[3,1,0,2]]},\{"tables":[[1,2,0,3]]},\{"tables":[[1,3,0,2]]},\{"tables":[[0,2,1,3]]},
+  \{"tables":[[2,0,1]]},\{"tables":[[1,0,2]]}]}
+  """
+
+fn replanned(from: Int, repeats: Int) -> Text {
+  "Replanned from round {from}, so print those cards again.\n"
+    + "Repeated pairings: {repeats} (the old module had {repeats}).\n"
+}
+
+test "an older league takes an absence, a return and a newcomer" with scenarios {
+  with_players(() => {
+    write_file("league.json", saved_with_a_departure)
+    expect output_of("away league.json bert --from 2 --to 3") == replanned(from: 2, repeats: 18)
+    expect output_of("back league.json Dora --from 6") == replanned(from: 6, repeats: 21)
+    expect run_command("join league.json 'Toni Eder' --from 2 --to 4")
+      == refusal("round 4 can't be seated: tables of three or four can't hold exactly 5")
+    expect output_of("join league.json 'Toni Eder' --from 2 --to 3")
+      == replanned(from: 2, repeats: 24)
+    expect run_command("join league.json 'Anna  huber' --from 5 --to 5")
+      == refusal(`there's already a member named "Anna Huber"`)
+    expect run_command("away league.json Cilli --from 1 --to 2")
+      == refusal("round 1 has been played, so its seats can't change")
+    expect output_of("attendance league.json")
+      == "Anna Huber: 1-6\nBert: 1, 4-6\nCilli: 1-6\nDora: 1-4, 6\nToni Eder: 2-3\n"
+    expect output_of("compare league.json") == """
+      Repeated pairings               Old module  Accepted
+      Round 1, 4 players, played               0         0
+      Round 2, 4 players                       3         3
+      Round 3, 4 players                       6         6
+      Round 4, 4 players                       6         6
+      Round 5, 3 players                       3         3
+      Round 6, 4 players                       6         6
+      Total                                   24        24
+
+      Turns each at tables for three      0 to 1    0 to 1
+
+      """
   })
 }

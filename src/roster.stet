@@ -97,3 +97,52 @@ pub fn parse(text: Str) -> List<Name> {
 
   names
 }
+
+pub type NewcomerError = blank | unprintable(name: Text) | twice(name: Text) | member(name: Text)
+
+pub NewcomerError is Shown {
+  fn text(self) -> LogLine {
+    match self {
+      :blank => "a name can't be blank"
+      :unprintable(name) => "the name {name} has a control character, such as a tab"
+      :twice(name) => "the name {name} is given twice"
+      :member(name) => "there's already a member named {name}"
+    }
+  }
+}
+
+// True if these are the members' names and then the newcomers', each of which reads differently
+// from all those before it.
+pub spec fn has_added(names: [Name], members: [Name], newcomers: [Text]) -> Bool {
+  names.size == members.size + newcomers.size
+    and names[..members.size] == members
+    and every j in members.size..names.size {
+      names[j] == unicode.trim(newcomers[j - members.size])
+        and every i in 0..j { reading(names[i]) != reading(names[j]) }
+    }
+}
+
+// Reads each newcomer's name like a line of the players' file, except that it can't be blank.
+pub fn with_newcomers(members: [Name], newcomers: [Text]) -> List<Name> {
+  proved require are_distinct(members)
+  claim if succeeds {
+    has_added(result, members, newcomers) and are_distinct(result)
+  }
+
+  var names: List<Name> = copy members, players_by_reading = Map<Text, Int>()
+  for player, name in members { players_by_reading[reading(name)] = player }
+  for typed in newcomers {
+    trimmed = unicode.trim(typed)
+    if reading(trimmed).is_empty() { fail NewcomerError.blank }
+    name = Name.of(trimmed) else fail NewcomerError.unprintable(trimmed)
+    if players_by_reading.get(reading(name)) is some(other) {
+      if other < members.size { fail NewcomerError.member(members[other]) }
+      fail NewcomerError.twice(name)
+    }
+
+    players_by_reading[reading(name)] = names.size
+    names.push(name)
+  }
+
+  names
+}

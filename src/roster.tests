@@ -62,3 +62,28 @@ test "no invisible character makes another player" {
     if not char.is_unsafe_to_print() { expect parse("{char}\n{char} {char}\nJo") == ["Jo"] }
   }
 }
+
+test "newcomers are trimmed, and follow the members" {
+  expect with_newcomers(["Resi", "Weiß"], [" Toni  Eder\t", "Weiss"])
+    == ["Resi", "Weiß", "Toni  Eder", "Weiss"]
+}
+
+test "a newcomer's name can't look blank, or have a control character" {
+  for blank in ["", " \t", "\u{200b}"] {
+    expect with_newcomers(["Resi"], ["Sepp", blank]) fails NewcomerError.blank
+  }
+
+  for control in ["\t", "\n", "\x1b", "\u{202e}"] {
+    expect with_newcomers(["Resi"], ["Toni{control}Eder"]) fails NewcomerError.unprintable(_)
+  }
+}
+
+test "a newcomer can't read the same as a member or another newcomer" (
+  letters: [Letter; 3],
+  first_picks: [u8; 3],
+  second_picks: [u8; 3],
+) {
+  (first, second) = (spelled(letters, first_picks), spelled(letters, second_picks))
+  expect with_newcomers(parse("{first}\nResi"), [second]) fails NewcomerError.member(_)
+  expect with_newcomers(["Resi"], [first, "Sepp", second]) fails NewcomerError.twice(_)
+}
