@@ -152,44 +152,92 @@ test "a departure is refused if a later one would then leave five" {
 
 // These ranges go just past the season and the smallest leagues, so that some steps are refused.
 const season = 4
-type Leaver = Int where 0 <= it <= 6
-type Step = play(round: Played) | leave(first: Leaver, second: Leaver?, after: After)
-type Played = Int where 1 <= it <= season + 1
+type Pick = Int where 0 <= it <= 6
+
+type Step =
+  | play(round: Day)
+  | leave(first: Pick, second: Pick?, after: After)
+  | away(first: Pick, second: Pick?, from: Day, to: Day)
+  | back(first: Pick, second: Pick?, from: Day, to: Day?)
+  | join(is_pair: Bool, from: Day, to: Day?)
+
+type Day = Int where 1 <= it <= season + 1
 type After = Int where 0 <= it <= season
+
+// This says who plays each round, and nothing of where they sit.
+type Register { members: Int, played: Int = 0, playing: List<List<Int>> }
+
+// Returns false, and changes nothing, if the league should refuse.
+fn Register.set(edit self, named: [Int], from: Int, to: Int, has_seat: Bool) -> Bool {
+  if not (@played < from <= to <= season) { return false }
+
+  var playing = copy @playing
+  for player in named {
+    if @playing[from - 1..to].all(players => players.has(player) == has_seat) { return false }
+    for edit players in playing[from - 1..to] {
+      players.retain(other => other != player)
+      if has_seat { players.push(player) }
+    }
+  }
+
+  if playing.any(players => players.size is 0..=2 | 5) { return false }
+  @playing = playing
+  true
+}
+
+fn names_for(players: [Int]) -> List<Text> { players.map(player => "P{player}") }
+
+// Returns the change to ask the league for, and whether it should be accepted.
+fn Register.follow(edit self, step: Step) -> (Change, Bool) {
+  match step {
+    :play(round) => {
+      if round <= season { @played = max(@played, round) }
+      (:played(round), round <= season)
+    }
+    :leave(first, second, after) => {
+      named: List<Int> = [first, second else first]
+      (:departure(names_for(named), after), @set(named, after + 1, season, has_seat: false))
+    }
+    :away(first, second, from, to) => {
+      named: List<Int> = [first, second else first]
+      (:absence(names_for(named), from, to), @set(named, from, to, has_seat: false))
+    }
+    :back(first, second, from, to) => {
+      named: List<Int> = [first, second else first]
+      are_members = named.all(player => player < @members)
+      is_accepted = are_members and @set(named, from, to else season, has_seat: true)
+      (:comeback(names_for(named), from, to), is_accepted)
+    }
+    :join(is_pair, from, to) => {
+      named: List<Int> = if is_pair { [@members, @members + 1] } else { [@members] }
+      is_accepted = @set(named, from, to else season, has_seat: true)
+      if is_accepted { @members += named.size }
+      (:arrival(names_for(named), from, to), is_accepted)
+    }
+  }
+}
 
 test "a season agrees with a plain list of who plays each round" (
   members: Members,
-  steps: [Step; 5],
+  steps: [Step; 8],
 ) {
   var league = league_of(members, season)
-  var playing = List.filled(season, List<Int>.filled_by(members, player => player)), played = 0
+  everyone = List<Int>.filled_by(members, player => player)
+  var register = Register { members, playing: List.filled(season, everyone) }
   for step in steps {
     earlier = league.rounds
+    (change, is_allowed) = register.follow(step)
     var is_accepted = true
-    match step {
-      :play(round) => {
-        league.apply(:played(round)) catch _ { is_accepted = false }
-        expect is_accepted == (round <= season)
-        if is_accepted { played = max(played, round) }
-      }
-      :leave(first, second, after) => {
-        leavers: List<Int> = [first, second else first]
-        league.apply(:departure(leavers.map(player => "P{player}"), after)) catch _ {
-          is_accepted = false
-        }
+    league.apply(change) catch _ { is_accepted = false }
+    expect is_accepted == is_allowed
 
-        var staying = copy playing
-        for edit players in staying[after..] { players.retain(player => not leavers.has(player)) }
-        are_there = played <= after < season and leavers.all(player => playing[after].has(player))
-        expect is_accepted == (are_there and staying.all(players => players.size is 3 | 4 | 6..=19))
-        if is_accepted { playing = staying }
-      }
-    }
-
+    played = register.played
     expect league.played == played and league.rounds[..played] == earlier[..played]
+    expect league.members.size == register.members
+    expect json.decode_saved<League>(json.encode(league)) == league
     for index, round in league.rounds {
       seated = round.seats().map(seat => Int(round.player_at(seat)))
-      expect seated.sorted() == playing[index]
+      expect seated.sorted() == register.playing[index].sorted()
     }
   }
 }

@@ -430,15 +430,46 @@ fn checked_cards(names: [Text], playing: [List<Text>]) -> List<Text> {
   staying = playing[playing.size - 1]
   most = turns_among(staying, shuffled).max() else panic("nobody stays")
   expect turns_among(staying, accepted).all(turns => turns <= most)
-  expect output_of("compare league.json")
-    .lines()
-    .any(line => line.words().list() == ["Total", "{was}", "{now}"])
+  compared = output_of("compare league.json").lines().map(line => line.words().list().join(" "))
+  expect compared.has("Total {was} {now}")
+  ranges = [shuffled, accepted].map(tables => as_range(turns_among(staying, tables)))
+  expect compared.has("Turns each at tables for three {ranges.join(" ")}")
+  expect output_of("attendance league.json")
+    == names.map(name => "{name}: {as_runs(playing.map(round => round.has(name)))}\n").join("")
   printed
+}
+
+fn as_range(turns: [Int]) -> Text {
+  sorted = turns.sorted()
+  (fewest, most) = (sorted[0], sorted[sorted.size - 1])
+  if fewest == most { "{most}" } else { "{fewest} to {most}" }
+}
+
+// Lists the rounds that are played, going by each one's neighbors.
+fn as_runs(plays: [Bool]) -> Text {
+  var listed = ""
+  for index, is_played in plays {
+    if not is_played { continue }
+    if plays.get(index - 1) != true {
+      listed.add(", {index + 1}")
+    } else if plays.get(index + 1) != true {
+      listed.add("-{index + 1}")
+    }
+  }
+
+  listed.strip_prefix(", ") else "none"
 }
 
 // Ten or more can lose four and still be seated.
 type Founders = Int where 10 <= it <= 14
-type Event = play(Day) | leave(pick: u8, before: Day)
+
+type Event =
+  | play(Day)
+  | leave(pick: u8, before: Day)
+  | away(pick: u8, Day, Day)
+  | back(pick: u8, Day, Day)
+  | join(Day, Day)
+
 type Day = Int where 1 <= it <= 4
 
 test "the cards keep every rule through a season" (
@@ -446,9 +477,9 @@ test "the cards keep every rule through a season" (
   seed: u32,
   events: [Event; 4],
 ) with scenarios {
-  // Some names begin with others, as P1 and P10 do.
-  names = List<Text>.filled_by(founders, player => "P{founders - player}")
   with_players(() => {
+    // Some names begin with others, as P1 and P10 do.
+    var names = List<Text>.filled_by(founders, player => "P{founders - player}")
     write_file("players.txt", names.join("\n"))
     _ = output_of("plan league.json --players players.txt --rounds 4 --seed {seed}")
     var playing = List.filled(4, names), played = 0
@@ -461,13 +492,45 @@ test "the cards keep every rule through a season" (
           played = max(played, round)
         }
         :leave(pick, before) => {
-          (name, after) = (names[Int(pick) % founders], before - 1)
-          is_allowed = after >= played and playing[after].has(name)
+          (name, after) = (names[Int(pick) % names.size], before - 1)
+          is_allowed = after >= played and playing[after..].any(round => round.has(name))
           outcome = run_command("leave league.json {name.lower_ascii()} --after {after}")
           expect outcome.exit_code == if is_allowed { 0 } else { 1 }
           if is_allowed {
             for edit round in playing[after..] { round.retain(other => other != name) }
             kept = after
+          }
+        }
+        :away(pick, one, another) | :back(pick, one, another) => {
+          (name, from, to) = (names[Int(pick) % names.size], min(one, another), max(one, another))
+          (command, has_seat) = if event is :back(_, _, _) {
+            ("back", true)
+          } else {
+            ("away", false)
+          }
+
+          is_allowed =
+            from > played and playing[from - 1..to].any(round => round.has(name) != has_seat)
+          outcome =
+            run_command("{command} league.json {name.lower_ascii()} --from {from} --to {to}")
+          expect outcome.exit_code == if is_allowed { 0 } else { 1 }
+          if is_allowed {
+            for edit round in playing[from - 1..to] {
+              round.retain(other => other != name)
+              if has_seat { round.push(name) }
+            }
+
+            kept = from - 1
+          }
+        }
+        :join(one, another) => {
+          (name, from, to) = ("P{names.size + 1}", min(one, another), max(one, another))
+          outcome = run_command("join league.json {name} --from {from} --to {to}")
+          expect outcome.exit_code == if from > played { 0 } else { 1 }
+          if from > played {
+            names.push(name)
+            for edit round in playing[from - 1..to] { round.push(name) }
+            kept = from - 1
           }
         }
       }
@@ -478,11 +541,14 @@ test "the cards keep every rule through a season" (
   })
 }
 
-table Write   | arguments: Str {
-  plan        | plan_league
-  play        | "played league.json 2"
-  resi_leaves | "leave league.json Resi --after 1"
-  sepp_leaves | "leave league.json Sepp --after 2"
+table Write    | arguments: Str {
+  plan         | plan_league
+  play         | "played league.json 2"
+  resi_leaves  | "leave league.json Resi --after 1"
+  sepp_leaves  | "leave league.json Sepp --after 2"
+  resi_is_away | "away league.json Resi --from 2 --to 2"
+  resi_is_back | "back league.json Resi --from 2"
+  toni_joins   | "join league.json Toni --from 2"
 }
 
 test "two commands at once act as if one ran after the other" (first: Write, second: Write)
@@ -494,7 +560,7 @@ test "two commands at once act as if one ran after the other" (first: Write, sec
 }
 
 test "whatever fails, the league is the old one or the new one" with scenarios {
-  write = each(Write.plan, Write.play, Write.sepp_leaves)
+  write = each(Write.plan, Write.play, Write.sepp_leaves, Write.toni_joins)
   with_players(() => {
     if write is not :plan { _ = output_of(plan_league) }
     check_all_or_nothing(write.arguments)
