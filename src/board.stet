@@ -2,6 +2,7 @@
 import ./meetings { Meetings }
 import ./pace { Pace }
 import ./seating { Player, Round, Seat, turns_at_threes }
+import ./shares { even_shares, turn }
 
 // A change in what's wrong with a seating, so lower is better.
 pub data Score {
@@ -11,6 +12,10 @@ pub data Score {
   // turns is fixed, so this is lowest when they're shared evenly.
   uneven_turns: Int = 0,
 
+  // This is the same in fractions of a turn, but takes the player's even share off what each turn
+  // adds. So it's lowest when everyone has their share, however many rounds they play.
+  uneven_shares: Int = 0,
+
   // A pair's first repeat adds 1, its second 2, and so on, so it's best to spread them out.
   pile_up: Int = 0,
 }
@@ -19,6 +24,7 @@ fn Score.plus(self, other: Score) -> Score {
   Score {
     repeats: @repeats + other.repeats,
     uneven_turns: @uneven_turns + other.uneven_turns,
+    uneven_shares: @uneven_shares + other.uneven_shares,
     pile_up: @pile_up + other.pile_up,
   }
 }
@@ -29,6 +35,7 @@ pub type Board {
   meetings: Meetings,
   pace: Pace,
   turns: List<Int>,       // These are each member's turns at tables for three.
+  shares: List<Int>,      // These are their even shares of them.
   stays: List<Bool>,      // This says which members stay to the end.
   most_turns: Int,        // This is the most that any of those had when the board was made.
   excess_turns: Int = 0,  // This adds up the turns that they now have beyond that.
@@ -47,6 +54,7 @@ pub fn Board.new(rounds: [Round], stays: [Bool]) -> Board {
     meetings: Meetings(members, rounds),
     pace: Pace(rounds, members),
     turns,
+    shares: even_shares(rounds, members),
     stays,
     most_turns,
   }
@@ -62,17 +70,20 @@ pub fn Board.causes_repeat(self, round: Size, seat: Seat) -> Bool {
   @rounds[round].tables[seat.table].any(other => @meetings.between(player, other) > 1)
 }
 
-// Returns the fewest turns among those who could take one over in this round, or none if there's no
-// table for four.
-pub fn Board.fewest_turns_at_fours(self, round: Size) -> Int? {
+// Returns how far the player's turns are above their share, in fractions of a turn.
+fn Board.surplus(self, player: Player) -> Int { @turns[player] * turn - @shares[player] }
+
+// Returns the least surplus among those who could take a turn over in this round, or none if
+// there's no table for four.
+pub fn Board.least_surplus_at_fours(self, round: Size) -> Int? {
   fours = @rounds[round].tables.filter(seats => seats.size == 4)
-  fours.flat_map(seats => seats.map(player => @turns[player])).min()
+  fours.flat_map(seats => seats.map(player => @surplus(player))).min()
 }
 
-// True if this seat is a turn at a table for three, and would be fairer for a player with `fewest`.
-pub fn Board.is_unfair_turn(self, round: Size, seat: Seat, fewest: Int) -> Bool {
+// True if this seat is a turn at a table for three, and would be fairer for a player with `least`.
+pub fn Board.is_unfair_turn(self, round: Size, seat: Seat, least: Int) -> Bool {
   @rounds[round].tables[seat.table].size == 3
-    and @turns[@rounds[round].player_at(seat)] > fewest + 1
+    and @surplus(@rounds[round].player_at(seat)) > least + turn
 }
 
 // Returns what exchanging the players in these seats would add to the score.
@@ -91,10 +102,10 @@ fn turns_gained(round: Round, from: Seat, to: Seat) -> Int {
 fn Board.effect_at(self, round: Round, seat: Seat, from: Seat) -> Score {
   (leaver, newcomer) = (round.player_at(seat), round.player_at(from))
   var effect = Score {}
-  effect.uneven_turns = match turns_gained(round, from, seat) {
-    1 => @turns[newcomer]
-    -1 => 1 - @turns[newcomer]
-    else => 0
+  (effect.uneven_turns, effect.uneven_shares) = match turns_gained(round, from, seat) {
+    1 => (@turns[newcomer], @surplus(newcomer))
+    -1 => (1 - @turns[newcomer], turn - @surplus(newcomer))
+    else => (0, 0)
   }
 
   for other in round.tables[seat.table] {

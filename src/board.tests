@@ -8,6 +8,7 @@ fn slow_score(rounds: [Round], members: Size) -> Score {
   for a in 0..members {
     turns = tables.count(seats => seats.size == 3 and seats.has(a))
     score.uneven_turns += turns * (turns - 1) / 2
+    score.uneven_shares += turn * turns * (turns - 1) / 2 - turns * even_shares(rounds, members)[a]
     for b in 0..a {
       met = tables.count(seats => seats.has(a) and seats.has(b))
       score.repeats += max(met - 1, 0)
@@ -48,6 +49,20 @@ test "the running score agrees with a fresh count" (
   expect slow_score(start, members).plus(board.score) == fresh
   expect repeats.count(board.rounds) == fresh.repeats
   expect board.debt() == slow_debt(board.rounds, start, stays[..members])
+}
+
+test "it does so too if the members play different rounds" (picks: List<(u8, u8, u8)>) {
+  start = old_seating(10, 2) + old_seating(7, 1) + old_seating(11, 2)
+  var board = Board(start, all_stay(11))
+  for (pick, first, second) in picks {
+    round = Int(pick) % start.size
+    seats = start[round].seats()
+    (a, b) = (seats[Int(first) % seats.size], seats[Int(second) % seats.size])
+    if a.table != b.table { board.exchange(round, a, b) }
+  }
+
+  expect slow_score(start, 11).plus(board.score) == slow_score(board.rounds, 11)
+  expect board.debt() == slow_debt(board.rounds, start, all_stay(11))
 }
 
 test "two who are both absent from a round don't meet in it" {

@@ -6,6 +6,7 @@
 import random { Rng }
 import ./board { Board, Score }
 import ./seating { Round, Seat }
+import ./shares { turn }
 
 // A larger league gets fewer passes, so that a search looks at about this many seats in all.
 const seat_visits = 500_000
@@ -58,13 +59,17 @@ pub fn improve(start: [Round], kept: Size, stays: [Bool], seed: u32) -> List<Rou
   best
 }
 
-// A seating may trade repeats against turns, as long as neither is worse than at the start.
+// A seating may trade repeats against turns, as long as neither is worse than at the start. By the
+// members' shares, that means worse by a whole step.
 fn is_better(score: Score, best: Score) -> Bool {
-  score.repeats <= 0 and score.uneven_turns <= 0 and rank(score) < rank(best)
+  score.repeats <= 0
+    and score.uneven_turns <= 0
+    and score.uneven_shares < turn
+    and rank(score) < rank(best)
 }
 
 fn rank(score: Score) -> (Int, Int, Int) {
-  (repeat_weight * score.repeats + score.uneven_turns, score.repeats, score.pile_up)
+  (repeat_weight * score.repeats * turn + score.uneven_shares, score.repeats, score.pile_up)
 }
 
 fn pass_count(open: [Round]) -> Int {
@@ -77,10 +82,10 @@ fn Search.offer_exchanges(edit self, edit board: Board, round: Size) -> Bool {
   claim only_reseats(board.rounds, old board.rounds, round)
 
   seats = board.rounds[round].seats()
-  fewest_turns = board.fewest_turns_at_fours(round)
+  least_surplus = board.least_surplus_at_fours(round)
   var found_reason = false
   for seat in seats {
-    is_unfair = fewest_turns is some(fewest) and board.is_unfair_turn(round, seat, fewest)
+    is_unfair = least_surplus is some(least) and board.is_unfair_turn(round, seat, least)
     if not is_unfair and not board.causes_repeat(round, seat) { continue }
     (partner, harm) = @best_partner(board, round, seat, seats) else continue
     found_reason = true
@@ -90,7 +95,9 @@ fn Search.offer_exchanges(edit self, edit board: Board, round: Size) -> Bool {
     // undone.
     debt = board.debt()
     board.exchange(round, seat, partner)
-    if not @accepts(debt_weight * (board.debt() - debt)) { board.exchange(round, seat, partner) }
+    if not @accepts(debt_weight * (board.debt() - debt) * turn) {
+      board.exchange(round, seat, partner)
+    }
   }
 
   found_reason
@@ -117,10 +124,11 @@ fn Search.best_partner(
   best
 }
 
+// Harm is counted in the same fractions as a share.
 fn Search.harm(self, effect: Score) -> Int {
-  repeat_weight * effect.repeats + @turn_weight * effect.uneven_turns + effect.pile_up
+  (repeat_weight * effect.repeats + effect.pile_up) * turn + @turn_weight * effect.uneven_shares
 }
 
 fn Search.accepts(edit self, harm: Int) -> Bool {
-  harm <= 0 or @rng.chance((-F64(harm) / @temperature).exp())
+  harm <= 0 or @rng.chance((-F64(harm) / F64(turn) / @temperature).exp())
 }

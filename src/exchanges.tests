@@ -55,13 +55,17 @@ test "nobody gets more turns than the most at the start, though that would save 
 
 test "no gain makes up for being worse than the start in another way" {
   expect not is_better(Score { repeats: -100, uneven_turns: 1 }, Score {})
-  expect not is_better(Score { repeats: 1, uneven_turns: -100 }, Score {})
+  expect not is_better(
+    Score { repeats: 1, uneven_turns: -100, uneven_shares: -100 * turn },
+    Score {},
+  )
+  expect not is_better(Score { repeats: -100, uneven_shares: turn }, Score {})
 }
 
 test "one more repeat has to even out the turns by more than four steps" {
   best = Score { repeats: -2 }
-  expect not is_better(Score { repeats: -1, uneven_turns: -4 }, best)
-  expect is_better(Score { repeats: -1, uneven_turns: -5 }, best)
+  expect not is_better(Score { repeats: -1, uneven_turns: -4, uneven_shares: -4 * turn }, best)
+  expect is_better(Score { repeats: -1, uneven_turns: -5, uneven_shares: -5 * turn }, best)
 }
 
 test "turns at tables for three are shared out, even if there are no repeats to mend" {

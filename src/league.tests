@@ -58,6 +58,21 @@ test "a replan keeps its gain where the limit on turns gets in the way" {
   expect repeats.count(league.rounds) < repeats.count(league.old_rounds)
 }
 
+test "somebody who plays 8 of 20 rounds doesn't catch up on turns" {
+  // An even share is 1.6. Over the whole season, the others have nearly 7.
+  var league = league_of(14, 20)
+  (from, to) = each((1, 8), (13, 20))
+  league.apply(:arrival(["Toni"], from, to))
+  expect turns_at_threes(league.rounds, 15)[14] is 1..=2
+}
+
+test "nor does a member who has left, or is away" {
+  var league = league_of(15, 20)
+  league.apply(each(Change.departure(["P0"], 8), Change.absence(["P0"], 5, 16)))
+  league.apply(:absence(["P1"], 1, 1))  // This replans the rounds before that change too.
+  expect turns_at_threes(league.rounds, 15)[0] is 1..=2
+}
+
 // In leagues of these sizes, a search from fresh shuffles often misses the best seating.
 type Crowd = Int where 20 <= it <= 28
 
