@@ -29,6 +29,11 @@ fn Score.plus(self, other: Score) -> Score {
   }
 }
 
+// Evening out the shares can raise `uneven_turns`, which mustn't end above 0. This says how far
+// above it is, in fractions of a turn, leaving out what evening out the shares would mend anyway.
+// So it's always 0 if everyone has the same share.
+fn Score.overrun(self) -> Int { max(@uneven_turns * turn - max(@uneven_shares, 0), 0) }
+
 pub type Board {
   pub readonly rounds: List<Round>,
   pub readonly score: Score = Score {},  // This is the change since the board was made.
@@ -91,6 +96,11 @@ pub fn Board.effect(self, round: Size, a: Seat, b: Seat) -> Score {
   require a.table != b.table
 
   @effect_at(@rounds[round], a, from: b).plus(@effect_at(@rounds[round], b, from: a))
+}
+
+// Returns what an exchange with this effect would add to the score's overrun.
+pub fn Board.added_overrun(self, effect: Score) -> Int {
+  @score.plus(effect).overrun() - @score.overrun()
 }
 
 // Returns 1 for a move from a table for four to one for three, -1 for the reverse, and otherwise 0.

@@ -116,7 +116,8 @@ fn Search.best_partner(
   for offset in 0..seats.size {
     partner = seats[(first + offset) % seats.size]
     if partner.table == seat.table { continue }
-    harm = @harm(board.effect(round, seat, partner))
+    effect = board.effect(round, seat, partner)
+    harm = @harm(effect) + debt_weight * board.added_overrun(effect)
     if best is some((_, least)) and least <= harm { continue }
     best = (partner, harm)
   }

@@ -73,6 +73,16 @@ test "nor does a member who has left, or is away" {
   expect turns_at_threes(league.rounds, 15)[0] is 1..=2
 }
 
+test "turns are still evened out where the limit on their squares gets in the way" {
+  // The old module happens to give the newcomers more than their share, which keeps its sum low.
+  var league = league_of(13, 30, seed: 3)
+  league.apply(:arrival(["A", "B", "C", "D", "E"], 23, none))
+  expect turns_at_threes(league.old_rounds, 18)[13..].max() == 6
+
+  turns = turns_at_threes(league.rounds, 18)
+  expect turns[..13].all(taken => taken is 17..=18) and turns[13..].all(taken => taken is 2..=3)
+}
+
 // In leagues of these sizes, a search from fresh shuffles often misses the best seating.
 type Crowd = Int where 20 <= it <= 28
 
