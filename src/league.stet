@@ -7,6 +7,7 @@ import ./old_plan { Draw, has_module_order, has_module_sizes }
 import ./repeats
 import ./roster { Name }
 import ./seating { Player, Round, count_unevenness, turns_at_threes, turns_of, unevenness }
+import ./shares
 import ./span { RoundNumber, Span }
 
 // A member plays every round up to `last_round`, apart from their absences, which may overlap.
@@ -489,7 +490,7 @@ fn League.replan(edit self, members: [Member], kept: Size) {
 
 // The search starts afresh, so it may miss a seating as good as the earlier one with the absent
 // members crossed off. That's taken if it seats everyone else at the same table sizes, has fewer
-// repeats and turns that are as even, and is fair too.
+// repeats and turns that are as even, both outright and by the members' shares, and is fair too.
 fn or_crossed_off(
   replanned: [Round],
   shuffled: [Round],
@@ -517,6 +518,7 @@ fn or_crossed_off(
     and have_same_sizes(mended, replanned)
     and repeats.count(mended) < repeats.count(replanned)
     and count_unevenness(mended, members.size) <= count_unevenness(replanned, members.size)
+    and not shares.is_less_even(mended, replanned, members.size)
     and checks_as_fair(mended, shuffled, members)
   if is_better { mended } else { replanned }
 }

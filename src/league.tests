@@ -150,6 +150,27 @@ test "crossed-off cards aren't taken if their repeats come sooner than the old m
   }
 }
 
+test "nor if they have the absent member catch up on turns" {
+  // P6 misses the last round, in which everyone has a turn. Of the other two, a share is 6/7.
+  members = List.filled_by(6, player => Member { name: "P{player}" })
+    + [Member { name: "P6", last_round: 2 }]
+  first = Round { tables: [[0, 1, 2, 3], [4, 5, 6]] }
+  one_turn = Round { tables: [[0, 4, 5, 6], [1, 2, 3]] }
+  two_turns = Round { tables: [[0, 1, 4, 5], [2, 3, 6]] }
+  replanned = [first, one_turn, Round { tables: [[0, 4, 5], [1, 2, 3]] }]
+  for (second, is_taken) in [(one_turn, true), (two_turns, false)] {
+    crossed_off = [first, second, Round { tables: [[0, 2, 4], [1, 3, 5]] }]
+    expect repeats.count(crossed_off) < repeats.count(replanned)
+    expect count_unevenness(crossed_off, 7) <= count_unevenness(replanned, 7)
+    expect checks_as_fair(crossed_off, replanned, members)
+
+    var earlier = copy crossed_off
+    earlier[2].tables[0].push(6)
+    expect or_crossed_off(replanned, replanned, earlier, 1, members)
+      == if is_taken { crossed_off } else { replanned }
+  }
+}
+
 test "only the whole name finds a member, however it's spelled" {
   var league = League.plan(
     ["Sepp Maier", "Weiß", "Sepp", "Weiss", "Jörg", "Jorg", "Resi"],

@@ -1,6 +1,6 @@
 // Each member's even share of the turns at tables for three. A round's turns are split evenly among
 // those who play it, so nobody owes a turn for a round that they don't play.
-import ./seating { Round }
+import ./seating { Round, turns_at_threes }
 
 // A share is counted in fractions of a turn, and this is a whole one.
 pub const turn = 1 << 16
@@ -16,3 +16,18 @@ pub fn even_shares(rounds: [Round], members: Size) -> List<Int> {
 
   shares
 }
+
+// True if these rounds share out the turns less evenly than the others, by a whole step or more.
+// Both must have the same players and table sizes. It goes by the same measure as the search.
+pub fn is_less_even(rounds: [Round], others: [Round], members: Size) -> Bool {
+  (now, was) = (turns_at_threes(rounds, members), turns_at_threes(others, members))
+  var added = 0
+  for player, share in even_shares(rounds, members) {
+    added += burden(now[player], share) - burden(was[player], share)
+  }
+
+  added >= turn
+}
+
+// A player's first turn adds 0, their second 1 and so on, each less their share.
+fn burden(turns: Int, share: Int) -> Int { turns * (turns - 1) / 2 * turn - turns * share }
