@@ -416,6 +416,18 @@ fn League.set_seats(edit self, names: [Text], span: Span, has_seat: Bool) {
   claim if succeeds { is_fair(@rounds, @old_rounds, @members) }
 
   named = names.map(name => @find_affected(name, span, has_seat))
+
+  // The names and the players match both ways. Saying so shortens the proof's search.
+  prove every name in names {
+    any player in named {
+      player < @members.size and @members[player].is_named(name, @members)
+    }
+  }
+
+  prove every player in named {
+    player < @members.size and any name in names { @members[player].is_named(name, @members) }
+  }
+
   members = List.filled_by(@members.size, player => if not named.has(player) {
     @members[player]
   } else if has_seat {
@@ -423,6 +435,23 @@ fn League.set_seats(edit self, names: [Text], span: Span, has_seat: Bool) {
   } else {
     @members[player].without_seats(span, @rounds.size)
   })
+
+  prove names_of(members) == names_of(@members)
+  prove every index in 0..@rounds.size {
+    every player: Player {
+      plays_after(members, player, index)
+        == if named.has(player) and span.covers(index + 1) {
+          has_seat
+        } else {
+          plays_after(@members, player, index)
+        }
+    }
+  } by {
+    if player < members.size {
+      prove plays_after(members, player, index) == members[player].plays_in(index + 1)
+      prove plays_after(@members, player, index) == @members[player].plays_in(index + 1)
+    }
+  }
 
   spec was = self
   @replan(members, span.from - 1)
@@ -456,13 +485,41 @@ fn League.join(edit self, newcomers: [Text], span: Span) {
     Member { name: names[player], last_round: 0 }.with_seats(span)
   })
 
+  prove names_of(members) == names
+  prove every index in 0..@rounds.size {
+    every player in 0..members.size {
+      plays_after(members, player, index)
+        == if player < @members.size {
+          plays_after(@members, player, index)
+        } else {
+          span.covers(index + 1)
+        }
+    }
+  } by {
+    prove plays_after(members, player, index) == members[player].plays_in(index + 1)
+  }
+
+  spec was = self
   @replan(members, span.from - 1)
+  prove every player in 0..@members.size {
+    every index, round in was.rounds {
+      @rounds[index].seat_count(player)
+        == if player < was.members.size {
+          round.seat_count(player)
+        } else {
+          Int(span.covers(index + 1))
+        }
+    }
+  } by {
+    seats_follow_attendance(@rounds, @members, index, player)
+    seats_follow_attendance(was.rounds, was.members, index, player)
+  }
 }
 
 // Makes these the members, and seats them afresh in the rounds after the kept ones.
 fn League.replan(edit self, members: [Member], kept: Size) {
   proved require @played <= kept < @rounds.size
-  proved require keeps_names(@members, members) and roster.are_distinct(names_of(members))
+  proved require keeps_names(@members, members) and not roster.has_duplicate(names_of(members))
   proved require every index in 0..kept {
     every player: Player {
       plays_after(members, player, index) == plays_after(@members, player, index)

@@ -124,14 +124,24 @@ pub spec fn has_added(names: [Name], members: [Name], newcomers: [Text]) -> Bool
 
 // Reads each newcomer's name like a line of the players' file, except that it can't be blank.
 pub fn with_newcomers(members: [Name], newcomers: [Text]) -> List<Name> {
-  proved require are_distinct(members)
+  require not has_duplicate(members)
   claim if succeeds {
     has_added(result, members, newcomers) and are_distinct(result)
   }
 
   var names: List<Name> = copy members, players_by_reading = Map<Text, Int>()
-  for player, name in members { players_by_reading[reading(name)] = player }
-  for typed in newcomers {
+  for player, name in members {
+    invariant every other in members[..player] { players_by_reading.has(reading(other)) }
+    invariant every other in members[..player] { reading(other) returns _ }
+
+    players_by_reading[reading(name)] = player
+  }
+
+  for at, typed in newcomers {
+    invariant has_added(names, members, newcomers[..at]) and are_distinct(names)
+    invariant every name in names { players_by_reading.has(reading(name)) }
+    invariant every name in names { reading(name) returns _ }
+
     trimmed = unicode.trim(typed)
     if reading(trimmed).is_empty() { fail NewcomerError.blank }
     name = Name.of(trimmed) else fail NewcomerError.unprintable(trimmed)
@@ -140,6 +150,7 @@ pub fn with_newcomers(members: [Name], newcomers: [Text]) -> List<Name> {
       fail NewcomerError.twice(name)
     }
 
+    prove every other in names { reading(other) != reading(name) and key(other) != key(name) }
     players_by_reading[reading(name)] = names.size
     names.push(name)
   }
