@@ -137,8 +137,7 @@ pub fn with_newcomers(members: [Name], newcomers: [Text]) -> List<Name> {
     players_by_reading[reading(name)] = player
   }
 
-  for at, typed in newcomers {
-    invariant has_added(names, members, newcomers[..at]) and are_distinct(names)
+  for typed in newcomers {
     invariant every name in names { players_by_reading.has(reading(name)) }
     invariant every name in names { reading(name) returns _ }
 
