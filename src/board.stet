@@ -100,6 +100,8 @@ pub fn Board.effect(self, round: Size, a: Seat, b: Seat) -> Score {
 
 // Returns what an exchange with this effect would add to the score's overrun.
 pub fn Board.added_overrun(self, effect: Score) -> Int {
+  // Most exchanges move no turn, and this is asked of every partner.
+  if effect.uneven_turns == 0 and effect.uneven_shares == 0 { return 0 }
   @score.plus(effect).overrun() - @score.overrun()
 }
 
