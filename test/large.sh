@@ -6,6 +6,17 @@ seq -f 'Player %g' 1001 > players.txt
 "$PROGRAM" plan league.json --players players.txt --rounds 52
 "$PROGRAM" played league.json 20
 "$PROGRAM" leave league.json 'Player 500' 'Player 501' --after 20
+"$PROGRAM" away league.json 'Player 1' --from 21 --to 30
+"$PROGRAM" back league.json 'Player 500' --from 41
+"$PROGRAM" join league.json 'Player 1002' --from 25 --to 29
+
+"$PROGRAM" attendance league.json | grep -v ': 1-52$' > attendance
+diff attendance - <<END
+Player 1: 1-20, 31-52
+Player 500: 1-20, 41-52
+Player 501: 1-20
+Player 1002: 25-29
+END
 
 "$PROGRAM" compare league.json > comparison
 grep -Eq '^Total +[1-9][0-9]+ +0$' comparison
@@ -26,4 +37,4 @@ counts=$(awk '
   }
   END { print seats, doubled + 0, repeats + 0 }
 ' cards)
-[ "$counts" = "$((20 * 1001 + 32 * 999)) 0 0" ]
+[ "$counts" = "$((20 * 1001 + 32 * 999 - 10 + 12 + 5)) 0 0" ]

@@ -18,3 +18,15 @@ quickly compare league.json
 repeats=$((29999 * 6 + 10000 * 3))
 grep -Eq "^Total +$repeats +$repeats\$" out
 grep -Eq '^Round 40000, 3 players +3 +3$' out
+
+quickly away league.json 'Player 1' --from 20001 --to 29000
+quickly back league.json 'Player 4' --from 35001
+quickly join league.json 'Player 5' --from 30001 --to 35000
+quickly attendance league.json
+diff out - <<END
+Player 1: 1-20000, 29001-40000
+Player 2: 1-40000
+Player 3: 1-40000
+Player 4: 1-30000, 35001-40000
+Player 5: 30001-35000
+END
