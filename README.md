@@ -4,9 +4,9 @@
 
 A *repeated pairing* is each time that two players share a table after their first, so a third meeting makes two repeats.
 
-A plan or a replan is never behind the old module. After each round, it has had no more repeats so far, though a single round may have more if earlier ones saved as many. And nobody who stays to the end has more turns at tables for three than the most that the old module gives to anyone who stays.
+A plan or a replan is never behind the old module. After each round, it has had no more repeats so far, though a single round may have more if earlier ones saved as many. And nobody who stays to the end has more turns at tables for three than the most that the old module gives to anyone who stays. A member *stays to the end* if they have a seat in the last round.
 
-A league that was saved before those two rules still opens, even if its seating breaks them. Its cards and its comparison stay as they are until a departure replans it.
+A league that was saved before those two rules still opens, even if its seating breaks them. Its cards and its comparison stay as they are until a change of attendance replans it.
 
 ## Running it
 Build it with `stet release -o out/skat`, which needs a C compiler. Keep the folder out/ together.
@@ -33,6 +33,25 @@ The players' file is UTF-8, with a name on each line. `cards` prints every round
 
 A club's season takes a second or two at most. Memory grows with the square of the number of members: 16 MB for 1,000, and 300 MB for 5,000.
 
+## Changes of attendance
+    out/skat away league.json "Resi Huber" --from 3 --to 4  # takes away her seats in rounds 3 and 4
+    out/skat back league.json "Sepp Maier" --from 5         # seats him from round 5 to the end
+    out/skat join league.json "Toni Eder" --from 3 --to 3   # adds a member for one round
+    out/skat attendance league.json                         # lists each member's rounds
+
+`away`, `back` and `join` take one or more names. Like `leave`, each keeps the earlier rounds and replans all the rest, so print those cards again. `away` needs `--to`, and for the other two it's the last round unless it's given. `back` works whether the member was away, had left or hadn't yet joined. `leave` takes away all of a member's later seats, including a planned return.
+
+A change is refused if it would touch a played round, leave a round with five players or fewer than three, or change nothing for one of those named.
+
+`attendance` prints lines such as `Resi Huber: 1-2, 5`, or `Sepp Maier: none`, in the order of the players' file and then of joining.
+
+## How turns are shared
+Each round's turns at tables for three are split evenly among those who play that round, and a member's *share* is the sum over their own rounds. The search brings everyone's turns close to their share, so nobody catches up on rounds that they don't play. If 14 play 20 rounds and one more joins for 8 of them, the newcomer's share is 1.6 turns and the others' is 6.7.
+
+Two things come before that. The search may leave turns a little uneven to save a repeat. And it's never behind the old module, whose turns are compared as they are, whatever the attendance: by the most that anyone who stays has, and by the sum of the squares of everyone's. So if the old module happens to give a newcomer many turns, they may have to keep more than their share.
+
+`compare` shows the turns of those who stay to the end, so a late newcomer widens its range.
+
 ## What's proved
 These hold for every league that the command makes, and are also checked whenever it reads a league file:
 - Each player present has exactly one seat per round, and nobody else has one. The C's answers are checked for this on every call, and the exchanges are proved to keep it true.
@@ -46,7 +65,10 @@ These hold for what each command does:
 - A new league's members are just the names in the players' file, with nobody left out. No two of them differ only in invisible characters or ligatures either.
 - A league is planned with the `--rounds`, `--seed` and `--shuffles` that were given, and replanned with the same ones.
 - No command changes a round that's recorded as played, unlocks it or renames a member. `played` locks the rounds up to the one that it's given, and moves nobody in either seating.
-- `leave` keeps the rounds up to `--after`. In the later ones, the member with each of the names has no seat, and nobody with another name gains or loses one.
+- `leave`, `away`, `back` and `join` move nobody in an earlier round, and are replans, so they're never behind the old module.
+- After `leave` or `away`, the member with each of the names has no seat in the rounds that were named, and after `back` they have one in each. Nobody gains or loses any other seat.
+- `join` adds a member for each name, after the others, with a seat in just the rounds that were named. Nobody else gains or loses one. No newcomer's name reads the same as another member's.
+- `attendance` has a line for each member, in order. The runs of rounds that it finds for them are in order, can't be joined, and have a round exactly when the member is at one of its tables. Writing those runs as text is only tested.
 - `cards` prints a card for each table of the accepted seating, in the round that was asked for or else in all. Each has its round, its table and its players' names in the order of their seats.
 
 The proofs begin at the parsed command line and the players' file or the league as it was read, and end at the league that's handed over to be saved, or the lines that are printed. They don't say that a command succeeds.
@@ -55,10 +77,11 @@ The proofs begin at the parsed command line and the players' file or the league 
 - The C module, and that it's told who has met whom.
 - That the files which are used are the ones that were named.
 - Splitting the players' file into lines, and which spellings count as blank or as one name (`roster.key` and `roster.reading`), which the proofs take as definitions.
-- That a valid command is accepted, and the reason that's given for a refusal.
-- That a league which an earlier version saved still opens, with the same cards and comparison.
-- How well the search does. Leagues of 6 to 32 players over 3, 4, 6, 8, 10 and 12 rounds have to have at most 6,450 repeats in all, where the old module has 8,315. It's also tested that it spreads repeats over several pairs, that a replan is no worse than crossed-off cards that keep the rules, and that another seed gives another seating. It needn't find the fewest repeats possible, or the most even turns.
+- That a valid command is accepted, that a blank name or a change which does nothing is refused, and the reason that's given for a refusal.
+- That a league which an earlier version saved still opens, with the same cards and comparison, and takes a change of attendance.
+- That turns follow the members' shares. A newcomer to 14 players, for the first or the last 8 of 20 rounds, has to average at most 2.5 turns over ten seeds.
+- How well the search does. Leagues of 6 to 32 players over 3, 4, 6, 8, 10 and 12 rounds have to have at most 6,450 repeats in all, where the old module has 8,315. It's also tested that it spreads repeats over several pairs, that a replan is no worse than crossed-off cards that keep the rules and are as even, and that another seed gives another seating. It needn't find the fewest repeats possible, or the most even turns.
 - The cards' frames, the comparison and the other messages.
 - That a league reads back as it was saved, and that a crash, a failing disk or two commands at once never leave it half changed.
 
-One test also plays generated seasons through the command, and counts the seats, repeats and turns from the printed cards.
+One test also plays generated seasons through the command, and counts the seats, repeats, turns and attendance from the printed cards.
