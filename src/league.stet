@@ -375,6 +375,10 @@ fn League.find_affected(self, name: Str, span: Span, has_seat: Bool) -> Player {
     result < @members.size and @members[result].is_named(name, @members)
   }
 
+  claim if succeeds {
+    any round in span.from..=span.to { plays_after(@members, result, round - 1) != has_seat }
+  }
+
   player = @find_member(name)
   if any round in span.from..=span.to { @members[player].plays_in(round) != has_seat } {
     return player
