@@ -560,10 +560,19 @@ test "two commands at once act as if one ran after the other" (first: Write, sec
 }
 
 test "whatever fails, the league is the old one or the new one" with scenarios {
-  write = each(Write.plan, Write.play, Write.sepp_leaves, Write.toni_joins)
+  write = each(Write.plan, Write.play, Write.sepp_leaves)
   with_players(() => {
     if write is not :plan { _ = output_of(plan_league) }
     check_all_or_nothing(write.arguments)
+  })
+}
+
+test "whatever fails, a newcomer is added with their seats or not at all" with scenarios {
+  with_players(() => {
+    // One table needs no search, which leaves time to try every fault.
+    write_file("players.txt", "Resi\nSepp\nVroni\n")
+    _ = output_of(plan_league)
+    check_all_or_nothing(Write.toni_joins.arguments)
   })
 }
 
