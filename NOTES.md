@@ -1,7 +1,7 @@
 # Notes
 
 ## Open questions
-- Rule 5 counts turns without regard to attendance, so it can favor a seating in which somebody catches up on rounds that they don't play. The ticket puts its rules first, so rule 5 wins where the two clash. Should it go by each member's share instead?
+- Keeping the later cards can clash with rules 4 to 6, since the old module seats those rounds afresh and may do better in them. The rules win: later rounds are then replanned too, and the first line names them. Should the printed cards win instead, even if that leaves the seating behind the old module's?
 
 ## Rules that must always hold
 1. Each player present has exactly one seat per round, and nobody else has one.
@@ -15,11 +15,15 @@
 9. A league that an earlier version saved still opens, with the same cards, even if it breaks rule 4 or 6. Its total of repeats is still no more than the old module's.
 10. A change of attendance (`leave`, `away`, `back` or `join`) gives or takes seats only for the members named, and only in the rounds named. Nobody moves in an earlier round. Each one is a replan, so rules 4 to 6 hold for it.
 11. `attendance` lists a round for a member exactly when they're on one of its cards.
+12. After a change of attendance, everyone has the same table and seat in each round that the first line doesn't name.
+13. The accepted repeats that are reported are those on the whole season's cards.
 
 ## Other rules
 - The old module sets as many tables for four as it can, and numbers them first.
 - A round with five players, or fewer than three, can't be seated. A plan or a change of attendance that would leave one is refused, and nothing is saved.
-- After a replan, "the old module's seating" is its seating for the same players, following the same kept rounds of the accepted seating. It isn't the season that the old module would have run alone.
+- After a replan, "the old module's seating" is its seating for the same players, following the same earlier rounds of the accepted seating. It seats every round from there to the end, even those whose cards are kept. It isn't the season that the old module would have run alone.
+- `away`, `back` and `join` reseat just the rounds from `--from` to `--to`, counting the meetings and turns in the later rounds as well as the earlier ones. They replan later rounds only if they find no such seating that keeps rules 2 and 4 to 6.
+- Rule 5 counts turns without regard to attendance, and wins where it clashes with the members' shares.
 - Within the rules above, nobody is made to catch up on turns for rounds that they don't play: each member's turns are measured against their even share of the rounds that they do.
 - The search accepts one more repeat only if that evens out the turns by more than four steps, where a step is moving one turn to a player who has two fewer, allowing for their shares. So players' turns can differ by more than one.
 - Among equally good seatings, the search prefers several pairs meeting twice to one pair meeting often.
