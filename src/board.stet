@@ -1,8 +1,9 @@
 // A seating that's being improved, with running totals that say what an exchange would do.
 import ./meetings { Meetings }
 import ./pace { Pace }
-import ./seating { Player, Round, Seat, turns_at_threes }
-import ./shares { even_shares, turn }
+import ./repeats
+import ./seating { Player, Round, Seat, count_unevenness, turns_at_threes }
+import ./shares { added_burden, even_shares, turn }
 
 // A change in what's wrong with a seating, so lower is better.
 pub data Score {
@@ -36,37 +37,47 @@ fn Score.overrun(self) -> Int { max(@uneven_turns * turn - max(@uneven_shares, 0
 
 pub type Board {
   pub readonly rounds: List<Round>,
-  pub readonly score: Score = Score {},  // This is the change since the board was made.
+  pub readonly score: Score,  // This is measured from the rival's, but `pile_up` starts at 0.
   meetings: Meetings,
   pace: Pace,
-  turns: List<Int>,       // These are each member's turns at tables for three.
-  shares: List<Int>,      // These are their even shares of them.
-  stays: List<Bool>,      // This says which members stay to the end.
-  most_turns: Int,        // This is the most that any of those had when the board was made.
-  excess_turns: Int = 0,  // This adds up the turns that they now have beyond that.
+  turns: List<Int>,   // These are each member's turns at tables for three.
+  shares: List<Int>,  // These are their even shares of them.
+  stays: List<Bool>,  // This says which members stay to the end.
+  most_turns: Int,    // This is the most that any of those has in the rival.
+  excess_turns: Int,  // This adds up the turns that they now have beyond that.
 }
 
-pub fn Board.new(rounds: [Round], stays: [Bool]) -> Board {
+// The rival is the seating that this one has to match, with the same players and table sizes.
+pub fn Board.new(rounds: [Round], rival: [Round], stays: [Bool]) -> Board {
   members = stays.size
-  turns = turns_at_threes(rounds, members)
-  var most_turns = 0
-  for player, taken in turns {
+  var most_turns = 0, excess_turns = 0
+  for player, taken in turns_at_threes(rival, members) {
     if stays[player] { most_turns = max(most_turns, taken) }
+  }
+
+  turns = turns_at_threes(rounds, members)
+  for player, taken in turns {
+    if stays[player] { excess_turns += max(taken - most_turns, 0) }
   }
 
   Board {
     rounds,
+    score: Score {
+      repeats: repeats.count(rounds) - repeats.count(rival),
+      uneven_turns: (count_unevenness(rounds, members) - count_unevenness(rival, members)) / 2,
+      uneven_shares: added_burden(rounds, rival, members),
+    },
     meetings: Meetings(members, rounds),
-    pace: Pace(rounds, members),
+    pace: Pace(rounds, rival, members),
     turns,
     shares: even_shares(rounds, members),
     stays,
     most_turns,
+    excess_turns,
   }
 }
 
-// Returns how far the seating is from being as fair as the one that the board was made with, or 0
-// if it's as fair.
+// Returns how far the seating is from being as fair as the rival, or 0 if it's as fair.
 pub fn Board.debt(self) -> Int { @pace.arrears + @excess_turns }
 
 // True if the player in this seat meets one of the table's others in another round too.

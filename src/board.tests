@@ -39,7 +39,7 @@ test "the running score agrees with a fresh count" (
 ) {
   start = old_seating(members, rounds)
   seats = start[0].seats()
-  var board = Board(start, stays[..members])
+  var board = Board(start, start, stays[..members])
   for (round, first, second) in picks {
     (a, b) = (seats[Int(first) % members], seats[Int(second) % members])
     if a.table != b.table { board.exchange(Int(round) % rounds, a, b) }
@@ -53,7 +53,7 @@ test "the running score agrees with a fresh count" (
 
 test "it does so too if the members play different rounds" (picks: List<(u8, u8, u8)>) {
   start = old_seating(10, 2) + old_seating(7, 1) + old_seating(11, 2)
-  var board = Board(start, all_stay(11))
+  var board = Board(start, start, all_stay(11))
   for (pick, first, second) in picks {
     round = Int(pick) % start.size
     seats = start[round].seats()
@@ -65,17 +65,36 @@ test "it does so too if the members play different rounds" (picks: List<(u8, u8,
   expect board.debt() == slow_debt(board.rounds, start, all_stay(11))
 }
 
+test "and if the rival is another seating than the start" (
+  members: Members,
+  rounds: Rounds,
+  picks: List<(u8, u8, u8)>,
+  stays: [Bool; 19],
+) {
+  (start, rival) = (old_seating(members, rounds), old_seating(members, rounds, seed: 2))
+  seats = start[0].seats()
+  var board = Board(start, rival, stays[..members])
+  for (round, first, second) in picks {
+    (a, b) = (seats[Int(first) % members], seats[Int(second) % members])
+    if a.table != b.table { board.exchange(Int(round) % rounds, a, b) }
+  }
+
+  zero = Score { ..slow_score(rival, members), pile_up: slow_score(start, members).pile_up }
+  expect zero.plus(board.score) == slow_score(board.rounds, members)
+  expect board.debt() == slow_debt(board.rounds, rival, stays[..members])
+}
+
 test "two who are both absent from a round don't meet in it" {
   first = Round { tables: [[0, 1, 2], [3, 4, 5]] }
   start = [Round { tables: [[0, 1, 2]] }, first, Round { tables: [[0, 1, 3], [2, 4, 5]] }]
-  var board = Board(start, all_stay(6))
+  var board = Board(start, start, all_stay(6))
   board.exchange(1, Seat { table: 0, place: each(0..3) }, Seat { table: 1, place: each(0..3) })
   board.exchange(2, Seat { table: 0, place: each(0..3) }, Seat { table: 1, place: each(0..3) })
   expect board.debt() == slow_debt(board.rounds, start, all_stay(6))
 }
 
 test "only those who meet again cause a repeat" {
-  board =
-    Board([Round { tables: [[0, 1, 2], [3, 4, 5]] }, Round { tables: [[0, 3, 1]] }], all_stay(6))
+  start = [Round { tables: [[0, 1, 2], [3, 4, 5]] }, Round { tables: [[0, 3, 1]] }]
+  board = Board(start, start, all_stay(6))
   expect board.rounds[1].seats().map(seat => board.causes_repeat(1, seat)) == [true, false, true]
 }

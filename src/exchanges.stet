@@ -35,7 +35,7 @@ pub spec fn only_reseats(now: [Round], was: [Round], kept: Int) -> Bool {
 pub fn improve(start: [Round], kept: Size, stays: [Bool], seed: u32) -> List<Round> {
   claim only_reseats(result, start, kept)
 
-  var board = Board(start, stays)
+  var board = Board(start, start, stays)
   var best = board.rounds, best_score = board.score
   passes = pass_count(start[kept..])
   for turn_weight in turn_weights {

@@ -1,18 +1,19 @@
-// How far a seating that's being improved is behind the one that it started from, round by round.
+// How far a seating that's being improved is behind a rival seating, round by round.
+import ./repeats
 import ./seating { Player, Round }
 
 pub type Pace {
   tables: List<List<Size?>>,  // These are each member's table in each round.
 
-  // After each round, this many more pairs have met than at the start. Exchanges don't change the
-  // number of pairings, so that's also how many fewer repeats there have been.
+  // After each round, there have been this many fewer repeats than in the rival. Exchanges don't
+  // change the number of pairings, so each further pair that has met by then adds one.
   leads: List<Int>,
 
   // This adds up the repeats too many so far, after each round, so it's 0 just if there are none.
-  pub readonly arrears: Int = 0,
+  pub readonly arrears: Int,
 }
 
-pub fn Pace.new(rounds: [Round], members: Size) -> Pace {
+pub fn Pace.new(rounds: [Round], rival: [Round], members: Size) -> Pace {
   var tables = List.filled(members, List<Size?>.filled(rounds.size, none))
   for index, round in rounds {
     for table, seats in round.tables {
@@ -20,7 +21,9 @@ pub fn Pace.new(rounds: [Round], members: Size) -> Pace {
     }
   }
 
-  Pace { tables, leads: List.filled(rounds.size, 0) }
+  (counts, limits) = (repeats.running_counts(rounds), repeats.running_counts(rival))
+  leads = List.filled_by(rounds.size, index => limits[index] - counts[index])
+  Pace { tables, leads, arrears: leads.sum(lead => max(-lead, 0)) }
 }
 
 pub fn Pace.seat(edit self, round: Size, player: Player, table: Size) {

@@ -95,7 +95,7 @@ pub fn count(rounds: [Round]) -> Int {
 }
 
 // Returns how many of those repeats there have been by the end of each round.
-fn running_counts(rounds: [Round]) -> List<Int> {
+pub fn running_counts(rounds: [Round]) -> List<Int> {
   claim result.size == rounds.size
   claim every last in 0..rounds.size { result[last] == seen_before(listed(rounds[..last + 1])) }
 

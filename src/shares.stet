@@ -18,15 +18,20 @@ pub fn even_shares(rounds: [Round], members: Size) -> List<Int> {
 }
 
 // True if these rounds share out the turns less evenly than the others, by a whole step or more.
-// Both must have the same players and table sizes. It goes by the same measure as the search.
 pub fn is_less_even(rounds: [Round], others: [Round], members: Size) -> Bool {
+  added_burden(rounds, others, members) >= turn
+}
+
+// Returns how much less evenly these rounds share out the turns than the others, by the same
+// measure as the search. Both must have the same players and table sizes.
+pub fn added_burden(rounds: [Round], others: [Round], members: Size) -> Int {
   (now, was) = (turns_at_threes(rounds, members), turns_at_threes(others, members))
   var added = 0
   for player, share in even_shares(rounds, members) {
     added += burden(now[player], share) - burden(was[player], share)
   }
 
-  added >= turn
+  added
 }
 
 // A player's first turn adds 0, their second 1 and so on, each less their share.
