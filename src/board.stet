@@ -80,6 +80,9 @@ pub fn Board.new(rounds: [Round], rival: [Round], stays: [Bool]) -> Board {
 // Returns how far the seating is from being as fair as the rival, or 0 if it's as fair.
 pub fn Board.debt(self) -> Int { @pace.arrears + @excess_turns }
 
+// This adds how much less even the turns are, so it's 0 just if the seating is no worse in any way.
+pub fn Board.shortfall(self) -> Int { @debt() + max(@score.uneven_turns, 0) }
+
 // True if the player in this seat meets one of the table's others in another round too.
 pub fn Board.causes_repeat(self, round: Size, seat: Seat) -> Bool {
   player = @rounds[round].player_at(seat)

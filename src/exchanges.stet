@@ -2,7 +2,7 @@
 // turns at tables for three. Each pass offers every such player their best exchange with someone at
 // another table. A harmful one is sometimes made too, less often in later passes, so that the
 // search doesn't stop at its first dead end (simulated annealing). In the same way, it may run up a
-// debt against the start (`Board.debt`), but only keeps a seating that has none.
+// debt against the rival (`Board.debt`), but only keeps a seating that has none.
 import random { Rng }
 import ./board { Board, Score }
 import ./seating { Round, Seat }
@@ -23,28 +23,39 @@ const last_temperature = 0.3
 
 type Search { rng: Rng, turn_weight: Int, temperature: F64 }
 
-// True if only the rounds after the kept ones differ, and only in who sits where.
-pub spec fn only_reseats(now: [Round], was: [Round], kept: Int) -> Bool {
+// True if only the rounds in `kept..end` differ, and only in who sits where.
+pub spec fn only_reseats(now: [Round], was: [Round], kept: Int, end: Int) -> Bool {
   now.size == was.size and every at in 0..was.size {
-    if at < kept { now[at] == was[at] } else { now[at].rearranges(was[at]) }
+    if kept <= at < end { now[at].rearranges(was[at]) } else { now[at] == was[at] }
   }
 }
 
-// Returns the best seating that it finds. The first `kept` rounds count, but don't change. `stays`
-// says of each member whether they stay to the end.
-pub fn improve(start: [Round], kept: Size, stays: [Bool], seed: u32) -> List<Round> {
-  claim only_reseats(result, start, kept)
+// Returns the best seating that it finds among those that are no worse than the rival, or a worse
+// one if it finds none. Only the rounds in `kept..end` change, but they all count. `stays` says of
+// each member whether they stay to the end.
+pub fn improve(
+  start: [Round],
+  rival: [Round],
+  kept: Size,
+  end: Size,
+  stays: [Bool],
+  seed: u32,
+) -> List<Round> {
+  claim only_reseats(result, start, kept, end)
 
-  var board = Board(start, start, stays)
-  var best = board.rounds, best_score = board.score
-  passes = pass_count(start[kept..])
+  var board = Board(start, rival, stays)
+  passes = pass_count(start[kept..end])
+  draw_level(edit board, kept, end, passes, seed)
+
+  var best = board.rounds
+  var best_score: Score? = if board.shortfall() == 0 { board.score } else { none }
   for turn_weight in turn_weights {
-    invariant only_reseats(board.rounds, start, kept) and only_reseats(best, start, kept)
+    invariant only_reseats(board.rounds, start, kept, end) and only_reseats(best, start, kept, end)
 
     var search = Search { rng: random.new(seed), turn_weight, temperature: first_temperature }
     for _ in 0..passes {
       var is_settled = true
-      for round in kept..start.size {
+      for round in kept..end {
         if search.offer_exchanges(edit board, round) { is_settled = false }
         if board.debt() == 0 and is_better(board.score, best_score) {
           (best, best_score) = (board.rounds, board.score)
@@ -52,20 +63,49 @@ pub fn improve(start: [Round], kept: Size, stays: [Bool], seed: u32) -> List<Rou
       }
 
       if is_settled { break }
-      search.temperature -= (first_temperature - last_temperature) / F64(passes)
+      search.cool(passes)
     }
   }
 
   best
 }
 
-// A seating may trade repeats against turns, as long as neither is worse than at the start. By the
-// members' shares, that means worse by a whole step.
-fn is_better(score: Score, best: Score) -> Bool {
-  score.repeats <= 0
-    and score.uneven_turns <= 0
-    and score.uneven_shares < turn
-    and rank(score) < rank(best)
+// The main search goes for few repeats, so from a start that's worse than the rival, it may never
+// pass a seating that isn't. This looks for nothing else, by random exchanges, and may fail too.
+fn draw_level(edit board: Board, kept: Size, end: Size, passes: Int, seed: u32) {
+  claim only_reseats(board.rounds, old board.rounds, kept, end)
+
+  var search = Search { rng: random.new(seed), turn_weight: 0, temperature: first_temperature }
+  for _ in 0..passes {
+    for round in kept..end {
+      seats = board.rounds[round].seats()
+      for seat in seats {
+        shortfall = board.shortfall()
+        if shortfall == 0 { return }
+        partner = seats[search.rng.below(seats.size)]
+        if partner.table == seat.table { continue }
+        board.exchange(round, seat, partner)
+        if not search.accepts(debt_weight * (board.shortfall() - shortfall) * turn) {
+          board.exchange(round, seat, partner)
+        }
+      }
+    }
+
+    search.cool(passes)
+  }
+}
+
+fn Search.cool(edit self, passes: Int) {
+  @temperature -= (first_temperature - last_temperature) / F64(passes)
+}
+
+// A seating may trade repeats against turns, as long as neither is worse than the rival's. By the
+// members' shares, that means worse by a whole step. But the rounds that don't change can put that
+// out of reach, so it's only asked for once the best has met it.
+fn is_better(score: Score, best: Score?) -> Bool {
+  if score.repeats > 0 or score.uneven_turns > 0 { return false }
+  to_beat = best else return true
+  (score.uneven_shares < turn or to_beat.uneven_shares >= turn) and rank(score) < rank(to_beat)
 }
 
 fn rank(score: Score) -> (Int, Int, Int) {
@@ -79,7 +119,7 @@ fn pass_count(open: [Round]) -> Int {
 
 // Returns whether anyone in this round had a reason to move.
 fn Search.offer_exchanges(edit self, edit board: Board, round: Size) -> Bool {
-  claim only_reseats(board.rounds, old board.rounds, round)
+  claim only_reseats(board.rounds, old board.rounds, round, round + 1)
 
   seats = board.rounds[round].seats()
   least_surplus = board.least_surplus_at_fours(round)

@@ -3,34 +3,41 @@ import ./repeats
 import ./samples { Members, Rounds, all_stay, old_seating }
 import ./seating { turns_at_threes }
 
+// Searches all the rounds after the kept ones, with the start as the rival.
+fn improve_after(start: [Round], kept: Size, stays: [Bool], seed: u32) -> List<Round> {
+  improve(start, start, kept, start.size, stays, seed)
+}
+
 test "it finds seatings in which everyone meets exactly once" {
   (members, rounds) = each((9, 4), (16, 5))
   seed = u32(each(0..5))
-  expect repeats.count(improve(old_seating(members, rounds, seed), 0, all_stay(members), seed)) == 0
+  expect repeats.count(
+    improve_after(old_seating(members, rounds, seed), 0, all_stay(members), seed)
+  ) == 0
 }
 
 test "it removes the repeats that shuffling leaves in a league of forty" {
   start = old_seating(40, 8)
   expect repeats.count(start) > 20
-  expect repeats.count(improve(start, 0, all_stay(40), 1)) == 0
+  expect repeats.count(improve_after(start, 0, all_stay(40), 1)) == 0
 }
 
 test "another seed leads from the same start to another seating" {
   start = old_seating(40, 8)
-  expect improve(start, 0, all_stay(40), each(0, 2, 4_294_967_295))
-    != improve(start, 0, all_stay(40), 1)
+  expect improve_after(start, 0, all_stay(40), each(0, 2, 4_294_967_295))
+    != improve_after(start, 0, all_stay(40), 1)
 }
 
 test "a seating with nothing to mend is left alone" {
   start = old_seating(40, 2)
-  expect improve(start, 0, all_stay(40), 1) == start
+  expect improve_after(start, 0, all_stay(40), 1) == start
 }
 
 // A league would fall back on the old seating if the search made anything worse, and so lose all
 // that the search had gained.
 fn expect_no_worse(members: Members, rounds: Rounds, kept: Size, seed: u32) {
   start = old_seating(members, rounds, seed)
-  improved = improve(start, kept, all_stay(members), seed)
+  improved = improve_after(start, kept, all_stay(members), seed)
   for done in 1..=rounds {
     expect repeats.count(improved[..done]) <= repeats.count(start[..done])
   }
@@ -72,18 +79,18 @@ test "turns at tables for three are shared out, even if there are no repeats to 
   start = old_seating(41, 2)
   expect repeats.count(start) == 0 and turns_at_threes(start, 41).max() == 2
 
-  improved = improve(start, 0, all_stay(41), 1)
+  improved = improve_after(start, 0, all_stay(41), 1)
   expect repeats.count(improved) == 0 and turns_at_threes(improved, 41).max() == 1
 }
 
 test "turns in a kept round count too" {
   // Seven rounds have 42 seats at tables for three, which is one for each player.
-  improved = improve(old_seating(42, 7), 1, all_stay(42), 1)
+  improved = improve_after(old_seating(42, 7), 1, all_stay(42), 1)
   expect turns_at_threes(improved, 42) == List.filled(42, 1)
 }
 
 test "a slightly more even share isn't worth a repeat" {
-  improved = improve(old_seating(13, 4), 0, all_stay(13), 1)
+  improved = improve_after(old_seating(13, 4), 0, all_stay(13), 1)
   expect repeats.count(improved) == 0
   expect not turns_at_threes(improved, 13).all(turns => 2 <= turns <= 3)
 }
@@ -93,7 +100,7 @@ test "if everyone has to meet again, the meetings are spread evenly" {
   (members, rounds, meetings_each) = each((8, 7, 3), (9, 8, 2))
   seed = u32(each(0..3))
   meetings =
-    Meetings(members, improve(old_seating(members, rounds, seed), 0, all_stay(members), seed))
+    Meetings(members, improve_after(old_seating(members, rounds, seed), 0, all_stay(members), seed))
   for a in 0..members {
     for b in 0..a { expect meetings.between(a, b) == meetings_each }
   }
@@ -110,4 +117,29 @@ test "an exchange that piles repeats on one pair is more harmful" {
   search = Search { rng: random.new(1), turn_weight: each(turn_weights), temperature: 1.0 }
   expect search.harm(Score { repeats: 1, pile_up: 2 })
     > search.harm(Score { repeats: 1, pile_up: 1 })
+}
+
+test "a round is seated around the later meetings, as well as the earlier ones" {
+  // Everyone meets exactly once, so only one set of tables fits the gap.
+  rival = old_seating(16, 5)
+  var start = improve_after(rival, 0, all_stay(16), 1)
+  for index in 0..5 {
+    start[index] = old_seating(16, 1, seed: 2)[0]
+    expect repeats.count(start) > 0
+    start = improve(start, rival, index, index + 1, all_stay(16), 1)
+    expect repeats.count(start) == 0
+  }
+}
+
+test "and around the later turns" {
+  first = Round { tables: [[0, 1, 2, 3], [4, 5, 6]] }
+  rival = [first, Round { tables: [[3, 4, 5, 6], [0, 1, 2]] }]
+  improved = improve([first, first], rival, 0, 1, all_stay(7), 1)
+  expect turns_at_threes(improved, 7).max() == 1
+}
+
+test "shares that are less even than the rival's are put up with until better ones are found" {
+  uneven = Score { uneven_shares: 3 * turn }
+  expect is_better(uneven, none) and is_better(Score { ..uneven, repeats: -1 }, uneven)
+  expect not is_better(each(Score { repeats: 1 }, Score { uneven_turns: 1 }), none)
 }

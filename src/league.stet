@@ -678,15 +678,15 @@ fn plan_after(kept: [Round], members: [Member], round_count: Size, draw: Draw) -
   }
 
   claim before old_plan.complete(_, _, _, used) { used == draw }
-  claim before exchanges.improve(_, _, _, seed) { seed == draw.seed }
-  claim before exchanges.improve(_, _, stays, _) {
+  claim before exchanges.improve(_, _, _, _, _, seed) { seed == draw.seed }
+  claim before exchanges.improve(_, _, _, _, stays, _) {
     stays == members.map(member => member.plays_in(round_count))
   }
 
   attendance = List.filled_by(round_count, index => present(members, index))
   shuffled = old_plan.complete(kept, attendance, members.size, draw)
   stays = members.map(member => member.plays_in(round_count))
-  proposed = exchanges.improve(shuffled, kept.size, stays, draw.seed)
+  proposed = exchanges.improve(shuffled, shuffled, kept.size, round_count, stays, draw.seed)
   prove every index in kept.size..round_count {
     proposed[index].seats_exactly(attendance[index])
   } by {

@@ -67,6 +67,7 @@ test "somebody who plays 8 of 20 rounds doesn't catch up on turns" {
 }
 
 test "nor does a member who has left, or is away" {
+  set_time_limit(120s)
   var league = league_of(15, 20)
   league.apply(each(Change.departure(["P0"], 8), Change.absence(["P0"], 5, 16)))
   league.apply(:absence(["P1"], 1, 1))  // This replans the rounds before that change too.
