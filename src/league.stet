@@ -318,14 +318,18 @@ spec fn Member.is_named(self, name: Str, members: [Member]) -> Bool {
   }
 }
 
-pub fn League.apply(edit self, change: Change) {
+// Returns the rounds that were replanned, if any.
+pub fn League.apply(edit self, change: Change) -> Span? {
   claim if succeeds { has_made(change, old self, self) } else { self == old self }
   claim if succeeds and change.kept() is some(kept) { is_replanned_by_module(self, kept) }
   claim if succeeds and change is not :played(_) { is_fair(@rounds, @old_rounds, @members) }
   claim before plan_after(_, _, _, draw) { draw == old @draw }
 
   match change {
-    :played(number) => @mark_played(number)
+    :played(number) => {
+      @mark_played(number)
+      none
+    }
     :departure(names, after) => @depart(names, after)
     :absence(names, from, to) => @set_seats(names, @open_span(from, to), has_seat: false)
     :comeback(names, from, to) => @set_seats(names, @open_span(from, to), has_seat: true)
@@ -388,7 +392,7 @@ fn League.find_affected(self, name: Str, span: Span, has_seat: Bool) -> Player {
 }
 
 // Takes away all of these members' seats after this round.
-fn League.depart(edit self, names: [Text], after: Size) {
+fn League.depart(edit self, names: [Text], after: Size) -> Span {
   claim if fails { self == old self }
   claim if succeeds {
     has_set_seats(names, after + 1, @rounds.size, false, old self, self)
@@ -409,7 +413,7 @@ fn League.depart(edit self, names: [Text], after: Size) {
 
 // Gives these members seats in these rounds, or takes them away. They change together, so that a
 // league can go from six to four without having to seat five.
-fn League.set_seats(edit self, names: [Text], span: Span, has_seat: Bool) {
+fn League.set_seats(edit self, names: [Text], span: Span, has_seat: Bool) -> Span {
   proved require @played < span.from and span.to <= @rounds.size
   claim if fails { self == old self }
   claim if succeeds {
@@ -458,7 +462,7 @@ fn League.set_seats(edit self, names: [Text], span: Span, has_seat: Bool) {
   }
 
   spec was = self
-  @replan(members, span.from - 1)
+  replanned = @replan(members, span.from - 1)
   prove every index in 0..@rounds.size {
     every player: Player {
       @rounds[index].seat_count(player)
@@ -472,10 +476,12 @@ fn League.set_seats(edit self, names: [Text], span: Span, has_seat: Bool) {
     seats_follow_attendance(@rounds, @members, index, player)
     seats_follow_attendance(was.rounds, was.members, index, player)
   }
+
+  replanned
 }
 
 // Adds new members, who play just these rounds.
-fn League.join(edit self, newcomers: [Text], span: Span) {
+fn League.join(edit self, newcomers: [Text], span: Span) -> Span {
   proved require @played < span.from and span.to <= @rounds.size
   claim if fails { self == old self }
   claim if succeeds { has_joined(newcomers, span.from, span.to, old self, self) }
@@ -504,7 +510,7 @@ fn League.join(edit self, newcomers: [Text], span: Span) {
   }
 
   spec was = self
-  @replan(members, span.from - 1)
+  replanned = @replan(members, span.from - 1)
   prove every player in 0..@members.size {
     every index, round in was.rounds {
       @rounds[index].seat_count(player)
@@ -518,10 +524,12 @@ fn League.join(edit self, newcomers: [Text], span: Span) {
     seats_follow_attendance(@rounds, @members, index, player)
     seats_follow_attendance(was.rounds, was.members, index, player)
   }
+
+  replanned
 }
 
 // Makes these the members, and seats them afresh in the rounds after the kept ones.
-fn League.replan(edit self, members: [Member], kept: Size) {
+fn League.replan(edit self, members: [Member], kept: Size) -> Span {
   proved require @played <= kept < @rounds.size
   proved require keeps_names(@members, members) and not roster.has_duplicate(names_of(members))
   proved require every index in 0..kept {
@@ -547,6 +555,7 @@ fn League.replan(edit self, members: [Member], kept: Size) {
   seatings = plan_after(@rounds[..kept], members, @rounds.size, @draw)
   accepted = or_crossed_off(seatings.accepted, seatings.shuffled, @rounds, kept, members)
   (@members, @rounds, @old_rounds) = (members, accepted, seatings.shuffled)
+  Span { from: kept + 1, to: @rounds.size }
 }
 
 // The search starts afresh, so it may miss a seating as good as the earlier one with the absent

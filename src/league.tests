@@ -32,14 +32,14 @@ test "a league reads back as it was saved" {
 test "six can drop to four, but not to five" {
   var league = league_of(6, 3)
   expect league.apply(:departure(["P0"], 1)) fails PlanError.unseatable(2, 5)
-  league.apply(:departure(["P0", "P4"], 1))
+  _ = league.apply(:departure(["P0", "P4"], 1))
   expect league.rounds[2].tables.map(seats => seats.sorted()) == [[1, 2, 3, 5]]
 }
 
 test "a departure adds no repeat if the leaver can just be crossed off" {
   var league = league_of(24, 5)
   expect repeats.count(league.rounds) == 0
-  league.apply(:departure(["P23"], 4))
+  _ = league.apply(:departure(["P23"], 4))
   expect repeats.count(league.rounds) == 0
 }
 
@@ -47,14 +47,14 @@ test "nor does an absence" {
   planned = league_of(24, 5)
   round = each(1..=5)
   var league = copy planned
-  league.apply(:absence(["P23"], round, round))
+  _ = league.apply(:absence(["P23"], round, round))
   expect repeats.count(league.rounds) == 0
 }
 
 test "a replan keeps its gain where the limit on turns gets in the way" {
   (members, seed, leaver, after) = each((23, u32(2), "P8", 3), (18, u32(1), "P0", 4))
   var league = league_of(members, 6, seed)
-  league.apply(:departure([leaver], after))
+  _ = league.apply(:departure([leaver], after))
   expect repeats.count(league.rounds) < repeats.count(league.old_rounds)
 }
 
@@ -62,22 +62,22 @@ test "somebody who plays 8 of 20 rounds doesn't catch up on turns" {
   // An even share is 1.6. Over the whole season, the others have nearly 7.
   var league = league_of(14, 20)
   (from, to) = each((1, 8), (13, 20))
-  league.apply(:arrival(["Toni"], from, to))
+  _ = league.apply(:arrival(["Toni"], from, to))
   expect turns_at_threes(league.rounds, 15)[14] is 1..=2
 }
 
 test "nor does a member who has left, or is away" {
   set_time_limit(120s)
   var league = league_of(15, 20)
-  league.apply(each(Change.departure(["P0"], 8), Change.absence(["P0"], 5, 16)))
-  league.apply(:absence(["P1"], 1, 1))  // This replans the rounds before that change too.
+  _ = league.apply(each(Change.departure(["P0"], 8), Change.absence(["P0"], 5, 16)))
+  _ = league.apply(:absence(["P1"], 1, 1))  // This replans the rounds before that change too.
   expect turns_at_threes(league.rounds, 15)[0] is 1..=2
 }
 
 test "turns are still evened out where the limit on their squares gets in the way" {
   // The old module happens to give the newcomers more than their share, which keeps its sum low.
   var league = league_of(13, 30, seed: 3)
-  league.apply(:arrival(["A", "B", "C", "D", "E"], 23, none))
+  _ = league.apply(:arrival(["A", "B", "C", "D", "E"], 23, none))
   expect turns_at_threes(league.old_rounds, 18)[13..].max() == 6
 
   turns = turns_at_threes(league.rounds, 18)
@@ -114,7 +114,7 @@ test "crossing the leavers off the cards never beats a replan" (
     for after in 2..5 {
       by_hand = mended_by_hand(planned.rounds, leavers, after) else continue
       var league = copy planned
-      league.apply(:departure(leavers.map(player => "P{player}"), after))
+      _ = league.apply(:departure(leavers.map(player => "P{player}"), after))
       has_the_sizes = sorted_sizes(by_hand) == sorted_sizes(league.rounds)
       is_as_even = count_unevenness(by_hand, members) <= count_unevenness(league.rounds, members)
       is_never_behind = every done in 1..=5 {
@@ -179,7 +179,7 @@ test "only the whole name finds a member, however it's spelled" {
     Draw { seed: 1, shuffles: 1 },
   )
   expect league.apply(:departure(["Maier"], 0)) fails Refusal.no_such_member("Maier")
-  league.apply(:departure([" SEPP ", "weiss", "Jo\u{308}rg", "Sepp"], 0))
+  _ = league.apply(:departure([" SEPP ", "weiss", "Jo\u{308}rg", "Sepp"], 0))
   expect league.rounds[0].tables.map(seats => seats.sorted()) == [[0, 1, 5, 6]]
 }
 
@@ -187,13 +187,13 @@ test "an older league with names that look alike still reads, and each of them c
   saved = json.encode(league_of(4, 1)).replace("P3", "\u{feff}P0")
   (name, leaver) = each(("P0", 0), ("\u{feff}P0", 3))
   var league = json.decode_saved<League>(saved)
-  league.apply(:departure([name], 0))
+  _ = league.apply(:departure([name], 0))
   expect league.members.find_where(member => member.last_round == 0) == leaver
 }
 
 test "a departure is refused if a later one would then leave five" {
   var league = league_of(7, 4)
-  league.apply(:departure(["P0"], 3))
+  _ = league.apply(:departure(["P0"], 3))
   expect league.apply(:departure(["P1"], 1)) fails PlanError.unseatable(4, 5)
 }
 
@@ -275,7 +275,7 @@ test "a season agrees with a plain list of who plays each round" (
     earlier = league.rounds
     (change, is_allowed) = register.follow(step)
     var is_accepted = true
-    league.apply(change) catch _ { is_accepted = false }
+    _ = league.apply(change) catch _ { is_accepted = false }
     expect is_accepted == is_allowed
 
     played = register.played

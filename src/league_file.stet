@@ -3,6 +3,7 @@
 import io
 import json
 import ./league { Change, League, has_made, keeps_played }
+import ./span { Span }
 
 pub type InvalidFile { reason: json.Error }
 
@@ -15,16 +16,19 @@ pub fn create(path: Path, league: League) { io.save_new(path, encode(league)) }
 
 pub fn load(path: Path) -> League { decode(io.read(path)) }
 
-// Returns the league as it's saved. Other runs wait for their turn, and a refusal saves nothing.
-pub fn update(path: Path, change: Change) -> League {
+// The league as it's saved, and the rounds that were replanned, if any.
+pub data Updated { league: League, replanned: Span? }
+
+// Other runs wait for their turn, and a refusal saves nothing.
+pub fn update(path: Path, change: Change) -> Updated {
   claim before encode(now) { last decode returned was and keeps_played(was, now) }
   claim before encode(now) { last decode returned was and has_made(change, was, now) }
 
-  var changed: League? = none
+  var changed: Updated? = none
   io.update(path, saved => {
     var league = decode(saved else fail io.error(path, :missing))
-    league.apply(change)
-    changed = league
+    replanned = league.apply(change)
+    changed = Updated { league, replanned }
     encode(league)
   })
 

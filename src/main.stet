@@ -10,7 +10,7 @@ import ./old_module { Shuffles }
 import ./old_plan { Draw }
 import ./repeats
 import ./roster
-import ./span { RoundNumber }
+import ./span { RoundNumber, Span }
 
 // A league can only be replaced by `update`, which keeps its played rounds.
 claim never uses files except [files.read, io.save_new, league_file.update]
@@ -163,10 +163,16 @@ fn mark_played(path: Path, round: RoundNumber) {
   Console.print("The rounds up to round {round} are played, and won't change.")
 }
 
-fn replan(path: Path, change: Change, from: Int) {
-  league = league_file.update(path, change)
-  Console.print("Replanned from round {from}, so print those cards again.")
-  print_repeats(league)
+fn replan(path: Path, change: Change) {
+  updated = league_file.update(path, change)
+  replanned = updated.replanned else panic("a change of attendance replans some rounds")
+  Console.print(reprint_notice(replanned, updated.league.rounds.size))
+  print_repeats(updated.league)
+}
+
+fn reprint_notice(replanned: Span, last: Size) -> Text {
+  rounds = if replanned.to == last { "from round {replanned.from}" } else { "{replanned}" }
+  "Replanned {rounds}, so print those cards again."
 }
 
 fn run(command: Command) {
@@ -187,14 +193,10 @@ fn run(command: Command) {
     :plan(file, options) => plan(file.path(), options)
     :cards(file, round) => print_cards(league_file.load(file.path()), round)
     :played(file, round) => mark_played(file.path(), round)
-    :leave(file, names, options) =>
-      replan(file.path(), :departure(names, options.after), options.after + 1)
-    :away(file, names, options) =>
-      replan(file.path(), :absence(names, options.from, options.to), options.from)
-    :back(file, names, options) =>
-      replan(file.path(), :comeback(names, options.from, options.to), options.from)
-    :join(file, names, options) =>
-      replan(file.path(), :arrival(names, options.from, options.to), options.from)
+    :leave(file, names, options) => replan(file.path(), :departure(names, options.after))
+    :away(file, names, options) => replan(file.path(), :absence(names, options.from, options.to))
+    :back(file, names, options) => replan(file.path(), :comeback(names, options.from, options.to))
+    :join(file, names, options) => replan(file.path(), :arrival(names, options.from, options.to))
     :attendance(file) => print_attendance(league_file.load(file.path()))
     :compare(file) => Console.print(comparison.report(league_file.load(file.path())).trim_end())
   }

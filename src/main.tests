@@ -231,6 +231,12 @@ test "attendance lists each member's rounds, in the order of the players' file" 
   })
 }
 
+test "the first line names one round, several, or all from one on" {
+  (from, to, rounds) =
+    each((3, 3, "round 3"), (3, 4, "rounds 3 to 4"), (3, 5, "from round 3"), (5, 5, "from round 5"))
+  expect reprint_notice(Span { from, to }, 5) == "Replanned {rounds}, so print those cards again."
+}
+
 test "an absence changes no earlier card, and only takes the seats that it names" with scenarios {
   with_players(() => {
     _ = output_of(plan_league)
