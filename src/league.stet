@@ -323,7 +323,8 @@ pub fn League.apply(edit self, change: Change) -> Span? {
   claim if succeeds { has_made(change, old self, self) } else { self == old self }
   claim if succeeds and change.kept() is some(kept) { is_replanned_by_module(self, kept) }
   claim if succeeds and change is not :played(_) { is_fair(@rounds, @old_rounds, @members) }
-  claim before plan_after(_, _, _, draw) { draw == old @draw }
+  claim before shuffle_after(_, _, _, draw) { draw == old @draw }
+  claim before search(_, _, _, _, seed) { seed == old @draw.seed }
 
   match change {
     :played(number) => {
@@ -462,7 +463,7 @@ fn League.set_seats(edit self, names: [Text], span: Span, has_seat: Bool) -> Spa
   }
 
   spec was = self
-  replanned = @replan(members, span.from - 1)
+  replanned = @replan(members, span)
   prove every index in 0..@rounds.size {
     every player: Player {
       @rounds[index].seat_count(player)
@@ -510,7 +511,7 @@ fn League.join(edit self, newcomers: [Text], span: Span) -> Span {
   }
 
   spec was = self
-  replanned = @replan(members, span.from - 1)
+  replanned = @replan(members, span)
   prove every player in 0..@members.size {
     every index, round in was.rounds {
       @rounds[index].seat_count(player)
@@ -528,69 +529,108 @@ fn League.join(edit self, newcomers: [Text], span: Span) -> Span {
   replanned
 }
 
-// Makes these the members, and seats them afresh in the rounds after the kept ones.
-fn League.replan(edit self, members: [Member], kept: Size) -> Span {
-  proved require @played <= kept < @rounds.size
+// Makes these the members, and seats them afresh in these rounds. Returns the rounds that it
+// replanned, which run on to the end if it can't keep both the later cards and the rules.
+fn League.replan(edit self, members: [Member], span: Span) -> Span {
+  proved require @played < span.from and span.to <= @rounds.size
   proved require keeps_names(@members, members) and not roster.has_duplicate(names_of(members))
-  proved require every index in 0..kept {
-    every player: Player {
+  proved require every index in 0..@rounds.size {
+    span.covers(index + 1) or every player: Player {
       plays_after(members, player, index) == plays_after(@members, player, index)
     }
   }
 
   claim if fails { self == old self }
   claim if succeeds {
-    @members == members and has_replanned(kept + 1, old self, self)
+    @members == members and has_replanned(span.from, old self, self)
   }
 
-  claim if succeeds { is_replanned_by_module(self, kept) }
+  claim if succeeds { is_replanned_by_module(self, span.from - 1) }
   claim if succeeds { is_fair(@rounds, @old_rounds, @members) }
 
-  prove every index in 0..kept { @rounds[index].seats_exactly(present(members, index)) } by {
+  prove every index in 0..@rounds.size {
+    if not span.covers(index + 1) { @rounds[index].seats_exactly(present(members, index)) }
+  } by {
     prove every player: Player {
-      present(members, index).has(player) == present(@members, index).has(player)
+      span.covers(index + 1)
+        or present(members, index).has(player) == present(@members, index).has(player)
     }
   }
 
-  seatings = plan_after(@rounds[..kept], members, @rounds.size, @draw)
-  accepted = or_crossed_off(seatings.accepted, seatings.shuffled, @rounds, kept, members)
-  (@members, @rounds, @old_rounds) = (members, accepted, seatings.shuffled)
-  Span { from: kept + 1, to: @rounds.size }
+  shuffled = shuffle_after(@rounds[..span.from - 1], members, @rounds.size, @draw)
+  var replanned = span
+  var accepted = reseat(@rounds, shuffled, replanned, members, @draw.seed)
+  if accepted is none and span.to < @rounds.size {
+    replanned = Span { from: span.from, to: @rounds.size }
+    accepted = reseat(@rounds, shuffled, replanned, members, @draw.seed)
+  }
+
+  (@members, @rounds, @old_rounds) = (members, accepted else shuffled, shuffled)
+  replanned
+}
+
+// Returns the earlier seating with just these rounds seated afresh, or none if it finds no way to
+// do that within the rules.
+fn reseat(
+  earlier: [Round],
+  shuffled: [Round],
+  span: Span,
+  members: [Member],
+  seed: u32,
+) -> List<Round>? {
+  proved require span.to <= earlier.size == shuffled.size
+  proved require shuffled[..span.from - 1] == earlier[..span.from - 1]
+  proved require seats_everyone(shuffled, members)
+  proved require every index in span.to..earlier.size {
+    earlier[index].seats_exactly(present(members, index))
+  }
+
+  claim if result is some(rounds) {
+    keeps_rules(rounds, shuffled, members) and differ_only_in(span, rounds, earlier)
+  }
+
+  start = shuffled[..span.to] + earlier[span.to..]
+  or_crossed_off(search(start, shuffled, span, members, seed), shuffled, earlier, span, members)
 }
 
 // The search starts afresh, so it may miss a seating as good as the earlier one with the absent
-// members crossed off. That's taken if it seats everyone else at the same table sizes, has fewer
-// repeats and turns that are as even, both outright and by the members' shares, and is fair too.
+// members crossed off. That's taken if it keeps the rules, and either the search found nothing, or
+// it has fewer repeats and turns that are as even, both outright and by the members' shares.
 fn or_crossed_off(
-  replanned: [Round],
+  found: List<Round>?,
   shuffled: [Round],
   earlier: [Round],
-  after: Size,
+  span: Span,
   members: [Member],
-) -> List<Round> {
-  proved require after <= replanned.size == earlier.size and replanned[..after] == earlier[..after]
-  proved require seats_everyone(replanned, members) and seats_everyone(shuffled, members)
-  proved require is_fair(replanned, shuffled, members)
-  claim is_fair(result, shuffled, members)
-  claim result.size == replanned.size and result[..after] == replanned[..after]
-  claim seats_everyone(result, members) and have_same_sizes(result, replanned)
-  claim repeats.count(result) <= repeats.count(replanned)
-  claim unevenness(result, members.size) <= unevenness(replanned, members.size)
+) -> List<Round>? {
+  proved require span.to <= earlier.size and seats_everyone(shuffled, members)
+  claim result == found
+    or (result is some(rounds)
+      and keeps_rules(rounds, shuffled, members)
+      and differ_only_in(span, rounds, earlier))
 
-  var mended: List<Round> = copy earlier[..after]
-  everyone = List<Player>.filled_by(members.size, player => player)
-  for index in after..earlier.size {
-    absent = everyone.filter(player => not members[player].plays_in(index + 1))
-    mended.push(earlier[index].without(absent) else return replanned)
+  claim if found is some(replanned) {
+    result is some(rounds)
+      and repeats.count(rounds) <= repeats.count(replanned)
+      and unevenness(rounds, members.size) <= unevenness(replanned, members.size)
   }
 
-  is_better = seats_everyone(mended, members)
-    and have_same_sizes(mended, replanned)
-    and repeats.count(mended) < repeats.count(replanned)
-    and count_unevenness(mended, members.size) <= count_unevenness(replanned, members.size)
-    and not shares.is_less_even(mended, replanned, members.size)
-    and checks_as_fair(mended, shuffled, members)
-  if is_better { mended } else { replanned }
+  var mended: List<Round> = copy earlier
+  everyone = List<Player>.filled_by(members.size, player => player)
+  for index in span.from - 1..span.to {
+    absent = everyone.filter(player => not members[player].plays_in(index + 1))
+    mended[index] = earlier[index].without(absent) else return found
+  }
+
+  if not seats_everyone(mended, members) or not have_same_sizes(mended, shuffled) { return found }
+  if found is some(replanned) {
+    is_better = repeats.count(mended) < repeats.count(replanned)
+      and count_unevenness(mended, members.size) <= count_unevenness(replanned, members.size)
+      and not shares.is_less_even(mended, replanned, members.size)
+    if not is_better { return found }
+  }
+
+  if is_no_worse(mended, shuffled, members) { mended } else { found }
 }
 
 // This says what `Member.plays_in` does for the round after this one, but shares no code with it.
@@ -645,66 +685,87 @@ pub fn League.plan(names: [Name], round_count: RoundNumber, draw: Draw) -> Leagu
   claim if succeeds { have_module_order(result.old_rounds, 0, result.members) }
   claim if succeeds { is_fair(result.rounds, result.old_rounds, result.members) }
   claim if succeeds { result.draw == draw }
-  claim before plan_after(_, _, _, used) { used == draw }
+  claim before shuffle_after(_, _, _, used) { used == draw }
+  claim before search(_, _, _, _, seed) { seed == draw.seed }
 
   members = names.map(name => Member { name })
-  seatings = plan_after([], members, round_count, draw)
-  League { members, draw, played: 0, rounds: seatings.accepted, old_rounds: seatings.shuffled }
+  shuffled = shuffle_after([], members, round_count, draw)
+  found = search(shuffled, shuffled, Span { from: 1, to: round_count }, members, draw.seed)
+  League { members, draw, played: 0, rounds: found else shuffled, old_rounds: shuffled }
 }
 
-data Seatings { accepted: List<Round>, shuffled: List<Round> }
-
-// Returns the accepted seating and the old module's, both of which begin with the kept rounds.
-fn plan_after(kept: [Round], members: [Member], round_count: Size, draw: Draw) -> Seatings {
+// Returns the kept rounds, and then the old module's seating for all the rest.
+fn shuffle_after(kept: [Round], members: [Member], round_count: Size, draw: Draw) -> List<Round> {
   proved require seats_everyone(kept, members)
-  claim if succeeds {
-    result.accepted.size == round_count and result.accepted[..kept.size] == kept
-  }
+  claim if succeeds { result.size == round_count and result[..kept.size] == kept }
+  claim if succeeds { seats_everyone(result, members) }
 
+  // It really is the old module's answer.
+  claim if succeeds { have_module_sizes(result, kept.size, members) }
+  claim if succeeds { have_module_order(result, kept.size, members) }
   claim if succeeds {
-    seats_everyone(result.accepted, members) and seats_everyone(result.shuffled, members)
-  }
-
-  claim if succeeds { have_same_sizes(result.accepted, result.shuffled) }
-  claim if succeeds { have_module_sizes(result.accepted, kept.size, members) }
-  claim if succeeds {
-    repeats.count(result.accepted) <= repeats.count(result.shuffled)
-  }
-
-  claim if succeeds {
-    unevenness(result.accepted, members.size) <= unevenness(result.shuffled, members.size)
-  }
-
-  claim if succeeds { is_fair(result.accepted, result.shuffled, members) }
-
-  // What it's compared with really is the old module's answer.
-  claim if succeeds {
-    result.shuffled[..kept.size] == kept and have_module_order(result.shuffled, kept.size, members)
-  }
-
-  claim if succeeds {
-    any old_plan.complete returned answer { answer == result.shuffled }
+    any old_plan.complete returned answer { answer == result }
   }
 
   claim before old_plan.complete(_, _, _, used) { used == draw }
-  claim before exchanges.improve(_, _, _, _, _, seed) { seed == draw.seed }
-  claim before exchanges.improve(_, _, _, _, stays, _) {
-    stays == members.map(member => member.plays_in(round_count))
-  }
 
   attendance = List.filled_by(round_count, index => present(members, index))
-  shuffled = old_plan.complete(kept, attendance, members.size, draw)
-  stays = members.map(member => member.plays_in(round_count))
-  proposed = exchanges.improve(shuffled, shuffled, kept.size, round_count, stays, draw.seed)
-  prove every index in kept.size..round_count {
-    proposed[index].seats_exactly(attendance[index])
+  old_plan.complete(kept, attendance, members.size, draw)
+}
+
+// Exchanges players in these rounds of the start. Returns none if that ends worse than the old
+// module's seating.
+fn search(
+  start: [Round],
+  shuffled: [Round],
+  span: Span,
+  members: [Member],
+  seed: u32,
+) -> List<Round>? {
+  proved require span.to <= start.size
+  proved require seats_everyone(start, members) and seats_everyone(shuffled, members)
+  claim if result is some(rounds) {
+    keeps_rules(rounds, shuffled, members) and differ_only_in(span, rounds, start)
+  }
+
+  claim before exchanges.improve(_, _, _, _, _, used) { used == seed }
+  claim before exchanges.improve(_, _, _, _, stays, _) {
+    stays == members.map(member => member.plays_in(start.size))
+  }
+
+  stays = members.map(member => member.plays_in(start.size))
+  proposed = exchanges.improve(start, shuffled, span.from - 1, span.to, stays, seed)
+  prove every index in span.from - 1..span.to {
+    proposed[index].seats_exactly(present(members, index))
   } by {
-    seating.rearranging_seats_the_same(proposed[index], shuffled[index], attendance[index])
+    seating.rearranging_seats_the_same(proposed[index], start[index], present(members, index))
   }
 
   // The search keeps its own score, which isn't proved, so repeats and turns are counted afresh.
-  is_no_worse = repeats.count(proposed) <= repeats.count(shuffled)
-    and count_unevenness(proposed, members.size) <= count_unevenness(shuffled, members.size)
-    and checks_as_fair(proposed, shuffled, members)
-  Seatings { accepted: if is_no_worse { proposed } else { shuffled }, shuffled }
+  if is_no_worse(proposed, shuffled, members) { proposed } else { none }
+}
+
+// True if these rounds could be accepted beside this seating of the old module's.
+spec fn keeps_rules(rounds: [Round], shuffled: [Round], members: [Member]) -> Bool {
+  seats_everyone(rounds, members)
+    and have_same_sizes(rounds, shuffled)
+    and repeats.count(rounds) <= repeats.count(shuffled)
+    and unevenness(rounds, members.size) <= unevenness(shuffled, members.size)
+    and is_fair(rounds, shuffled, members)
+}
+
+fn is_no_worse(rounds: [Round], shuffled: [Round], members: [Member]) -> Bool {
+  proved require seats_everyone(rounds, members) and seats_everyone(shuffled, members)
+  claim result == keeps_rules(rounds, shuffled, members)
+
+  have_same_sizes(rounds, shuffled)
+    and repeats.count(rounds) <= repeats.count(shuffled)
+    and count_unevenness(rounds, members.size) <= count_unevenness(shuffled, members.size)
+    and checks_as_fair(rounds, shuffled, members)
+}
+
+// True if, in each of the other rounds, everyone has the same table and seat.
+spec fn differ_only_in(span: Span, now: [Round], was: [Round]) -> Bool {
+  now.size == was.size
+    and every index, round in was { span.from <= index + 1 <= span.to or now[index] == round }
 }

@@ -146,7 +146,7 @@ test "crossed-off cards aren't taken if their repeats come sooner than the old m
 
     var earlier = copy crossed_off
     for edit round in earlier { round.tables[0].push(9) }
-    expect or_crossed_off(shuffled, shuffled, earlier, 0, members)
+    expect or_crossed_off(shuffled, shuffled, earlier, Span { from: 1, to: 3 }, members)
       == if is_taken { crossed_off } else { shuffled }
   }
 }
@@ -167,7 +167,7 @@ test "nor if they have the absent member catch up on turns" {
 
     var earlier = copy crossed_off
     earlier[2].tables[0].push(6)
-    expect or_crossed_off(replanned, replanned, earlier, 1, members)
+    expect or_crossed_off(replanned, replanned, earlier, Span { from: 2, to: 3 }, members)
       == if is_taken { crossed_off } else { replanned }
   }
 }

@@ -242,7 +242,7 @@ test "an absence changes no earlier card, and only takes the seats that it names
     _ = output_of(plan_league)
     first_round = output_of("cards league.json 1")
     expect output_of("away league.json JÖRG resi Jörg --from 2 --to 2")
-      .starts_with("Replanned from round 2, so print those cards again.\nRepeated pairings: ")
+      .starts_with("Replanned round 2, so print those cards again.\nRepeated pairings: ")
     expect output_of("cards league.json 1") == first_round
 
     (second, third) = (output_of("cards league.json 2"), output_of("cards league.json 3"))
@@ -741,20 +741,21 @@ const saved_with_a_departure = """
   \{"tables":[[2,0,1]]},\{"tables":[[1,0,2]]}]}
   """
 
-fn replanned(from: Int, repeats: Int) -> Text {
-  "Replanned from round {from}, so print those cards again.\n"
-    + "Repeated pairings: {repeats} (the old module had {repeats}).\n"
+fn replanned(rounds: Str, repeats: Int, old_repeats: Int? = none) -> Text {
+  "Replanned {rounds}, so print those cards again.\n"
+    + "Repeated pairings: {repeats} (the old module had {old_repeats else repeats}).\n"
 }
 
 test "an older league takes an absence, a return and a newcomer" with scenarios {
   with_players(() => {
     write_file("league.json", saved_with_a_departure)
-    expect output_of("away league.json bert --from 2 --to 3") == replanned(from: 2, repeats: 18)
-    expect output_of("back league.json Dora --from 6") == replanned(from: 6, repeats: 21)
+    expect output_of("away league.json bert --from 2 --to 3")
+      == replanned("rounds 2 to 3", repeats: 18)
+    expect output_of("back league.json Dora --from 6") == replanned("from round 6", repeats: 21)
     expect run_command("join league.json 'Toni Eder' --from 2 --to 4")
       == refusal("round 4 can't be seated: tables of three or four can't hold exactly 5")
     expect output_of("join league.json 'Toni Eder' --from 2 --to 3")
-      == replanned(from: 2, repeats: 24)
+      == replanned("rounds 2 to 3", repeats: 24)
     expect run_command("join league.json 'Anna  huber' --from 5 --to 5")
       == refusal(`there's already a member named "Anna Huber"`)
     expect run_command("away league.json Cilli --from 1 --to 2")
@@ -774,5 +775,61 @@ test "an older league takes an absence, a return and a newcomer" with scenarios 
       Turns each at tables for three      0 to 1    0 to 1
 
       """
+  })
+}
+
+const sixteen_without_repeats = """
+  \{"members":[\{"name":"Resi Huber"},\{"name":"Sepp Maier"},\{"name":"Vroni Gruber"},
+  \{"name":"Xaver Brandl"},\{"name":"Zenzi Moser"},\{"name":"Jörg Weiß"},\{"name":"Wastl Lechner"},
+  \{"name":"Liesl Bauer"},\{"name":"Korbinian Grünwald"},\{"name":"Traudl Hofer"},
+  \{"name":"Alois Pichler"},\{"name":"Kathi Wimmer"},\{"name":"Schorsch Aigner"},
+  \{"name":"Annamirl Stadler"},\{"name":"Beppo Riedl"},\{"name":"Gretl Obermüller"}],
+  "draw":\{"seed":1,"shuffles":1000},"played":0,"rounds":[
+  \{"tables":[[11,13,4,9],[7,1,6,12],[8,2,15,0],[10,5,3,14]]},
+  \{"tables":[[1,9,14,2],[5,11,12,15],[8,6,13,10],[4,7,0,3]]},
+  \{"tables":[[10,12,4,2],[7,14,11,8],[3,1,15,13],[0,6,5,9]]},
+  \{"tables":[[13,5,7,2],[9,3,8,12],[0,1,10,11],[6,15,4,14]]},
+  \{"tables":[[12,0,13,14],[2,11,6,3],[8,4,5,1],[9,10,15,7]]}],"old_rounds":[
+  \{"tables":[[11,13,4,14],[7,1,6,12],[8,9,15,0],[10,5,3,2]]},
+  \{"tables":[[1,9,14,2],[5,11,12,15],[8,6,13,10],[4,7,0,3]]},
+  \{"tables":[[12,0,2,4],[6,14,11,8],[3,1,15,10],[13,7,5,9]]},
+  \{"tables":[[9,10,7,4],[13,3,8,12],[0,1,5,11],[6,15,2,14]]},
+  \{"tables":[[12,10,3,14],[2,0,6,13],[8,4,5,1],[9,11,15,7]]}]}
+  """
+
+test "one of sixteen misses an evening and withdraws that, and no other card changes"
+    with scenarios {
+  with_players(() => {
+    write_file("league.json", sixteen_without_repeats)
+    printed = [1, 3, 4, 5].map(round => output_of("cards league.json {round}"))
+    expect read_cards(printed[1], 3)[3]
+      == ["Resi Huber", "Wastl Lechner", "Jörg Weiß", "Traudl Hofer"]
+    for (command, old_repeats) in [("away", 19), ("back", 18)] {
+      expect output_of("{command} league.json 'Resi Huber' --from 2 --to 2")
+        == replanned("round 2", 0, old_repeats)
+      expect [1, 3, 4, 5].map(round => output_of("cards league.json {round}")) == printed
+    }
+  })
+}
+
+const four_over_five_rounds = """
+  \{"members":[\{"name":"Anna"},\{"name":"Bert"},\{"name":"Cilli"},\{"name":"Dora"}],
+  "draw":\{"seed":1,"shuffles":1000},"played":1,"rounds":[\{"tables":[[3,1,0,2]]},
+  \{"tables":[[1,2,0,3]]},\{"tables":[[1,3,0,2]]},\{"tables":[[3,2,1,0]]},\{"tables":[[2,3,0,1]]}],
+  "old_rounds":[\{"tables":[[3,1,0,2]]},
+  \{"tables":[[1,2,0,3]]},\{"tables":[[1,3,0,2]]},\{"tables":[[3,2,1,0]]},\{"tables":[[2,3,0,1]]}]}
+  """
+
+test "a stand-in leaves the later cards alone too" with scenarios {
+  with_players(() => {
+    write_file("league.json", four_over_five_rounds)
+    printed = output_of("cards league.json 4")
+    expect read_cards(printed, 4) == [["Dora", "Cilli", "Bert", "Anna"]]
+    expect output_of("away league.json Bert --from 2 --to 3")
+      == replanned("rounds 2 to 3", repeats: 18)
+    expect output_of("join league.json Toni --from 3 --to 3") == replanned("round 3", repeats: 18)
+    expect output_of("cards league.json 4") == printed
+    expect output_of("away league.json Cilli --from 5 --to 5")
+      == replanned("from round 5", repeats: 15)
   })
 }
