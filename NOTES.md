@@ -22,7 +22,7 @@
 - The old module sets as many tables for four as it can, and numbers them first.
 - A round with five players, or fewer than three, can't be seated. A plan or a change of attendance that would leave one is refused, and nothing is saved.
 - After a replan, "the old module's seating" is its seating for the same players, following the same earlier rounds of the accepted seating. It seats every round from there to the end, even those whose cards are kept. It isn't the season that the old module would have run alone.
-- `away`, `back` and `join` reseat just the rounds from `--from` to `--to`, counting the meetings and turns in the later rounds as well as the earlier ones. They replan later rounds only if they find no such seating that keeps rules 2 and 4 to 6.
+- `away`, `back` and `join` reseat just the rounds from `--from` to `--to`, counting the meetings and turns in the later rounds as well as the earlier ones. They replan later rounds only if they find no such seating that keeps rules 2 and 4 to 6. They then try with the next 1, 2, 4 and so on, and the first line names all that were replanned.
 - Rule 5 counts turns without regard to attendance, and wins where it clashes with the members' shares.
 - Within the rules above, nobody is made to catch up on turns for rounds that they don't play: each member's turns are measured against their even share of the rounds that they do.
 - The search accepts one more repeat only if that evens out the turns by more than four steps, where a step is moving one turn to a player who has two fewer, allowing for their shares. So players' turns can differ by more than one.

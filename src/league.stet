@@ -530,7 +530,7 @@ fn League.join(edit self, newcomers: [Text], span: Span) -> Span {
 }
 
 // Makes these the members, and seats them afresh in these rounds. Returns the rounds that it
-// replanned, which run on to the end if it can't keep both the later cards and the rules.
+// replanned, which run on further if it can't keep both the later cards and the rules.
 fn League.replan(edit self, members: [Member], span: Span) -> Span {
   proved require @played < span.from and span.to <= @rounds.size
   proved require keeps_names(@members, members) and not roster.has_duplicate(names_of(members))
@@ -558,15 +558,38 @@ fn League.replan(edit self, members: [Member], span: Span) -> Span {
   }
 
   shuffled = shuffle_after(@rounds[..span.from - 1], members, @rounds.size, @draw)
-  var replanned = span
-  var accepted = reseat(@rounds, shuffled, replanned, members, @draw.seed)
-  if accepted is none and span.to < @rounds.size {
-    replanned = Span { from: span.from, to: @rounds.size }
-    accepted = reseat(@rounds, shuffled, replanned, members, @draw.seed)
+  (accepted, replanned) = reseat_or_widen(@rounds, shuffled, span, members, @draw.seed)
+  (@members, @rounds, @old_rounds) = (members, accepted, shuffled)
+  replanned
+}
+
+// Returns a seating and the rounds that were replanned for it. The later cards may be too far
+// behind the old module's for these rounds to make up. It then takes in 1, 2, 4 and so on of the
+// next ones.
+fn reseat_or_widen(
+  earlier: [Round],
+  shuffled: [Round],
+  span: Span,
+  members: [Member],
+  seed: u32,
+) -> (List<Round>, Span) {
+  proved require span.to <= earlier.size == shuffled.size
+  proved require shuffled[..span.from - 1] == earlier[..span.from - 1]
+  proved require seats_everyone(shuffled, members)
+  proved require every index in span.to..earlier.size {
+    earlier[index].seats_exactly(present(members, index))
   }
 
-  (@members, @rounds, @old_rounds) = (members, accepted else shuffled, shuffled)
-  replanned
+  claim keeps_rules(result.0, shuffled, members) and differ_only_in(result.1, result.0, earlier)
+  claim result.1.from == span.from and span.to <= result.1.to <= earlier.size
+
+  var tried = span
+  loop {
+    if reseat(earlier, shuffled, tried, members, seed) is some(rounds) { return (rounds, tried) }
+    if tried.to == earlier.size { return (shuffled, tried) }
+    extra = max(2 * (tried.to - span.to), 1)
+    tried = Span { from: span.from, to: min(span.to + extra, earlier.size) }
+  }
 }
 
 // Returns the earlier seating with just these rounds seated afresh, or none if it finds no way to

@@ -51,6 +51,28 @@ test "nor does an absence" {
   expect repeats.count(league.rounds) == 0
 }
 
+test "whichever of sixteen misses whichever round, neither that nor withdrawing it adds a repeat" {
+  planned = league_of(16, 5)
+  round = each(1..=5)
+  for player in 0..16 {
+    var league = copy planned
+    names: List<Text> = ["P{player}"]
+    for change in [Change.absence(names, round, round), Change.comeback(names, round, round)] {
+      expect league.apply(change) == Span { from: round, to: round }
+      expect repeats.count(league.rounds) == 0
+    }
+  }
+}
+
+test "no later card changes if one of 28 players is away each evening" {
+  var league = league_of(28, 6, seed: u32(each(1..=3)))
+  for round in 1..=6 {
+    printed = league.rounds
+    expect league.apply(:absence(["P{round}"], round, round)) == Span { from: round, to: round }
+    expect league.rounds[round..] == printed[round..]
+  }
+}
+
 test "a replan keeps its gain where the limit on turns gets in the way" {
   (members, seed, leaver, after) = each((23, u32(2), "P8", 3), (18, u32(1), "P0", 4))
   var league = league_of(members, 6, seed)
@@ -314,4 +336,11 @@ test "a saved league with less even turns than the old module's is refused" {
   expect json.decode_saved<League>(saved_with(even, even)) succeeds
   expect json.decode_saved<League>(saved_with(uneven, uneven)) succeeds
   expect json.decode_saved<League>(saved_with(uneven, even)) fails json.Error { .. }
+}
+
+test "a later round whose tables were reordered by hand is replanned too" {
+  reordered = "[[0,1,2],[3,4,5,6]]"
+  var league = json.decode_saved<League>(saved_with(reordered, reordered))
+  expect league.apply(:absence(["A"], 1, 1)) == Span { from: 1, to: 2 }
+  expect league.rounds[1].tables[0].size == 4
 }

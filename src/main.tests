@@ -466,6 +466,24 @@ fn as_runs(plays: [Bool]) -> Text {
   listed.strip_prefix(", ") else "none"
 }
 
+// Checks what a change to these rounds of four has printed, and returns the last round that it
+// names.
+fn checked_report(printed: Str, names: [Text], from: Int, to: Int) -> Int {
+  [notice, counts] = printed.lines() else panic("a change prints two lines")
+  tables = [1, 2, 3, 4].flat_map(round => read_cards(output_of("cards league.json {round}"), round))
+  expect counts.starts_with("Repeated pairings: {repeats_among(names, tables)} (")
+
+  rounds = notice.trim_prefix("Replanned ").trim_suffix(", so print those cards again.")
+  for last in to..4 {
+    if rounds == if last == from { "round {from}" } else { "rounds {from} to {last}" } {
+      return last
+    }
+  }
+
+  expect rounds == "from round {from}"
+  4
+}
+
 // Ten or more can lose four and still be seated.
 type Founders = Int where 10 <= it <= 14
 
@@ -491,7 +509,7 @@ test "the cards keep every rule through a season" (
     var playing = List.filled(4, names), played = 0
     var cards = checked_cards(names, playing)
     for event in events {
-      var kept = 4
+      var (kept, end) = (4, 4)
       match event {
         :play(round) => {
           _ = output_of("played league.json {round}")
@@ -504,7 +522,7 @@ test "the cards keep every rule through a season" (
           expect outcome.exit_code == if is_allowed { 0 } else { 1 }
           if is_allowed {
             for edit round in playing[after..] { round.retain(other => other != name) }
-            kept = after
+            (kept, end) = (after, checked_report(outcome.stdout, names, after + 1, 4))
           }
         }
         :away(pick, one, another) | :back(pick, one, another) => {
@@ -526,7 +544,7 @@ test "the cards keep every rule through a season" (
               if has_seat { round.push(name) }
             }
 
-            kept = from - 1
+            (kept, end) = (from - 1, checked_report(outcome.stdout, names, from, to))
           }
         }
         :join(one, another) => {
@@ -536,13 +554,13 @@ test "the cards keep every rule through a season" (
           if from > played {
             names.push(name)
             for edit round in playing[from - 1..to] { round.push(name) }
-            kept = from - 1
+            (kept, end) = (from - 1, checked_report(outcome.stdout, names, from, to))
           }
         }
       }
 
       earlier = replace(edit cards, checked_cards(names, playing))
-      expect cards[..kept] == earlier[..kept]
+      expect cards[..kept] == earlier[..kept] and cards[end..] == earlier[end..]
     }
   })
 }
@@ -831,5 +849,24 @@ test "a stand-in leaves the later cards alone too" with scenarios {
     expect output_of("cards league.json 4") == printed
     expect output_of("away league.json Cilli --from 5 --to 5")
       == replanned("from round 5", repeats: 15)
+  })
+}
+
+test "later cards that would be behind the old module's are replanned, and named" with scenarios {
+  (members, round, named, last, repeats) = each(
+    (7, 2, "rounds 2 to 3", 3, 30),
+    (9, 3, "rounds 3 to 5", 5, 21),
+    (9, 2, "from round 2", 6, 21),
+  )
+  with_players(() => {
+    _ = plan_for(members, rounds: 6)
+    names = List<Text>.filled_by(members, player => "P{player}")
+    var playing = List.filled(6, names)
+    earlier = checked_cards(names, playing)
+    expect output_of("away league.json P0 --from {round} --to {round}") == replanned(named, repeats)
+
+    playing[round - 1] = copy names[1..]
+    cards = checked_cards(names, playing)
+    expect cards[..round - 1] == earlier[..round - 1] and cards[last..] == earlier[last..]
   })
 }
