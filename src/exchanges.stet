@@ -11,6 +11,8 @@ import ./shares { turn }
 // A larger league gets fewer passes, so that a search looks at about this many seats in all.
 const seat_visits = 500_000
 const fewest_passes = 10
+
+// `draw_level` isn't held to this, since its failure costs printed cards.
 const most_passes = 4_000
 
 // These did well in trials on leagues of 7 to 99 players. No one weight for turns suited them all,
@@ -20,6 +22,9 @@ const debt_weight = 4
 const turn_weights = [1, 2, 4]
 const first_temperature = 3.0
 const last_temperature = 0.3
+
+// This one did well in trials of changes of attendance, in leagues of 7 to 40 players.
+const shortfall_weight = 2
 
 type Search { rng: Rng, turn_weight: Int, temperature: F64 }
 
@@ -44,9 +49,10 @@ pub fn improve(
   claim only_reseats(result, start, kept, end)
 
   var board = Board(start, rival, stays)
-  passes = pass_count(start[kept..end])
-  draw_level(edit board, kept, end, passes, seed)
+  affordable = pass_count(start[kept..end])
+  draw_level(edit board, kept, end, affordable, seed)
 
+  passes = min(affordable, most_passes)
   var best = board.rounds
   var best_score: Score? = if board.shortfall() == 0 { board.score } else { none }
   for turn_weight in turn_weights {
@@ -85,7 +91,7 @@ fn draw_level(edit board: Board, kept: Size, end: Size, passes: Int, seed: u32) 
         partner = seats[search.rng.below(seats.size)]
         if partner.table == seat.table { continue }
         board.exchange(round, seat, partner)
-        if not search.accepts(debt_weight * (board.shortfall() - shortfall) * turn) {
+        if not search.accepts(shortfall_weight * (board.shortfall() - shortfall) * turn) {
           board.exchange(round, seat, partner)
         }
       }
@@ -114,7 +120,7 @@ fn rank(score: Score) -> (Int, Int, Int) {
 
 fn pass_count(open: [Round]) -> Int {
   seats = open.sum(round => round.seats().size)
-  if seats == 0 { 0 } else { (seat_visits / seats).clamp(fewest_passes, most_passes) }
+  if seats == 0 { 0 } else { max(seat_visits / seats, fewest_passes) }
 }
 
 // Returns whether anyone in this round had a reason to move.

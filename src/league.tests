@@ -73,6 +73,44 @@ test "no later card changes if one of 28 players is away each evening" {
   }
 }
 
+// Returns every way to fill tables of these sizes with these players.
+fn all_seatings(players: [Player], sizes: [Int]) -> List<List<Table>> {
+  size = sizes.first() else return [[]]
+  var groups: List<List<Player>> = [[]]
+  for player in players {
+    groups += groups.filter(group => group.size < size).map(group => group + [player])
+  }
+
+  var seatings = List<List<Table>>()
+  for group in groups.filter(group => group.size == size) {
+    first: List<Table> = [group]
+    for rest in all_seatings(players.filter(player => not group.has(player)), sizes[1..]) {
+      seatings.push(first + rest)
+    }
+  }
+
+  seatings
+}
+
+test "the later cards are kept just if some seating of the one round keeps the rules" {
+  planned = league_of(each(7, 9, 10), 6)
+  for round in 1..=5 {
+    for change in [Change.absence(["P0"], round, round), Change.arrival(["Toni"], round, round)] {
+      var league = copy planned
+      replanned = league.apply(change)
+      tables = league.rounds[round - 1].tables
+      seatings = all_seatings(tables.flat_map(seats => seats), tables.map(seats => Int(seats.size)))
+      is_possible = seatings.any(other => {
+        var rounds = copy planned.rounds
+        rounds[round - 1].tables = other
+        is_no_worse(rounds, league.old_rounds, league.members)
+      })
+
+      expect (replanned == Span { from: round, to: round }) == is_possible
+    }
+  }
+}
+
 test "a replan keeps its gain where the limit on turns gets in the way" {
   (members, seed, leaver, after) = each((23, u32(2), "P8", 3), (18, u32(1), "P0", 4))
   var league = league_of(members, 6, seed)
@@ -92,7 +130,10 @@ test "nor does a member who has left, or is away" {
   set_time_limit(120s)
   var league = league_of(15, 20)
   _ = league.apply(each(Change.departure(["P0"], 8), Change.absence(["P0"], 5, 16)))
-  _ = league.apply(:absence(["P1"], 1, 1))  // This replans the rounds before that change too.
+  _ = league.apply(:absence(["P1"], 1, 1))
+  expect turns_at_threes(league.rounds, 15)[0] is 1..=2
+
+  _ = league.apply(:comeback(["P1"], 1, none))  // This replans the whole season.
   expect turns_at_threes(league.rounds, 15)[0] is 1..=2
 }
 
@@ -170,6 +211,8 @@ test "crossed-off cards aren't taken if their repeats come sooner than the old m
     for edit round in earlier { round.tables[0].push(9) }
     expect or_crossed_off(shuffled, shuffled, earlier, Span { from: 1, to: 3 }, members)
       == if is_taken { crossed_off } else { shuffled }
+    expect or_crossed_off(none, shuffled, earlier, Span { from: 1, to: 3 }, members)
+      == if is_taken { crossed_off } else { none }
   }
 }
 
