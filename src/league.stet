@@ -185,6 +185,14 @@ pub spec fn keeps_played(was: League, now: League) -> Bool {
     and now.rounds[..was.played] == was.rounds[..was.played]
 }
 
+// True if everyone has the same table and seat, apart from in these rounds.
+pub spec fn keeps_other_cards(replanned: Span?, was: League, now: League) -> Bool {
+  match replanned {
+    some(span) => differ_only_in(span, now.rounds, was.rounds)
+    none => now.rounds == was.rounds
+  }
+}
+
 pub League is Json { is_saved = true }
 
 pub type Refusal =
@@ -321,7 +329,12 @@ spec fn Member.is_named(self, name: Str, members: [Member]) -> Bool {
 // Returns the rounds that were replanned, if any.
 pub fn League.apply(edit self, change: Change) -> Span? {
   claim if succeeds { has_made(change, old self, self) } else { self == old self }
+  claim if succeeds { keeps_other_cards(result, old self, self) }
   claim if succeeds and change.kept() is some(kept) { is_replanned_by_module(self, kept) }
+  claim if succeeds and change.kept() is some(kept) {
+    result is some(span) and span.from == kept + 1
+  }
+
   claim if succeeds and change is not :played(_) { is_fair(@rounds, @old_rounds, @members) }
   claim before shuffle_after(_, _, _, draw) { draw == old @draw }
   claim before search(_, _, _, _, seed) { seed == old @draw.seed }
@@ -399,6 +412,7 @@ fn League.depart(edit self, names: [Text], after: Size) -> Span {
     has_set_seats(names, after + 1, @rounds.size, false, old self, self)
   }
 
+  claim if succeeds { result.from == after + 1 and result.to == @rounds.size }
   claim if succeeds { is_replanned_by_module(self, after) }
   claim if succeeds { is_fair(@rounds, @old_rounds, @members) }
 
@@ -419,6 +433,10 @@ fn League.set_seats(edit self, names: [Text], span: Span, has_seat: Bool) -> Spa
   claim if fails { self == old self }
   claim if succeeds {
     has_set_seats(names, span.from, span.to, has_seat, old self, self)
+  }
+
+  claim if succeeds {
+    result.extends(span) and differ_only_in(result, @rounds, old @rounds)
   }
 
   claim if succeeds { is_replanned_by_module(self, span.from - 1) }
@@ -486,6 +504,10 @@ fn League.join(edit self, newcomers: [Text], span: Span) -> Span {
   proved require @played < span.from and span.to <= @rounds.size
   claim if fails { self == old self }
   claim if succeeds { has_joined(newcomers, span.from, span.to, old self, self) }
+  claim if succeeds {
+    result.extends(span) and differ_only_in(result, @rounds, old @rounds)
+  }
+
   claim if succeeds { is_replanned_by_module(self, span.from - 1) }
   claim if succeeds { is_fair(@rounds, @old_rounds, @members) }
 
@@ -545,6 +567,10 @@ fn League.replan(edit self, members: [Member], span: Span) -> Span {
     @members == members and has_replanned(span.from, old self, self)
   }
 
+  claim if succeeds {
+    result.extends(span) and differ_only_in(result, @rounds, old @rounds)
+  }
+
   claim if succeeds { is_replanned_by_module(self, span.from - 1) }
   claim if succeeds { is_fair(@rounds, @old_rounds, @members) }
 
@@ -581,7 +607,7 @@ fn reseat_or_widen(
   }
 
   claim keeps_rules(result.0, shuffled, members) and differ_only_in(result.1, result.0, earlier)
-  claim result.1.from == span.from and span.to <= result.1.to <= earlier.size
+  claim result.1.extends(span)
 
   var tried = span
   loop {
@@ -787,8 +813,8 @@ fn is_no_worse(rounds: [Round], shuffled: [Round], members: [Member]) -> Bool {
     and checks_as_fair(rounds, shuffled, members)
 }
 
-// True if, in each of the other rounds, everyone has the same table and seat.
+// True if these rounds are in the season, and in the others everyone has the same table and seat.
 spec fn differ_only_in(span: Span, now: [Round], was: [Round]) -> Bool {
-  now.size == was.size
+  span.to <= now.size == was.size
     and every index, round in was { span.from <= index + 1 <= span.to or now[index] == round }
 }

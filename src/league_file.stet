@@ -2,7 +2,7 @@
 // damaged or edited to break one is refused.
 import io
 import json
-import ./league { Change, League, has_made, keeps_played }
+import ./league { Change, League, has_made, keeps_other_cards, keeps_played }
 import ./span { Span }
 
 pub type InvalidFile { reason: json.Error }
@@ -23,6 +23,11 @@ pub data Updated { league: League, replanned: Span? }
 pub fn update(path: Path, change: Change) -> Updated {
   claim before encode(now) { last decode returned was and keeps_played(was, now) }
   claim before encode(now) { last decode returned was and has_made(change, was, now) }
+  claim if succeeds {
+    last decode returned was and keeps_other_cards(result.replanned, was, result.league)
+  }
+
+  claim if succeeds { last encode(now) returned _ and now == result.league }
 
   var changed: Updated? = none
   io.update(path, saved => {

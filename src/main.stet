@@ -114,6 +114,11 @@ fn plan(path: Path, options: PlanOptions) {
 }
 
 fn print_repeats(league: League) {
+  // The figures are for the whole season, whichever rounds were replanned.
+  claim io.printed()
+    == "Repeated pairings: {repeats.count(league.rounds)}".bytes
+      + " (the old module had {repeats.count(league.old_rounds)}).\n".bytes
+
   (accepted, shuffled) = (repeats.count(league.rounds), repeats.count(league.old_rounds))
   Console.print("Repeated pairings: {accepted} (the old module had {shuffled}).")
 }
@@ -164,6 +169,17 @@ fn mark_played(path: Path, round: RoundNumber) {
 }
 
 fn replan(path: Path, change: Change) {
+  // It names the rounds that were replanned, and counts the repeats in the league that was saved.
+  claim before reprint_notice(named, last) {
+    any league_file.update returned saved {
+      saved.replanned == named and last == saved.league.rounds.size
+    }
+  }
+
+  claim before print_repeats(league) {
+    any league_file.update returned saved { saved.league == league }
+  }
+
   updated = league_file.update(path, change)
   replanned = updated.replanned else panic("a change of attendance replans some rounds")
   Console.print(reprint_notice(replanned, updated.league.rounds.size))

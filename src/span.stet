@@ -12,6 +12,9 @@ pub Span is Json
 
 pub fn Span.covers(self, round: Int) -> Bool { @from <= round <= @to }
 
+// True if these rounds are the others, and perhaps some that follow them.
+pub spec fn Span.extends(self, other: Span) -> Bool { @from == other.from and @to >= other.to }
+
 // Returns what's left of these rounds before and after the others.
 pub fn Span.outside(self, other: Span) -> List<Span> {
   claim every round: Int {
