@@ -33,7 +33,7 @@
 - A change is refused as a whole if it would change nothing for one of those named, or if `--from` is played, a round is past the last, or `--to` is before `--from`. A round of 0 is a wrong command line.
 - Naming a member twice in `leave`, `away` or `back` is the same as naming them once.
 - `join` trims each name, as in the players' file. It refuses one that's blank, has a control character, is given twice or is any member's, even one who's left.
-- After `leave` or `away`, the cards with those members crossed off are taken in place of a replan if they keep rules 2, 4 and 6, and have fewer repeats in total than the replan and turns that are as even. That goes both by rule 5 and, to within less than a step, by the members' shares. Their tables for four are then numbered first.
+- After `leave` or `away`, the cards with those members crossed off are taken in place of a replan if they keep rules 2, 4 and 6, and have fewer repeats in total than the replan and turns that are as even. That goes both by rule 5 and, to within less than a step, by the members' shares. They're also taken if they keep rules 2 and 4 to 6, and the search finds nothing that does. In the replanned rounds, their tables for four are then numbered first.
 - Two names are the same if they differ only in case, spacing, invisible characters or Unicode form, such as a ligature. Weiß and Weiss are different. A name that's listed twice, or has a control character, is refused, and a line that looks blank is skipped.
 - A league file is still read if two of its names differ only in invisible characters, ligatures and the like. `leave`, `away` and `back` then take the one that's spelled as it was typed, or else the first.
 - A league file is refused if it breaks a rule on seats, total repeats, even turns or names, as it may after an edit by hand. An edit that keeps those needn't be noticed, even if it reseats a played round. Nor is one that only breaks rule 4 or 6, since it can't be told from an earlier version's file.

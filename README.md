@@ -39,14 +39,22 @@ A club's season takes a second or two at most. Memory grows with the square of t
     out/skat join league.json "Toni Eder" --from 3 --to 3   # adds a member for one round
     out/skat attendance league.json                         # lists each member's rounds
 
-`away`, `back` and `join` take one or more names. Like `leave`, each keeps the earlier rounds and replans all the rest, so print those cards again. `away` needs `--to`, and for the other two it's the last round unless it's given. `back` works whether the member was away, had left or hadn't yet joined. `leave` takes away all of a member's later seats, including a planned return.
+`away`, `back` and `join` take one or more names. Each reseats the rounds from `--from` to `--to`, around the meetings and turns in all the others. `away` needs `--to`, and for the other two it's the last round unless it's given. `back` works whether the member was away, had left or hadn't yet joined. `leave` takes away all of a member's later seats, including a planned return.
+
+The first line says which cards to print again. In every other round, everyone has the same table and seat, though a long new name may widen the frames.
+
+    Replanned round 3, so print those cards again.
+    Replanned rounds 3 to 4, so print those cards again.
+    Replanned from round 3, so print those cards again.
+
+**That line can name rounds after `--to`.** The old module still seats every round from `--from` to the end, and the seating is never allowed to be behind it. If the command finds no way to keep both that rule and the later cards, it tries with the next 1, 2, 4 and so on of the later rounds, which takes a search each. In trials, that happened in about half of the changes for 7 to 13 players, and as often for up to 20 over 12 rounds. It was rare with 23 or more over up to 12 rounds, and never happened with 28 over 6.
 
 A change is refused if it would touch a played round, leave a round with five players or fewer than three, or change nothing for one of those named.
 
 `attendance` prints lines such as `Resi Huber: 1-2, 5`, or `Sepp Maier: none`, in the order of the players' file and then of joining.
 
 ## How turns are shared
-Each round's turns at tables for three are split evenly among those who play that round, and a member's *share* is the sum over their own rounds. The search brings everyone's turns close to their share, so nobody catches up on rounds that they don't play. If 14 play 20 rounds and one more joins for 8 of them, the newcomer's share is 1.6 turns and the others' is 6.7.
+Each round's turns at tables for three are split evenly among those who play that round, and a member's *share* is the sum over their own rounds. The search brings everyone's turns close to their share, so nobody catches up on rounds that they don't play. It can only move the turns in the rounds that it replans. If 14 play 20 rounds and one more joins for 8 of them, the newcomer's share is 1.6 turns and the others' is 6.7.
 
 Two things come before that. The search may leave turns a little uneven to save a repeat. And it's never behind the old module, whose turns are compared as they are, whatever the attendance: by the most that anyone who stays has, and by the sum of the squares of everyone's. So if the old module happens to give a newcomer many turns, they may have to keep more than their share.
 
@@ -56,7 +64,7 @@ Two things come before that. The search may leave turns a little uneven to save 
 These hold for every league that the command makes, and are also checked whenever it reads a league file:
 - Each player present has exactly one seat per round, and nobody else has one. The C's answers are checked for this on every call, and the exchanges are proved to keep it true.
 - Every table has three or four players, and the same size as in the old module's seating.
-- In total, the accepted seating never has more repeated pairings than the old module's, or less even turns at tables for three. This is checked on every call: both are counted afresh after each search, and the old seating is kept if it's better in either. The counts are proved to be those that you'd get pair by pair, and member by member.
+- In total, the accepted seating never has more repeated pairings than the old module's, or less even turns at tables for three. This is checked on every call: both are counted afresh after each search, and a seating that's worse in either isn't taken. The counts are proved to be those that you'd get pair by pair, and member by member.
 - No two members have names that differ only in case, spacing or how an accent is encoded.
 
 These hold for what each command does:
@@ -66,6 +74,8 @@ These hold for what each command does:
 - A league is planned with the `--rounds`, `--seed` and `--shuffles` that were given, and replanned with the same ones.
 - No command changes a round that's recorded as played, unlocks it or renames a member. `played` locks the rounds up to the one that it's given, and moves nobody in either seating.
 - `leave`, `away`, `back` and `join` move nobody in an earlier round, and are replans, so they're never behind the old module.
+- They move nobody outside the rounds that they report as replanned. Wording those rounds as the first line is only tested, and so is that they end at `--to` where the rules allow.
+- The repeats in their second line are counted over the whole season of the league that's saved.
 - After `leave` or `away`, the member with each of the names has no seat in the rounds that were named, and after `back` they have one in each. Nobody gains or loses any other seat.
 - `join` adds a member for each name, after the others, with a seat in just the rounds that were named. Nobody else gains or loses one. No newcomer's name reads the same as another member's.
 - `attendance` has a line for each member, in order. The runs of rounds that it finds for them are in order, can't be joined, and have a round exactly when the member is at one of its tables. Writing those runs as text is only tested.
@@ -79,9 +89,10 @@ The proofs begin at the parsed command line and the players' file or the league 
 - Splitting the players' file into lines, and which spellings count as blank or as one name (`roster.key` and `roster.reading`), which the proofs take as definitions.
 - That a valid command is accepted, that a blank name or a change which does nothing is refused, and the reason that's given for a refusal.
 - That a league which an earlier version saved still opens, with the same cards and comparison, and takes a change of attendance.
+- That the later cards are kept where the rules allow. For one round of 7, 9 or 10 members, that's compared with trying every seating, but the search could miss one elsewhere. With 16 players and no repeats in 5 rounds, one absence adds none, and nor does withdrawing it.
 - That turns follow the members' shares. A newcomer to 14 players, for the first or the last 8 of 20 rounds, has to average at most 2.5 turns over ten seeds.
 - How well the search does. Leagues of 6 to 32 players over 3, 4, 6, 8, 10 and 12 rounds have to have at most 6,450 repeats in all, where the old module has 8,315. It's also tested that it spreads repeats over several pairs, that a replan is no worse than crossed-off cards that keep the rules and are as even, and that another seed gives another seating. It needn't find the fewest repeats possible, or the most even turns.
 - The cards' frames, the comparison and the other messages.
 - That a league reads back as it was saved, and that a crash, a failing disk or two commands at once never leave it half changed.
 
-One test also plays generated seasons through the command, and counts the seats, repeats, turns and attendance from the printed cards.
+One test also plays generated seasons through the command, and counts the seats, repeats, turns and attendance from the printed cards. It checks that only the cards which the first line names have changed.

@@ -6,9 +6,11 @@ seq -f 'Player %g' 1001 > players.txt
 "$PROGRAM" plan league.json --players players.txt --rounds 52
 "$PROGRAM" played league.json 20
 "$PROGRAM" leave league.json 'Player 500' 'Player 501' --after 20
+"$PROGRAM" cards league.json 31 > printed
 "$PROGRAM" away league.json 'Player 1' --from 21 --to 30
 "$PROGRAM" back league.json 'Player 500' --from 41
 "$PROGRAM" join league.json 'Player 1002' --from 25 --to 29
+"$PROGRAM" cards league.json 31 | diff printed -
 
 "$PROGRAM" attendance league.json | grep -v ': 1-52$' > attendance
 diff attendance - <<END
