@@ -61,27 +61,33 @@ Two things come before that. The search may leave turns a little uneven to save 
 `compare` shows the turns of those who stay to the end, so a late newcomer widens its range.
 
 ## What's proved
-These hold for every league that the command makes, and are also checked whenever it reads a league file:
+The proofs begin once the command line and the files have been read, and end at the league that's handed over to be saved, or the lines that are printed. They don't say that a command succeeds.
+
+**Every league** that the command makes keeps these rules, and a league file that breaks one is refused:
 - Each player present has exactly one seat per round, and nobody else has one. The C's answers are checked for this on every call, and the exchanges are proved to keep it true.
 - Every table has three or four players, and the same size as in the old module's seating.
-- In total, the accepted seating never has more repeated pairings than the old module's, or less even turns at tables for three. This is checked on every call: both are counted afresh after each search, and a seating that's worse in either isn't taken. The counts are proved to be those that you'd get pair by pair, and member by member.
 - No two members have names that differ only in case, spacing or how an accent is encoded.
 
-These hold for what each command does:
-- After no round of a plan or a replan are there more repeats so far than in the old module's seating. Nobody who stays has more turns at tables for three than the most that it gives to anyone who stays. Both are checked on every call, for the search's answer and for crossed-off cards, and a seating that fails isn't taken. The check is proved to agree with counting pair by pair, and member by member. Reading a file doesn't check them.
+**Every plan and replan** is at least as good as the old module's seating:
+- After each round, it has had no more repeats so far.
+- Nobody who stays to the end has more turns at tables for three than the most that the old module gives to anyone who stays.
+- The turns are no less even, going by the sum of their squares.
+
+Those three are checked on every call, and a seating that fails isn't taken. The checks are proved to agree with counting pair by pair, and member by member. Reading a file checks only the season's total of repeats, and the third rule.
+
+After a change of attendance, the old module's seating starts from your own earlier rounds, so it isn't the season that the old module would have run alone. And nothing is proved about doing better than it: a replan may have more repeats than the cards that it replaces, or than it needs to.
+
+**Each command** keeps these:
 - Each round that's planned or replanned has the table sizes that the C answered for its players, and the old seating is the C's own shuffle of them. Reading a file doesn't ask the C again, so an edit that changes the sizes in both seatings isn't noticed.
 - A new league's members are just the names in the players' file, with nobody left out. No two of them differ only in invisible characters or ligatures either.
-- A league is planned with the `--rounds`, `--seed` and `--shuffles` that were given, and replanned with the same ones.
+- A league is planned with the `--rounds`, `--seed` and `--shuffles` that were given, and replanned with the same ones. That the seed affects the seating is only tested.
 - No command changes a round that's recorded as played, unlocks it or renames a member. `played` locks the rounds up to the one that it's given, and moves nobody in either seating.
-- `leave`, `away`, `back` and `join` move nobody in an earlier round, and are replans, so they're never behind the old module.
-- They move nobody outside the rounds that they report as replanned. Wording those rounds as the first line is only tested, and so is that they end at `--to` where the rules allow.
+- `leave`, `away`, `back` and `join` are replans. They move nobody in an earlier round, or outside the rounds that they report as replanned. The wording of that first line is only tested, and so is that it stops at `--to` where the rules allow.
 - The repeats in their second line are counted over the whole season of the league that's saved.
-- After `leave` or `away`, the member with each of the names has no seat in the rounds that were named, and after `back` they have one in each. Nobody gains or loses any other seat.
+- After `leave` or `away`, the members who were named have no seat in those rounds, and after `back` they have one in each. Nobody gains or loses any other seat.
 - `join` adds a member for each name, after the others, with a seat in just the rounds that were named. Nobody else gains or loses one. No newcomer's name reads the same as another member's.
-- `attendance` has a line for each member, in order. The runs of rounds that it finds for them are in order, can't be joined, and have a round exactly when the member is at one of its tables. Writing those runs as text is only tested.
+- `attendance` has a line for each member, and finds a round for them exactly when they're at one of its tables. It puts those rounds in order, in runs that are as long as they can be. Writing the name and the runs as text is only tested.
 - `cards` prints a card for each table of the accepted seating, in the round that was asked for or else in all. Each has its round, its table and its players' names in the order of their seats.
-
-The proofs begin at the parsed command line and the players' file or the league as it was read, and end at the league that's handed over to be saved, or the lines that are printed. They don't say that a command succeeds.
 
 ## What's only tested
 - The C module, and that it's told who has met whom.
@@ -90,6 +96,7 @@ The proofs begin at the parsed command line and the players' file or the league 
 - That a valid command is accepted, that a blank name or a change which does nothing is refused, and the reason that's given for a refusal.
 - That a league which an earlier version saved still opens, with the same cards and comparison, and takes a change of attendance.
 - That the later cards are kept where the rules allow. For one round of 7, 9 or 10 members, that's compared with trying every seating, but the search could miss one elsewhere. With 16 players and no repeats in 5 rounds, one absence adds none, and nor does withdrawing it.
+- That new tables take the later meetings and turns into account. In some long seasons they do no better than random tables (see REVIEWS.md).
 - That turns follow the members' shares. A newcomer to 14 players, for the first or the last 8 of 20 rounds, has to average at most 2.5 turns over ten seeds.
 - How well the search does. Leagues of 6 to 32 players over 3, 4, 6, 8, 10 and 12 rounds have to have at most 6,450 repeats in all, where the old module has 8,315. It's also tested that it spreads repeats over several pairs, that a replan is no worse than crossed-off cards that keep the rules and are as even, and that another seed gives another seating. It needn't find the fewest repeats possible, or the most even turns.
 - The cards' frames, the comparison and the other messages.
