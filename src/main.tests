@@ -378,6 +378,33 @@ test "a newcomer who's refused is told why, and isn't added" with scenarios {
   })
 }
 
+test "an option that's given twice is a wrong command line, and saves nothing" with scenarios {
+  with_players(() => {
+    for command in [plan_league, "leave league.json Resi --after 1"] { _ = output_of(command) }
+
+    saved = read_file("league.json")
+    plan_another = "plan another.json --players players.txt --rounds 3"
+    for (arguments, option) in [
+      ("away league.json Sepp --from 2 --to 2 Vroni --from 3 --to 3", "--from"),
+      ("away league.json Sepp --from 2 --to 2 --to 3", "--to"),
+      ("leave --after 1 league.json Sepp --after 1", "--after"),
+      ("back league.json Resi --from=2 --from 3", "--from"),
+      ("back league.json Resi --from 2 --to 2 --to=2", "--to"),
+      ("join league.json Toni --from 2 Kathi --from 3", "--from"),
+      ("join league.json Toni --to 3 --from 2 --to 2", "--to"),
+      ("{plan_another} --players players.txt", "--players"),
+      ("{plan_another} --rounds 4", "--rounds"),
+      ("{plan_another} --seed 1 --seed 1", "--seed"),
+      ("{plan_another} --shuffles 5 --shuffles 1000", "--shuffles"),
+    ] {
+      outcome = run_command(arguments)
+      expect outcome.exit_code == 2 and outcome.stdout == ""
+      expect outcome.stderr.contains("{option} was given twice")
+      expect read_file("league.json") == saved and read_file("another.json") is none
+    }
+  })
+}
+
 type NamedTable = List<Text>
 
 // Reads a round's tables off its cards, as a player would.
