@@ -17,6 +17,7 @@
 11. `attendance` lists a round for a member exactly when they're on one of its cards.
 12. After a change of attendance, everyone has the same table and seat in each round that the first line doesn't name.
 13. The accepted repeats that are reported are those on the whole season's cards.
+14. No value that's given for an option is silently dropped.
 
 ## Other rules
 - The old module sets as many tables for four as it can, and numbers them first.

@@ -29,7 +29,7 @@ The last command prints:
 
     Turns each at tables for three      0 to 2    0 to 1
 
-The players' file is UTF-8, with a name on each line. `cards` prints every round if you name none, and `leave` takes several names. `plan` gives the same seating each time, unless you change `--seed`, or the old module's `--shuffles` (1,000 for each round).
+The players' file is UTF-8, with a name on each line. `cards` prints every round if you name none, and `leave` takes several names. `plan` gives the same seating each time, unless you change `--seed`, or the old module's `--shuffles` (1,000 for each round). In any command, an option that's given twice is a wrong command line, even with the same value. So absences in different rounds take a command each.
 
 A club's season takes a second or two at most. Memory grows with the square of the number of members: 16 MB for 1,000, and 300 MB for 5,000.
 
