@@ -149,6 +149,16 @@ test "rounds stay played" with scenarios {
   })
 }
 
+test "played names the last round that's locked, even if it's given an earlier one" with scenarios {
+  with_players(() => {
+    _ = output_of("plan league.json --players players.txt --rounds 6")
+    for (given, locked) in [(3, 3), (1, 3), (3, 3), (6, 6), (1, 6)] {
+      expect output_of("played league.json {given}")
+        == "The rounds up to round {locked} are played, and won't change.\n"
+    }
+  })
+}
+
 test "a departure changes only the later cards" with scenarios {
   with_players(() => {
     _ = output_of(plan_league)
