@@ -164,6 +164,14 @@ fn print_attendance(league: League) {
 }
 
 fn mark_played(path: Path, round: RoundNumber) {
+  // The round that it names is the last one that's locked in the league that was saved.
+  claim if succeeds {
+    any league_file.update returned saved {
+      io.printed()
+        == "The rounds up to round {saved.league.played} are played, and won't change.\n".bytes
+    }
+  }
+
   _ = league_file.update(path, :played(round))
   Console.print("The rounds up to round {round} are played, and won't change.")
 }
