@@ -18,6 +18,7 @@
 12. After a change of attendance, everyone has the same table and seat in each round that the first line doesn't name.
 13. The accepted repeats that are reported are those on the whole season's cards.
 14. No value that's given for an option is silently dropped.
+15. The round that `played` names is the last one that's locked.
 
 ## Other rules
 - The old module sets as many tables for four as it can, and numbers them first.
@@ -28,7 +29,7 @@
 - Within the rules above, nobody is made to catch up on turns for rounds that they don't play: each member's turns are measured against their even share of the rounds that they do.
 - The search accepts one more repeat only if that evens out the turns by more than four steps, where a step is moving one turn to a player who has two fewer, allowing for their shares. So players' turns can differ by more than one.
 - Among equally good seatings, the search prefers several pairs meeting twice to one pair meeting often.
-- Recording a round as played also records all those before it, and can't be undone.
+- Recording a round as played also records all those before it, and can't be undone. Recording it again succeeds, and changes nothing.
 - A change of attendance records no round as played, so it can be given ahead of time. Until `played` locks them, another change can reseat the rounds before it.
 - `leave` takes away all of a member's later seats, including a planned return. `back` withdraws a departure only for the rounds that it's given, and replans them, so it doesn't restore the earlier cards.
 - A change is refused as a whole if it would change nothing for one of those named, or if `--from` is played, a round is past the last, or `--to` is before `--from`. A round of 0 is a wrong command line.

@@ -81,7 +81,7 @@ After a change of attendance, the old module's seating starts from your own earl
 - Each round that's planned or replanned has the table sizes that the C answered for its players, and the old seating is the C's own shuffle of them. Reading a file doesn't ask the C again, so an edit that changes the sizes in both seatings isn't noticed.
 - A new league's members are just the names in the players' file, with nobody left out. No two of them differ only in invisible characters or ligatures either.
 - A league is planned with the `--rounds`, `--seed` and `--shuffles` that were given, and replanned with the same ones. That the seed affects the seating is only tested.
-- No command changes a round that's recorded as played, unlocks it or renames a member. `played` locks the rounds up to the one that it's given, and moves nobody in either seating.
+- No command changes a round that's recorded as played, unlocks it or renames a member. `played` locks the rounds up to the one that it's given, and moves nobody in either seating. Its answer names the last round that's locked, which may be a later one.
 - `leave`, `away`, `back` and `join` are replans. They move nobody in an earlier round, or outside the rounds that they report as replanned. The wording of that first line is only tested, and so is that it stops at `--to` where the rules allow.
 - The repeats in their second line are counted over the whole season of the league that's saved.
 - After `leave` or `away`, the members who were named have no seat in those rounds, and after `back` they have one in each. Nobody gains or loses any other seat.

@@ -172,8 +172,8 @@ fn mark_played(path: Path, round: RoundNumber) {
     }
   }
 
-  _ = league_file.update(path, :played(round))
-  Console.print("The rounds up to round {round} are played, and won't change.")
+  locked = league_file.update(path, :played(round)).league.played
+  Console.print("The rounds up to round {locked} are played, and won't change.")
 }
 
 fn replan(path: Path, change: Change) {
