@@ -196,6 +196,29 @@ test "a player whose name was pasted in can leave by the name on their card" wit
   })
 }
 
+test "a name is the same with a curly apostrophe, or spaces around its marks" with scenarios {
+  (entered, typed) =
+    each(("H. Maier", "H.Maier"), ("Huber-Maier", "Huber - Maier"), ("D'Angelo", "D’Angelo"))
+  with_players(() => {
+    write_file("players.txt", "Anna Maria\nAnnamaria\n{entered}\n{typed}\n")
+    expect run_command(plan_league) == refusal("the name on line 4 is already on line 3")
+
+    write_file("players.txt", "Anna Maria\nAnnamaria\nResi\n{entered}\n")
+    _ = output_of(plan_league)
+    outcome = run_command("join league.json '{typed}' --from 1")
+    expect outcome.exit_code == 1 and outcome.stderr.contains("there's already a member named")
+
+    for (command, seats) in [
+      ("leave league.json '{typed}' --after 1", 1),
+      ("back league.json '{typed}' --from 2", 3),
+      ("away league.json '{typed}' --from 2 --to 2", 2),
+    ] {
+      _ = output_of(command)
+      expect output_of("cards league.json").count(entered) == seats
+    }
+  })
+}
+
 test "a departure that's refused says why, and changes nothing" with scenarios {
   with_players(() => {
     for command in [plan_league, "played league.json 1", "leave league.json Resi --after 1"] {
@@ -830,6 +853,29 @@ test "an older league takes an absence, a return and a newcomer" with scenarios 
       Turns each at tables for three      0 to 1    0 to 1
 
       """
+  })
+}
+
+const saved_with_both_spellings = """
+  \{"members":[\{"name":"H. Maier"},\{"name":"H.Maier","absences":[\{"from":4,"to":4}]},
+  \{"name":"Huber-Maier","last_round":4},\{"name":"D'Angelo"}],"draw":\{"seed":1,"shuffles":1000},
+  "played":3,"rounds":[\{"tables":[[3,1,0,2]]},\{"tables":[[1,2,0,3]]},\{"tables":[[1,3,0,2]]},
+  \{"tables":[[3,2,0]]},\{"tables":[[3,0,1]]}],"old_rounds":[\{"tables":[[3,1,0,2]]},
+  \{"tables":[[1,2,0,3]]},\{"tables":[[1,3,0,2]]},\{"tables":[[3,2,0]]},\{"tables":[[3,0,1]]}]}
+  """
+
+test "an older league with two spellings of a name opens, but takes no third" with scenarios {
+  with_players(() => {
+    write_file("league.json", saved_with_both_spellings)
+    expect output_of("played league.json 1")
+      == "The rounds up to round 3 are played, and won't change.\n"
+    expect run_command("join league.json 'D’ Angelo' --from 4 --to 4")
+      == refusal(`there's already a member named "D'Angelo"`)
+    expect run_command("join league.json 'H . Maier' --from 4 --to 4").exit_code == 1
+    expect output_of("back league.json h.maier 'Huber - Maier' --from 4")
+      == replanned("from round 4", repeats: 24)
+    expect output_of("attendance league.json")
+      == "H. Maier: 1-5\nH.Maier: 1-5\nHuber-Maier: 1-5\nD'Angelo: 1-5\n"
   })
 }
 
