@@ -256,6 +256,17 @@ test "an older league with names that look alike still reads, and each of them c
   expect league.members.find_where(member => member.last_round == 0) == leaver
 }
 
+test "if an older league has two spellings of a name, the one that was typed is found" {
+  spellings = ["H. D'Or-Li", "H.D'Or-Li", "H. D’Or-Li", "H. D' Or-Li", "H. D'Or - Li"]
+  (first, second, typed) = (spellings[each(0..5)], spellings[each(0..5)], spellings[each(0..5)])
+  if first == second { return }
+  saved = json.encode(league_of(4, 1)).replace("P1", first).replace("P3", second)
+  league = json.decode_saved<League>(saved)
+  for name in ["{typed}", " {typed.upper_ascii()}", typed.replace("Or", "O\u{ad}r")] {
+    expect league.find_member(name) == if typed == second { 3 } else { 1 }
+  }
+}
+
 test "a departure is refused if a later one would then leave five" {
   var league = league_of(7, 4)
   _ = league.apply(:departure(["P0"], 3))

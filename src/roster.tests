@@ -87,3 +87,43 @@ test "a newcomer can't read the same as a member or another newcomer" (
   expect with_newcomers(parse("{first}\nResi"), [second]) fails NewcomerError.member(_)
   expect with_newcomers(["Resi"], [first, "Sepp", second]) fails NewcomerError.twice(_)
 }
+
+// These are the ways to type what stands between two parts of a name, with commas between them.
+table Joint       | spellings: Str {
+  nothing         | ""
+  space           | " ,  ,\u{a0}"
+  full_stop       | ".,. , ., . ,.\u{202f},.\u{200b} "
+  hyphen          | "-,- , -,  -  "
+  unicode_hyphen  | "\u{2010}, \u{2010} ,\u{2011}, \u{2011}"
+  apostrophe      | "',’,' , ', ’ "
+  stop_and_hyphen | ".-,. -, . - "
+  slash           | "/"
+  slash_and_space | "/ "
+}
+
+fn joined(joints: [Joint], picks: [u8]) -> Text {
+  var name = "Jo"
+  for at, joint in joints {
+    spellings = joint.spellings.split(',').list()
+    name.add("{spellings[Int(picks[at]) % spellings.size]}Jo")
+  }
+
+  name
+}
+
+test "two names are one just if their parts are joined alike" (
+  joints: [Joint; 3],
+  last: Joint,
+  first_picks: [u8; 3],
+  second_picks: [u8; 3],
+) {
+  (first, second) = (joined(joints, first_picks), joined(joints, second_picks))
+  expect parse("{first}\n{second}") fails RosterError.duplicate(2, 1)
+  expect with_newcomers(parse(first), [second]) fails NewcomerError.member(_)
+  expect with_newcomers([], [first, second]) fails NewcomerError.twice(_)
+  if last != joints[2] {
+    other = joined([joints[0], joints[1], last], second_picks)
+    expect parse("{first}\n{other}") == [first, other]
+    expect with_newcomers(parse(first), [other]) == [first, other]
+  }
+}
