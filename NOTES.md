@@ -10,7 +10,7 @@
 4. After each round of a plan or a replan, the accepted seating's repeated pairings so far are no more than the old module's so far.
 5. Turns at tables for three are never less even than in the old module's seating, going by the sum of the squares of the members' turns.
 6. In a plan or a replan, nobody who stays to the end has more turns at tables for three than the most that the old module gives to anyone who stays. A member stays to the end if they have a seat in the last round.
-7. No two members have the same name.
+7. No new member has the same name as another, by the rule below. Even in a league that an earlier version saved, no two names differ only in case, the spacing between words or how an accent is encoded.
 8. A command that's refused or interrupted never leaves the league half changed.
 9. A league that an earlier version saved still opens, with the same cards, even if it breaks rule 4 or 6. Its total of repeats is still no more than the old module's.
 10. A change of attendance (`leave`, `away`, `back` or `join`) gives or takes seats only for the members named, and only in the rounds named. Nobody moves in an earlier round. Each one is a replan, so rules 4 to 6 hold for it.
@@ -36,8 +36,8 @@
 - Naming a member twice in `leave`, `away` or `back` is the same as naming them once.
 - `join` trims each name, as in the players' file. It refuses one that's blank, has a control character, is given twice or is any member's, even one who's left.
 - After `leave` or `away`, the cards with those members crossed off are taken in place of a replan if they keep rules 2, 4 and 6, and have fewer repeats in total than the replan and turns that are as even. That goes both by rule 5 and, to within less than a step, by the members' shares. They're also taken if they keep rules 2 and 4 to 6, and the search finds nothing that does. In the replanned rounds, their tables for four are then numbered first.
-- Two names are the same if they differ only in case, spacing, invisible characters or Unicode form, such as a ligature. Weiß and Weiss are different. A name that's listed twice, or has a control character, is refused, and a line that looks blank is skipped.
-- A league file is still read if two of its names differ only in invisible characters, ligatures and the like. `leave`, `away` and `back` then take the one that's spelled as it was typed, or else the first.
+- Two names are the same if they differ only in case, the spacing between words, invisible characters or Unicode form, such as a ligature. Also, ’ counts as ', and spaces next to a full stop, hyphen or apostrophe don't count. That goes for Unicode's own hyphens too, but not for a dash. Weiß and Weiss are different, and so are Anna Maria and Annamaria. A name that's listed twice, or has a control character, is refused, and a line that looks blank is skipped.
+- A league file is still read if two of its names differ only in invisible characters, ligatures and the like, in the kind of apostrophe, or in spaces next to those marks. `leave`, `away` and `back` then take the one that's spelled as it was typed, or else the first that looks like it on a card, or else the first.
 - A league file is refused if it breaks a rule on seats, total repeats, even turns or names, as it may after an edit by hand. An edit that keeps those needn't be noticed, even if it reseats a played round. Nor is one that only breaks rule 4 or 6, since it can't be told from an earlier version's file.
 - `plan` never replaces an existing file.
 - In `compare`, both columns have the same rounds before the change of attendance that was entered last, and the turns leave out members who have no seat in the last round.

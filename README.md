@@ -31,6 +31,8 @@ The last command prints:
 
 The players' file is UTF-8, with a name on each line. `cards` prints every round if you name none, and `leave` takes several names. `plan` gives the same seating each time, unless you change `--seed`, or the old module's `--shuffles` (1,000 for each round). In any command, an option that's given twice is a wrong command line, even with the same value. So absences in different rounds take a command each.
 
+Nobody can be entered twice, and `leave`, `away` and `back` find a member by any spelling of their name. Case and extra spaces between words make no difference, ’ counts as ', and spaces next to a full stop, hyphen or apostrophe don't count. So `H. Maier` and `H.Maier` are one name. **Any other space does count,** so `Anna Maria` and `Annamaria` are two members. Cards keep the spelling that was entered. An older league with two spellings of a name still opens, and each spelling finds its own member.
+
 A club's season takes a second or two at most. Memory grows with the square of the number of members: 16 MB for 1,000, and 300 MB for 5,000.
 
 ## Changes of attendance
@@ -66,7 +68,7 @@ The proofs begin once the command line and the files have been read, and end at 
 **Every league** that the command makes keeps these rules, and a league file that breaks one is refused:
 - Each player present has exactly one seat per round, and nobody else has one. The C's answers are checked for this on every call, and the exchanges are proved to keep it true.
 - Every table has three or four players, and the same size as in the old module's seating.
-- No two members have names that differ only in case, spacing or how an accent is encoded.
+- No two members have names that differ only in case, the spacing between words or how an accent is encoded.
 
 **Every plan and replan** is at least as good as the old module's seating:
 - After each round, it has had no more repeats so far.
@@ -79,7 +81,7 @@ After a change of attendance, the old module's seating starts from your own earl
 
 **Each command** keeps these:
 - Each round that's planned or replanned has the table sizes that the C answered for its players, and the old seating is the C's own shuffle of them. Reading a file doesn't ask the C again, so an edit that changes the sizes in both seatings isn't noticed.
-- A new league's members are just the names in the players' file, with nobody left out. No two of them differ only in invisible characters or ligatures either.
+- A new league's members are just the names in the players' file, with nobody left out. No two of them read the same, which also ignores invisible characters, ligatures, the kind of apostrophe, and spaces next to a full stop, hyphen or apostrophe.
 - A league is planned with the `--rounds`, `--seed` and `--shuffles` that were given, and replanned with the same ones. That the seed affects the seating is only tested.
 - No command changes a round that's recorded as played, unlocks it or renames a member. `played` locks the rounds up to the one that it's given, and moves nobody in either seating. Its answer names the last round that's locked, which may be a later one.
 - `leave`, `away`, `back` and `join` are replans. They move nobody in an earlier round, or outside the rounds that they report as replanned. The wording of that first line is only tested, and so is that it stops at `--to` where the rules allow.
@@ -92,7 +94,7 @@ After a change of attendance, the old module's seating starts from your own earl
 ## What's only tested
 - The C module, and that it's told who has met whom.
 - That the files which are used are the ones that were named.
-- Splitting the players' file into lines, and which spellings count as blank or as one name (`roster.key` and `roster.reading`), which the proofs take as definitions.
+- Splitting the players' file into lines, and which spellings count as blank or as one name (`roster.key`, `roster.appearance` and `roster.reading`), which the proofs take as definitions.
 - That a valid command is accepted, that a blank name or a change which does nothing is refused, and the reason that's given for a refusal.
 - That a league which an earlier version saved still opens, with the same cards and comparison, and takes a change of attendance.
 - That the later cards are kept where the rules allow. For one round of 7, 9 or 10 members, that's compared with trying every seating, but the search could miss one elsewhere. With 16 players and no repeats in 5 rounds, one absence adds none, and nor does withdrawing it.

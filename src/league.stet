@@ -317,10 +317,12 @@ spec fn is_replanned_by_module(league: League, kept: Size) -> Bool {
     and have_module_order(league.old_rounds, kept, league.members)
 }
 
-// True if the name means this member. One who only looks alike never goes before one who matches.
+// True if the name means this member. One who's spelled less like it never goes before another.
 spec fn Member.is_named(self, name: Str, members: [Member]) -> Bool {
   if any other in members { roster.key(other.name) == roster.key(name) } {
     roster.key(@name) == roster.key(name)
+  } else if any other in members { roster.appearance(other.name) == roster.appearance(name) } {
+    roster.appearance(@name) == roster.appearance(name)
   } else {
     roster.reading(@name) == roster.reading(name)
   }
@@ -381,8 +383,9 @@ fn League.find_member(self, name: Str) -> Player {
     result < @members.size and @members[result].is_named(name, @members)
   }
 
-  // The key comes first, since it tells apart the names in an older league that only look alike.
+  // The closest spelling comes first, since an older league may have several with one reading.
   @members.find_where(member => roster.key(member.name) == roster.key(name))
+    else @members.find_where(member => roster.appearance(member.name) == roster.appearance(name))
     else @members.find_where(member => roster.reading(member.name) == roster.reading(name))
     else fail Refusal.no_such_member(name)
 }

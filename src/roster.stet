@@ -19,14 +19,29 @@ pub RosterError is Shown {
 // This isn't `unicode.name_key`, since that would take Weiß and Weiss for one person.
 pub fn key(name: Str) -> Text { unicode.words(unicode.nfc(unicode.lower(name))).join(" ") }
 
-// Names with one reading look alike on a card, since it also ignores invisible characters,
-// ligatures and the like. A saved league only has to have distinct keys, as older ones may have
-// such names.
-pub fn reading(name: Str) -> Text { reading_of_key(key(name)) }
+// Names with one appearance look alike on a card, since it also ignores invisible characters,
+// ligatures and the like.
+pub fn appearance(name: Str) -> Text { appearance_of_key(key(name)) }
 
-fn reading_of_key(name_key: Str) -> Text {
+fn appearance_of_key(name_key: Str) -> Text {
   visible = unicode.split_where(name_key, char => unicode.is_default_ignorable(char)).join("")
   unicode.words(unicode.fold_simple(unicode.nfkd(visible))).join(" ")
+}
+
+// Names with one reading are one person's. It also takes ’ for ', and ignores spaces next to a full
+// stop, hyphen or apostrophe. A saved league only has to have distinct keys, as older ones may have
+// such names.
+pub fn reading(name: Str) -> Text { with_plain_marks(appearance(name)) }
+
+fn with_plain_marks(single_spaced: Str) -> Text {
+  var plain = single_spaced.replace("’", "'")
+
+  // U+2010 is Unicode's own hyphen, which is also how a non-breaking one appears.
+  for mark in [".", "-", "\u{2010}", "'"] {
+    plain = plain.replace(" {mark}", mark).replace("{mark} ", mark)
+  }
+
+  plain
 }
 
 pub spec fn read_differently(names: [Name]) -> Bool {
