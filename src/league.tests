@@ -1,3 +1,4 @@
+import random
 import ./old_plan { PlanError }
 import ./samples { Members, league_of, old_seating }
 import ./seating { Table }
@@ -108,6 +109,47 @@ test "the later cards are kept just if some seating of the one round keeps the r
 
       expect (replanned == Span { from: round, to: round }) == is_possible
     }
+  }
+}
+
+// Returns the exchanges in this round that keep the rules, and would save a repeat or even out the
+// turns at no cost in the other.
+fn missed_exchanges(league: League, index: Size) -> List<(Player, Player)> {
+  (round, repeated) = (league.rounds[index], repeats.count(league.rounds))
+  var missed = List<(Player, Player)>()
+  for a in round.seats() {
+    for b in round.seats().filter(seat => seat.table > a.table) {
+      var other = copy league.rounds
+      other[index].exchange(a, b)
+      added = [
+        repeats.count(other) - repeated,
+        shares.added_burden(other, league.rounds, league.members.size),
+      ]
+      is_gain = added.all(amount => amount <= 0) and added.any(amount => amount < 0)
+      if is_gain and is_no_worse(other, league.old_rounds, league.members) {
+        missed.push((round.player_at(a), round.player_at(b)))
+      }
+    }
+  }
+
+  missed
+}
+
+test "after a short change, no exchange is left that would save a repeat or even out the turns" {
+  set_time_limit(300s)
+
+  // This league is barely ahead of the old module, so the rules leave a change little room.
+  var league = league_of(22, 10), rng = random.new(1)
+  for step in 0..6 {
+    round = rng.between(1, 4)
+    change = if rng.chance(0.75) {
+      Change.absence(["P{step}"], round, round)
+    } else {
+      Change.arrival(["Guest {step}"], round, round + 1)
+    }
+
+    replanned = league.apply(change) else panic("a change of attendance replans some rounds")
+    for index in replanned.from - 1..replanned.to { expect missed_exchanges(league, index) == [] }
   }
 }
 

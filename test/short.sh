@@ -45,9 +45,11 @@ for round in 1 5; do
 done
 
 plan 17 20
-cp planned.json league.json
-expect_change 'rounds 3 to 5' 284 join 17 --from 3 --to 5
-expect_turns_within 3
+for from in $(seq 17); do
+  cp planned.json league.json
+  expect_change "rounds $from to $((from + 2))" 284 join 17 --from "$from" --to $((from + 2))
+  expect_turns_within 3
+done
 
 plan 21 20
 cp planned.json league.json
