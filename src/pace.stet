@@ -3,7 +3,9 @@ import ./repeats
 import ./seating { Player, Round }
 
 pub type Pace {
-  tables: List<List<Size?>>,  // These are each member's table in each round.
+  // These are each member's table in each round. One who's absent has a negative number of their
+  // own, so that one comparison says whether two members meet.
+  tables: List<List<Int>>,
 
   // After each round, there have been this many fewer repeats than in the rival. Exchanges don't
   // change the number of pairings, so each further pair that has met by then adds one.
@@ -14,7 +16,7 @@ pub type Pace {
 }
 
 pub fn Pace.new(rounds: [Round], rival: [Round], members: Size) -> Pace {
-  var tables = List.filled(members, List<Size?>.filled(rounds.size, none))
+  var tables = List.filled_by(members, player => List<Int>.filled(rounds.size, -1 - player))
   for index, round in rounds {
     for table, seats in round.tables {
       for player in seats { tables[player][index] = table }
@@ -33,11 +35,16 @@ pub fn Pace.seat(edit self, round: Size, player: Player, table: Size) {
 // Counts that these two now meet in this round, if `change` is 1, or no longer do, if it's -1. That
 // decides whether they've met from this round until the first other one in which they meet.
 pub fn Pace.count_meeting(edit self, round: Size, a: Player, b: Player, change: Int) {
+  others = @tables[b][..]
+  edit leads = @leads[..]
+  var arrears = @arrears
   for index, table in @tables[a] {
-    if index != round and table is not none and table == @tables[b][index] { return }
+    if table == others[index] and index != round { break }
     if index < round { continue }
-    lead = @leads[index]
-    @arrears += min(lead, 0) - min(lead + change, 0)
-    @leads[index] = lead + change
+    lead = leads[index]
+    arrears += min(lead, 0) - min(lead + change, 0)
+    leads[index] = lead + change
   }
+
+  @arrears = arrears
 }
