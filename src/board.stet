@@ -83,6 +83,25 @@ pub fn Board.debt(self) -> Int { @pace.arrears + @excess_turns }
 // This adds how much less even the turns are, so it's 0 just if the seating is no worse in any way.
 pub fn Board.shortfall(self) -> Int { @debt() + max(@score.uneven_turns, 0) }
 
+// Returns what exchanging the players in these seats would add to the debt.
+pub fn Board.added_debt(self, round: Size, a: Seat, b: Seat) -> Int {
+  tables = @rounds[round]
+  @pace.added_arrears(round, tables, a, b)
+    + @added_excess(tables.player_at(a), turns_gained(tables, a, b))
+    + @added_excess(tables.player_at(b), turns_gained(tables, b, a))
+}
+
+// Returns what it would add to the shortfall.
+pub fn Board.added_shortfall(self, round: Size, a: Seat, b: Seat) -> Int {
+  uneven = @score.uneven_turns + @effect(round, a, b).uneven_turns
+  @added_debt(round, a, b) + max(uneven, 0) - max(@score.uneven_turns, 0)
+}
+
+fn Board.added_excess(self, player: Player, gained: Int) -> Int {
+  if not @stays[player] { return 0 }
+  max(@turns[player] + gained, @most_turns) - max(@turns[player], @most_turns)
+}
+
 // True if the player in this seat meets one of the table's others in another round too.
 pub fn Board.causes_repeat(self, round: Size, seat: Seat) -> Bool {
   player = @rounds[round].player_at(seat)
@@ -150,6 +169,7 @@ pub fn Board.exchange(edit self, round: Size, a: Seat, b: Seat) {
   claim every at in 0..@rounds.size { at == round or @rounds[at] == (old @rounds)[at] }
 
   @score = @score.plus(@effect(round, a, b))
+  @pace.exchange(round, @rounds[round], a, b)
   @count_newcomer(round, a, from: b)
   @count_newcomer(round, b, from: a)
   @rounds[round].exchange(a, b)
@@ -162,18 +182,10 @@ fn Board.count_newcomer(edit self, round: Size, seat: Seat, from: Seat) {
     if other == leaver { continue }
     @meetings.remove(leaver, other)
     @meetings.add(newcomer, other)
-    @pace.count_meeting(round, leaver, other, change: -1)
-    @pace.count_meeting(round, newcomer, other, change: 1)
   }
-
-  @pace.seat(round, newcomer, seat.table)
 }
 
 fn Board.add_turns(edit self, player: Player, gained: Int) {
-  (was, now) = (@turns[player], @turns[player] + gained)
-  if @stays[player] {
-    @excess_turns += max(now, @most_turns) - max(was, @most_turns)
-  }
-
-  @turns[player] = now
+  @excess_turns += @added_excess(player, gained)
+  @turns[player] += gained
 }

@@ -84,6 +84,25 @@ test "and if the rival is another seating than the start" (
   expect board.debt() == slow_debt(board.rounds, rival, stays[..members])
 }
 
+test "an exchange adds the debt and the shortfall that were foreseen" (
+  members: Members,
+  rounds: Rounds,
+  picks: List<(u8, u8, u8)>,
+  stays: [Bool; 19],
+) {
+  (start, rival) = (old_seating(members, rounds), old_seating(members, rounds, seed: 2))
+  seats = start[0].seats()
+  var board = Board(start, rival, stays[..members])
+  for (pick, first, second) in picks {
+    (round, a, b) = (Int(pick) % rounds, seats[Int(first) % members], seats[Int(second) % members])
+    if a.table == b.table { continue }
+    debt = board.debt() + board.added_debt(round, a, b)
+    shortfall = board.shortfall() + board.added_shortfall(round, a, b)
+    board.exchange(round, a, b)
+    expect board.debt() == debt and board.shortfall() == shortfall
+  }
+}
+
 test "two who are both absent from a round don't meet in it" {
   first = Round { tables: [[0, 1, 2], [3, 4, 5]] }
   start = [Round { tables: [[0, 1, 2]] }, first, Round { tables: [[0, 1, 3], [2, 4, 5]] }]

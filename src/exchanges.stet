@@ -86,12 +86,10 @@ fn draw_level(edit board: Board, kept: Size, end: Size, passes: Int, seed: u32) 
     for round in kept..end {
       seats = board.rounds[round].seats()
       for seat in seats {
-        shortfall = board.shortfall()
-        if shortfall == 0 { return }
+        if board.shortfall() == 0 { return }
         partner = seats[search.rng.below(seats.size)]
         if partner.table == seat.table { continue }
-        board.exchange(round, seat, partner)
-        if not search.accepts(shortfall_weight * (board.shortfall() - shortfall) * turn) {
+        if search.accepts(shortfall_weight * board.added_shortfall(round, seat, partner) * turn) {
           board.exchange(round, seat, partner)
         }
       }
@@ -137,11 +135,8 @@ fn Search.offer_exchanges(edit self, edit board: Board, round: Size) -> Bool {
     found_reason = true
     if not @accepts(harm) { continue }
 
-    // The debt is too slow to work out for every partner, so the exchange is made and may be
-    // undone.
-    debt = board.debt()
-    board.exchange(round, seat, partner)
-    if not @accepts(debt_weight * (board.debt() - debt) * turn) {
+    // The debt is too slow to work out for every partner, so it's only asked of the best.
+    if @accepts(debt_weight * board.added_debt(round, seat, partner) * turn) {
       board.exchange(round, seat, partner)
     }
   }

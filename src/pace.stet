@@ -1,6 +1,6 @@
 // How far a seating that's being improved is behind a rival seating, round by round.
 import ./repeats
-import ./seating { Player, Round }
+import ./seating { Player, Round, Seat }
 
 pub type Pace {
   // These are each member's table in each round. One who's absent has a negative number of their
@@ -28,23 +28,57 @@ pub fn Pace.new(rounds: [Round], rival: [Round], members: Size) -> Pace {
   Pace { tables, leads, arrears: leads.sum(lead => max(-lead, 0)) }
 }
 
-pub fn Pace.seat(edit self, round: Size, player: Player, table: Size) {
-  @tables[player][round] = table
-}
-
-// Counts that these two now meet in this round, if `change` is 1, or no longer do, if it's -1. That
-// decides whether they've met from this round until the first other one in which they meet.
-pub fn Pace.count_meeting(edit self, round: Size, a: Player, b: Player, change: Int) {
-  others = @tables[b][..]
-  edit leads = @leads[..]
-  var arrears = @arrears
-  for index, table in @tables[a] {
-    if table == others[index] and index != round { break }
-    if index < round { continue }
-    lead = leads[index]
-    arrears += min(lead, 0) - min(lead + change, 0)
-    leads[index] = lead + change
+// Returns what exchanging these seats, in the round at this index, would add to the arrears.
+pub fn Pace.added_arrears(self, index: Size, round: Round, a: Seat, b: Seat) -> Int {
+  var added = 0
+  for offset, change in @lead_changes(index, round, a, b) {
+    lead = @leads[index + offset]
+    added += min(lead, 0) - min(lead + change, 0)
   }
 
-  @arrears = arrears
+  added
+}
+
+// Counts that exchange, which hasn't yet been made in `round`.
+pub fn Pace.exchange(edit self, index: Size, round: Round, a: Seat, b: Seat) {
+  for offset, change in @lead_changes(index, round, a, b) {
+    lead = @leads[index + offset]
+    @arrears += min(lead, 0) - min(lead + change, 0)
+    @leads[index + offset] = lead + change
+  }
+
+  @tables[round.player_at(a)][index] = b.table
+  @tables[round.player_at(b)][index] = a.table
+}
+
+// Returns what it adds to the leads from this round on, as far as the last that it may change. Each
+// pairing that it makes or breaks counts until the first other round in which those two meet.
+fn Pace.lead_changes(self, index: Size, round: Round, a: Seat, b: Seat) -> List<Int> {
+  var changes = List<Int>()
+  for (seat, from) in [(a, b), (b, a)] {
+    (leaver, newcomer) = (round.player_at(seat), round.player_at(from))
+    for other in round.tables[seat.table] {
+      if other == leaver { continue }
+      for (player, change) in [(leaver, -1), (newcomer, 1)] {
+        reach = @first_other_meeting(index, player, other) - index
+        if reach <= 0 { continue }
+        changes.grow_to(reach, 0)
+        changes[reach - 1] += change
+      }
+    }
+  }
+
+  // So far, each change is only in the last round that it counts for.
+  for offset in reverse 1..changes.size { changes[offset - 1] += changes[offset] }
+  changes
+}
+
+// Returns the index of the first other round in which they meet, or else the number of rounds.
+fn Pace.first_other_meeting(self, index: Size, a: Player, b: Player) -> Size {
+  others = @tables[b][..]
+  for at, table in @tables[a] {
+    if table == others[at] and at != index { return at }
+  }
+
+  others.size
 }
