@@ -26,6 +26,13 @@ const last_temperature = 0.3
 // This one did well in trials of changes of attendance, in leagues of 7 to 40 players.
 const shortfall_weight = 2
 
+// These did well in trials of short changes, in leagues of 10 to 36 players. A light weight may
+// never get back within the rules, and a heavy one may never get far, so there's a search for each.
+const polish_shortfall_weights = [2, 4, 8]
+const most_polish_passes = 20_000
+const first_polish_temperature = 5.0
+const last_polish_temperature = 0.5
+
 type Search { rng: Rng, turn_weight: Int, temperature: F64 }
 
 // True if only the rounds in `kept..end` differ, and only in who sits where.
@@ -129,8 +136,7 @@ fn Search.offer_exchanges(edit self, edit board: Board, round: Size) -> Bool {
   least_surplus = board.least_surplus_at_fours(round)
   var found_reason = false
   for seat in seats {
-    is_unfair = least_surplus is some(least) and board.is_unfair_turn(round, seat, least)
-    if not is_unfair and not board.causes_repeat(round, seat) { continue }
+    if not has_reason_to_move(board, round, seat, least_surplus) { continue }
     (partner, harm) = @best_partner(board, round, seat, seats) else continue
     found_reason = true
     if not @accepts(harm) { continue }
@@ -142,6 +148,11 @@ fn Search.offer_exchanges(edit self, edit board: Board, round: Size) -> Bool {
   }
 
   found_reason
+}
+
+fn has_reason_to_move(board: Board, round: Size, seat: Seat, least_surplus: Int?) -> Bool {
+  is_unfair = least_surplus is some(least) and board.is_unfair_turn(round, seat, least)
+  is_unfair or board.causes_repeat(round, seat)
 }
 
 // Returns the best seat to exchange with and that exchange's harm, or none if there's one table.
@@ -173,4 +184,122 @@ fn Search.harm(self, effect: Score) -> Int {
 
 fn Search.accepts(edit self, harm: Int) -> Bool {
   harm <= 0 or @rng.chance((-F64(harm) / F64(turn) / @temperature).exp())
+}
+
+// When few rounds can change, few seatings are no worse than the rival. `improve` chooses partners
+// without regard to the debt, and so may pass hardly any of them, or go round in circles. This
+// starts from one, and returns the best that it finds with no more repeats. It tries any partner,
+// and weighs an exchange's harm and its shortfall together.
+pub fn polish(
+  start: [Round],
+  rival: [Round],
+  kept: Size,
+  end: Size,
+  stays: [Bool],
+  seed: u32,
+) -> List<Round> {
+  claim only_reseats(result, start, kept, end)
+
+  var board = Board(start, rival, stays)
+  var walk = Walk {
+    rng: random.new(seed),
+    most_repeats: board.score.repeats,
+    best: board.rounds,
+    best_score: board.score,
+  }
+
+  passes = min(pass_count(start[kept..end]), most_polish_passes)
+  cooling = (first_polish_temperature - last_polish_temperature) / F64(passes)
+  for weight in polish_shortfall_weights {
+    for pass in 0..passes {
+      temperature = first_polish_temperature - cooling * F64(pass)
+      var is_settled = true
+      for round in kept..end {
+        if walk.try_exchanges(edit board, round, weight, temperature) { is_settled = false }
+      }
+
+      if is_settled { break }
+    }
+  }
+
+  if board.rounds != walk.best { board = Board(walk.best, rival, stays) }
+  take_sure_gains(edit board, kept, end)
+  board.rounds
+}
+
+// A search by random exchanges, which remembers the best seating that it has passed.
+type Walk { rng: Rng, most_repeats: Int, best: List<Round>, best_score: Score }
+
+// Returns whether anyone in this round had a reason to move. `weight` is the shortfall's.
+fn Walk.try_exchanges(
+  edit self,
+  edit board: Board,
+  round: Size,
+  weight: Int,
+  temperature: F64,
+) -> Bool {
+  claim only_reseats(board.rounds, old board.rounds, round, round + 1)
+  claim @best == old @best or only_reseats(@best, old board.rounds, round, round + 1)
+
+  if board.rounds[round].tables.size == 1 { return false }
+
+  seats = board.rounds[round].seats()
+  least_surplus = board.least_surplus_at_fours(round)
+  var found_reason = false
+  for seat in seats {
+    // Anyone's move may be the one that makes up a shortfall.
+    shortfall = board.shortfall()
+    if shortfall == 0 and not has_reason_to_move(board, round, seat, least_surplus) { continue }
+    found_reason = true
+    partner = seats[@rng.below(seats.size)]
+    if partner.table == seat.table { continue }
+
+    // Piling up repeats counts for little here, since it only breaks ties in the rank.
+    effect = board.effect(round, seat, partner)
+    harm = rank(effect).0 + effect.pile_up * turn / 4
+    most_harm = -(1.0 - @rng.float()).ln() * temperature * F64(turn)
+
+    // The new shortfall is slow to work out, and many exchanges are too harmful even if it's 0.
+    if F64(harm - weight * shortfall * turn) > most_harm { continue }
+    added = board.added_shortfall(round, seat, partner)
+    if F64(harm + weight * added * turn) > most_harm { continue }
+
+    board.exchange(round, seat, partner)
+    if @prefers(board) { (@best, @best_score) = (board.rounds, board.score) }
+  }
+
+  found_reason
+}
+
+fn Walk.prefers(self, board: Board) -> Bool {
+  board.debt() == 0 and board.score.repeats <= @most_repeats and is_better(board.score, @best_score)
+}
+
+// Makes exchanges that are sure gains and add no shortfall, until there are none left.
+fn take_sure_gains(edit board: Board, kept: Size, end: Size) {
+  claim only_reseats(board.rounds, old board.rounds, kept, end)
+
+  loop {
+    score = board.score
+    for round in kept..end {
+      seats = board.rounds[round].seats()
+      least_surplus = board.least_surplus_at_fours(round)
+      for seat in seats {
+        if not has_reason_to_move(board, round, seat, least_surplus) { continue }
+        for partner in seats {
+          if partner.table == seat.table { continue }
+          if not is_sure_gain(board.effect(round, seat, partner)) { continue }
+          if board.added_shortfall(round, seat, partner) > 0 { continue }
+          board.exchange(round, seat, partner)
+        }
+      }
+    }
+
+    if board.score == score { return }
+  }
+}
+
+// True if it saves a repeat or evens out the turns, at no cost in the other.
+fn is_sure_gain(effect: Score) -> Bool {
+  max(effect.repeats, effect.uneven_shares) <= 0 and min(effect.repeats, effect.uneven_shares) < 0
 }

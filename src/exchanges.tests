@@ -143,3 +143,26 @@ test "shares that are less even than the rival's are put up with until better on
   expect is_better(uneven, none) and is_better(Score { ..uneven, repeats: -1 }, uneven)
   expect not is_better(each(Score { repeats: 1 }, Score { uneven_turns: 1 }), none)
 }
+
+// A league would drop a polished seating that broke a rule, and so lose all that it had gained.
+test "polishing gains on the rival, and is behind it in no way" {
+  (members, kept, end) = each((19, 1, 2), (18, 2, 4), (21, 4, 5), (23, 7, 8))
+  start = old_seating(members, 8)
+  polished = polish(start, start, kept, end, all_stay(members), 1)
+  expect repeats.count(polished) < repeats.count(start) and repeats.keeps_pace(polished, start)
+
+  (now, was) = (turns_at_threes(polished, members), turns_at_threes(start, members))
+  expect now.sum(turns => turns * turns) <= was.sum(turns => turns * turns)
+  expect now.all(turns => was.any(most => turns <= most))
+}
+
+test "a sure gain costs neither a repeat nor any evenness" {
+  expect is_sure_gain(each(Score { repeats: -1, pile_up: 9 }, Score { uneven_shares: -1 }))
+  for effect in [
+    Score { pile_up: -1 },
+    Score { repeats: -9, uneven_shares: 1 },
+    Score { repeats: 1, uneven_shares: -9 * turn },
+  ] {
+    expect not is_sure_gain(effect)
+  }
+}

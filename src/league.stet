@@ -340,6 +340,7 @@ pub fn League.apply(edit self, change: Change) -> Span? {
   claim if succeeds and change is not :played(_) { is_fair(@rounds, @old_rounds, @members) }
   claim before shuffle_after(_, _, _, draw) { draw == old @draw }
   claim before search(_, _, _, _, seed) { seed == old @draw.seed }
+  claim before polished(_, _, _, _, seed) { seed == old @draw.seed }
 
   match change {
     :played(number) => {
@@ -587,9 +588,46 @@ fn League.replan(edit self, members: [Member], span: Span) -> Span {
   }
 
   shuffled = shuffle_after(@rounds[..span.from - 1], members, @rounds.size, @draw)
-  (accepted, replanned) = reseat_or_widen(@rounds, shuffled, span, members, @draw.seed)
+  (found, replanned) = reseat_or_widen(@rounds, shuffled, span, members, @draw.seed)
+  accepted = if is_short(span, @rounds.size) {
+    best = polished(found, shuffled, replanned, members, @draw.seed)
+
+    // That may have given up some evenness, which is all that ruled out the crossed-off cards.
+    or_crossed_off(best, shuffled, @rounds, replanned, members) else best
+  } else {
+    found
+  }
+
   (@members, @rounds, @old_rounds) = (members, accepted, shuffled)
   replanned
+}
+
+// True if a change to these rounds has to fit around later cards, or has just one round to work
+// with.
+fn is_short(span: Span, round_count: Size) -> Bool { span.to < round_count or span.from == span.to }
+
+// Searches on from a seating that keeps the rules, in the same rounds.
+fn polished(
+  found: [Round],
+  shuffled: [Round],
+  span: Span,
+  members: [Member],
+  seed: u32,
+) -> List<Round> {
+  proved require span.to <= found.size
+  proved require keeps_rules(found, shuffled, members) and seats_everyone(shuffled, members)
+  claim keeps_rules(result, shuffled, members) and differ_only_in(span, result, found)
+  claim before exchanges.polish(_, _, _, _, _, used) { used == seed }
+
+  stays = members.map(member => member.plays_in(found.size))
+  proposed = exchanges.polish(found, shuffled, span.from - 1, span.to, stays, seed)
+  prove every index in span.from - 1..span.to {
+    proposed[index].seats_exactly(present(members, index))
+  } by {
+    seating.rearranging_seats_the_same(proposed[index], found[index], present(members, index))
+  }
+
+  if is_no_worse(proposed, shuffled, members) { proposed } else { found }
 }
 
 // Returns a seating and the rounds that were replanned for it. The later cards may be too far

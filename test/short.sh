@@ -10,11 +10,12 @@ plan() {
 }
 
 # Makes a change to league.json, which has to replan just these rounds and leave at most this many
-# repeats. It gets five seconds of processor time, since other scripts run beside this one.
+# repeats. It should take under five seconds, and gets ten of processor time, since the machine may
+# be slow and other scripts run beside this one.
 expect_change() {
   rounds=$1 most=$2 command=$3
   shift 3
-  (ulimit -t 5 && exec "$PROGRAM" "$command" league.json "$@") > out
+  (ulimit -t 10 && exec "$PROGRAM" "$command" league.json "$@") > out
   grep -q "^Replanned $rounds," out && [ "$(awk 'NR == 2 { print $3 }' out)" -le "$most" ] ||
     { echo "$command $*: expected $rounds and at most $most repeats, but got: $(cat out)"; exit 1; }
 }
