@@ -83,25 +83,6 @@ pub fn Board.debt(self) -> Int { @pace.arrears + @excess_turns }
 // This adds how much less even the turns are, so it's 0 just if the seating is no worse in any way.
 pub fn Board.shortfall(self) -> Int { @debt() + max(@score.uneven_turns, 0) }
 
-// Returns what exchanging the players in these seats would add to the debt.
-pub fn Board.added_debt(self, round: Size, a: Seat, b: Seat) -> Int {
-  tables = @rounds[round]
-  @pace.added_arrears(round, tables, a, b)
-    + @added_excess(tables.player_at(a), turns_gained(tables, a, b))
-    + @added_excess(tables.player_at(b), turns_gained(tables, b, a))
-}
-
-// Returns what it would add to the shortfall.
-pub fn Board.added_shortfall(self, round: Size, a: Seat, b: Seat) -> Int {
-  uneven = @score.uneven_turns + @effect(round, a, b).uneven_turns
-  @added_debt(round, a, b) + max(uneven, 0) - max(@score.uneven_turns, 0)
-}
-
-fn Board.added_excess(self, player: Player, gained: Int) -> Int {
-  if not @stays[player] { return 0 }
-  max(@turns[player] + gained, @most_turns) - max(@turns[player], @most_turns)
-}
-
 // True if the player in this seat meets one of the table's others in another round too.
 pub fn Board.causes_repeat(self, round: Size, seat: Seat) -> Bool {
   player = @rounds[round].player_at(seat)
@@ -163,13 +144,39 @@ fn Board.effect_at(self, round: Round, seat: Seat, from: Seat) -> Score {
   effect
 }
 
-pub fn Board.exchange(edit self, round: Size, a: Seat, b: Seat) {
-  claim @rounds.size == old @rounds.size
-  claim @rounds[round].rearranges(old @rounds[round])
-  claim every at in 0..@rounds.size { at == round or @rounds[at] == (old @rounds)[at] }
+// An exchange with all that it would do, which is much slower to work out than its effect alone. It
+// only holds until the board changes.
+pub type Offer {
+  pub readonly round: Size,
+  a: Seat,
+  b: Seat,
+  effect: Score,
+  lead_changes: List<Int>,
+  pub readonly added_debt: Int,
+  pub readonly added_shortfall: Int,
+}
 
-  @score = @score.plus(@effect(round, a, b))
-  @pace.exchange(round, @rounds[round], a, b)
+pub fn Board.offer(self, round: Size, a: Seat, b: Seat) -> Offer {
+  claim result.round == round
+
+  (tables, effect) = (@rounds[round], @effect(round, a, b))
+  lead_changes = @pace.lead_changes(round, tables, a, b)
+  added_debt = @pace.added_arrears(round, lead_changes)
+    + @added_excess(tables.player_at(a), turns_gained(tables, a, b))
+    + @added_excess(tables.player_at(b), turns_gained(tables, b, a))
+  added_shortfall =
+    added_debt + max(@score.uneven_turns + effect.uneven_turns, 0) - max(@score.uneven_turns, 0)
+  Offer { round, a, b, effect, lead_changes, added_debt, added_shortfall }
+}
+
+pub fn Board.exchange(edit self, offer: Offer) {
+  claim @rounds.size == old @rounds.size
+  claim @rounds[offer.round].rearranges(old @rounds[offer.round])
+  claim every at in 0..@rounds.size { at == offer.round or @rounds[at] == (old @rounds)[at] }
+
+  (round, a, b) = (offer.round, offer.a, offer.b)
+  @score = @score.plus(offer.effect)
+  @pace.change_leads(round, offer.lead_changes)
   @count_newcomer(round, a, from: b)
   @count_newcomer(round, b, from: a)
   @rounds[round].exchange(a, b)
@@ -183,9 +190,16 @@ fn Board.count_newcomer(edit self, round: Size, seat: Seat, from: Seat) {
     @meetings.remove(leaver, other)
     @meetings.add(newcomer, other)
   }
+
+  @pace.seat(round, newcomer, seat.table)
 }
 
 fn Board.add_turns(edit self, player: Player, gained: Int) {
   @excess_turns += @added_excess(player, gained)
   @turns[player] += gained
+}
+
+fn Board.added_excess(self, player: Player, gained: Int) -> Int {
+  if not @stays[player] { return 0 }
+  max(@turns[player] + gained, @most_turns) - max(@turns[player], @most_turns)
 }

@@ -42,7 +42,7 @@ test "the running score agrees with a fresh count" (
   var board = Board(start, start, stays[..members])
   for (round, first, second) in picks {
     (a, b) = (seats[Int(first) % members], seats[Int(second) % members])
-    if a.table != b.table { board.exchange(Int(round) % rounds, a, b) }
+    if a.table != b.table { board.exchange(board.offer(Int(round) % rounds, a, b)) }
   }
 
   fresh = slow_score(board.rounds, members)
@@ -58,7 +58,7 @@ test "it does so too if the members play different rounds" (picks: List<(u8, u8,
     round = Int(pick) % start.size
     seats = start[round].seats()
     (a, b) = (seats[Int(first) % seats.size], seats[Int(second) % seats.size])
-    if a.table != b.table { board.exchange(round, a, b) }
+    if a.table != b.table { board.exchange(board.offer(round, a, b)) }
   }
 
   expect slow_score(start, 11).plus(board.score) == slow_score(board.rounds, 11)
@@ -76,7 +76,7 @@ test "and if the rival is another seating than the start" (
   var board = Board(start, rival, stays[..members])
   for (round, first, second) in picks {
     (a, b) = (seats[Int(first) % members], seats[Int(second) % members])
-    if a.table != b.table { board.exchange(Int(round) % rounds, a, b) }
+    if a.table != b.table { board.exchange(board.offer(Int(round) % rounds, a, b)) }
   }
 
   zero = Score { ..slow_score(rival, members), pile_up: slow_score(start, members).pile_up }
@@ -96,9 +96,9 @@ test "an exchange adds the debt and the shortfall that were foreseen" (
   for (pick, first, second) in picks {
     (round, a, b) = (Int(pick) % rounds, seats[Int(first) % members], seats[Int(second) % members])
     if a.table == b.table { continue }
-    debt = board.debt() + board.added_debt(round, a, b)
-    shortfall = board.shortfall() + board.added_shortfall(round, a, b)
-    board.exchange(round, a, b)
+    offer = board.offer(round, a, b)
+    (debt, shortfall) = (board.debt() + offer.added_debt, board.shortfall() + offer.added_shortfall)
+    board.exchange(offer)
     expect board.debt() == debt and board.shortfall() == shortfall
   }
 }
@@ -107,8 +107,12 @@ test "two who are both absent from a round don't meet in it" {
   first = Round { tables: [[0, 1, 2], [3, 4, 5]] }
   start = [Round { tables: [[0, 1, 2]] }, first, Round { tables: [[0, 1, 3], [2, 4, 5]] }]
   var board = Board(start, start, all_stay(6))
-  board.exchange(1, Seat { table: 0, place: each(0..3) }, Seat { table: 1, place: each(0..3) })
-  board.exchange(2, Seat { table: 0, place: each(0..3) }, Seat { table: 1, place: each(0..3) })
+  board.exchange(
+    board.offer(1, Seat { table: 0, place: each(0..3) }, Seat { table: 1, place: each(0..3) })
+  )
+  board.exchange(
+    board.offer(2, Seat { table: 0, place: each(0..3) }, Seat { table: 1, place: each(0..3) })
+  )
   expect board.debt() == slow_debt(board.rounds, start, all_stay(6))
 }
 

@@ -96,9 +96,8 @@ fn draw_level(edit board: Board, kept: Size, end: Size, passes: Int, seed: u32) 
         if board.shortfall() == 0 { return }
         partner = seats[search.rng.below(seats.size)]
         if partner.table == seat.table { continue }
-        if search.accepts(shortfall_weight * board.added_shortfall(round, seat, partner) * turn) {
-          board.exchange(round, seat, partner)
-        }
+        offer = board.offer(round, seat, partner)
+        if search.accepts(shortfall_weight * offer.added_shortfall * turn) { board.exchange(offer) }
       }
     }
 
@@ -142,9 +141,8 @@ fn Search.offer_exchanges(edit self, edit board: Board, round: Size) -> Bool {
     if not @accepts(harm) { continue }
 
     // The debt is too slow to work out for every partner, so it's only asked of the best.
-    if @accepts(debt_weight * board.added_debt(round, seat, partner) * turn) {
-      board.exchange(round, seat, partner)
-    }
+    offer = board.offer(round, seat, partner)
+    if @accepts(debt_weight * offer.added_debt * turn) { board.exchange(offer) }
   }
 
   found_reason
@@ -261,10 +259,10 @@ fn Walk.try_exchanges(
 
     // The new shortfall is slow to work out, and many exchanges are too harmful even if it's 0.
     if F64(harm - weight * shortfall * turn) > most_harm { continue }
-    added = board.added_shortfall(round, seat, partner)
-    if F64(harm + weight * added * turn) > most_harm { continue }
+    offer = board.offer(round, seat, partner)
+    if F64(harm + weight * offer.added_shortfall * turn) > most_harm { continue }
 
-    board.exchange(round, seat, partner)
+    board.exchange(offer)
     if @prefers(board) { (@best, @best_score) = (board.rounds, board.score) }
   }
 
@@ -289,8 +287,8 @@ fn take_sure_gains(edit board: Board, kept: Size, end: Size) {
         for partner in seats {
           if partner.table == seat.table { continue }
           if not is_sure_gain(board.effect(round, seat, partner)) { continue }
-          if board.added_shortfall(round, seat, partner) > 0 { continue }
-          board.exchange(round, seat, partner)
+          offer = board.offer(round, seat, partner)
+          if offer.added_shortfall <= 0 { board.exchange(offer) }
         }
       }
     }

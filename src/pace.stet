@@ -28,10 +28,19 @@ pub fn Pace.new(rounds: [Round], rival: [Round], members: Size) -> Pace {
   Pace { tables, leads, arrears: leads.sum(lead => max(-lead, 0)) }
 }
 
-// Returns what exchanging these seats, in the round at this index, would add to the arrears.
-pub fn Pace.added_arrears(self, index: Size, round: Round, a: Seat, b: Seat) -> Int {
+pub fn Pace.seat(edit self, index: Size, player: Player, table: Size) {
+  @tables[player][index] = table
+}
+
+// Adds these changes to the leads, from the round at this index on.
+pub fn Pace.change_leads(edit self, index: Size, changes: [Int]) {
+  @arrears += @added_arrears(index, changes)
+  for offset, change in changes { @leads[index + offset] += change }
+}
+
+pub fn Pace.added_arrears(self, index: Size, changes: [Int]) -> Int {
   var added = 0
-  for offset, change in @lead_changes(index, round, a, b) {
+  for offset, change in changes {
     lead = @leads[index + offset]
     added += min(lead, 0) - min(lead + change, 0)
   }
@@ -39,21 +48,10 @@ pub fn Pace.added_arrears(self, index: Size, round: Round, a: Seat, b: Seat) -> 
   added
 }
 
-// Counts that exchange, which hasn't yet been made in `round`.
-pub fn Pace.exchange(edit self, index: Size, round: Round, a: Seat, b: Seat) {
-  for offset, change in @lead_changes(index, round, a, b) {
-    lead = @leads[index + offset]
-    @arrears += min(lead, 0) - min(lead + change, 0)
-    @leads[index + offset] = lead + change
-  }
-
-  @tables[round.player_at(a)][index] = b.table
-  @tables[round.player_at(b)][index] = a.table
-}
-
-// Returns what it adds to the leads from this round on, as far as the last that it may change. Each
-// pairing that it makes or breaks counts until the first other round in which those two meet.
-fn Pace.lead_changes(self, index: Size, round: Round, a: Seat, b: Seat) -> List<Int> {
+// Returns what an exchange would add to the leads from its round on, as far as the last that it may
+// change. Each pairing that it makes or breaks counts until the first other round in which those
+// two meet.
+pub fn Pace.lead_changes(self, index: Size, round: Round, a: Seat, b: Seat) -> List<Int> {
   var changes = List<Int>()
   for (seat, from) in [(a, b), (b, a)] {
     (leaver, newcomer) = (round.player_at(seat), round.player_at(from))
