@@ -209,6 +209,9 @@ pub fn polish(
   passes = min(pass_count(start[kept..end]), most_polish_passes)
   cooling = (first_polish_temperature - last_polish_temperature) / F64(passes)
   for weight in polish_shortfall_weights {
+    invariant only_reseats(board.rounds, start, kept, end)
+    invariant only_reseats(walk.best, start, kept, end)
+
     for pass in 0..passes {
       temperature = first_polish_temperature - cooling * F64(pass)
       var is_settled = true
