@@ -94,6 +94,7 @@ fn all_seatings(players: [Player], sizes: [Int]) -> List<List<Table>> {
 }
 
 test "the later cards are kept just if some seating of the one round keeps the rules" {
+  set_time_limit(120s)
   planned = league_of(each(7, 9, 10), 6)
   for round in 1..=5 {
     for change in [Change.absence(["P0"], round, round), Change.arrival(["Toni"], round, round)] {

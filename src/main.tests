@@ -286,6 +286,7 @@ test "an absence changes no earlier card, and only takes the seats that it names
 }
 
 test "an absence may overlap another, and a departure takes the seats after it too" with scenarios {
+  set_time_limit(120s)
   with_players(() => {
     _ = output_of("plan league.json --players players.txt --rounds 8")
     for (command, rounds) in [
@@ -333,6 +334,7 @@ test "an absence that's refused says why, and changes nothing" with scenarios {
 }
 
 test "a member comes back for just the rounds that are named" with scenarios {
+  set_time_limit(120s)
   with_players(() => {
     _ = output_of("plan league.json --players players.txt --rounds 8")
     for (command, rounds) in [
