@@ -1,8 +1,5 @@
 # Notes
 
-## Open questions
-- Keeping the later cards can clash with rules 4 to 6, since the old module seats those rounds afresh and may do better in them. The rules win: later rounds are then replanned too, and the first line names them. Should the printed cards win instead, even if that leaves the seating behind the old module's?
-
 ## Rules that must always hold
 1. Each player present has exactly one seat per round, and nobody else has one.
 2. Every table has three or four players, and the sizes are those that the old module set.
@@ -25,6 +22,8 @@
 - A round with five players, or fewer than three, can't be seated. A plan or a change of attendance that would leave one is refused, and nothing is saved.
 - After a replan, "the old module's seating" is its seating for the same players, following the same earlier rounds of the accepted seating. It seats every round from there to the end, even those whose cards are kept. It isn't the season that the old module would have run alone.
 - `away`, `back` and `join` reseat just the rounds from `--from` to `--to`, counting the meetings and turns in the later rounds as well as the earlier ones. They replan later rounds only if they find no such seating that keeps rules 2 and 4 to 6. They then try with the next 1, 2, 4 and so on, and the first line names all that were replanned.
+- Rules 4 to 6 win over the printed cards.
+- A short change, which ends before the last round or covers just one, gets a further search in the rounds that it replans. That adds no repeat and no further round, but needn't find the best seating.
 - Rule 5 counts turns without regard to attendance, and wins where it clashes with the members' shares.
 - Within the rules above, nobody is made to catch up on turns for rounds that they don't play: each member's turns are measured against their even share of the rounds that they do.
 - The search accepts one more repeat only if that evens out the turns by more than four steps, where a step is moving one turn to a player who has two fewer, allowing for their shares. So players' turns can differ by more than one.

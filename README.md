@@ -33,7 +33,7 @@ The players' file is UTF-8, with a name on each line. `cards` prints every round
 
 Nobody can be entered twice, and `leave`, `away` and `back` find a member by any spelling of their name. Case and extra spaces between words make no difference, ’ counts as ', and spaces next to a full stop, hyphen or apostrophe don't count. So `H. Maier` and `H.Maier` are one name. **Any other space does count,** so `Anna Maria` and `Annamaria` are two members. Cards keep the spelling that was entered. An older league with two spellings of a name still opens, and each spelling finds its own member.
 
-A club's season takes a second or two at most. Memory grows with the square of the number of members: 16 MB for 1,000, and 300 MB for 5,000.
+Planning a club's season takes a second or two, and a change of attendance can take a few. Memory grows with the square of the number of members: 16 MB for 1,000, and 300 MB for 5,000.
 
 ## Changes of attendance
     out/skat away league.json "Resi Huber" --from 3 --to 4  # takes away her seats in rounds 3 and 4
@@ -50,6 +50,8 @@ The first line says which cards to print again. In every other round, everyone h
     Replanned from round 3, so print those cards again.
 
 **That line can name rounds after `--to`.** The old module still seats every round from `--from` to the end, and the seating is never allowed to be behind it. If the command finds no way to keep both that rule and the later cards, it tries with the next 1, 2, 4 and so on of the later rounds, which takes a search each. In trials, that happened in about half of the changes for 7 to 13 players, and as often for up to 20 over 12 rounds. It was rare with 23 or more over up to 12 rounds, and never happened with 28 over 6.
+
+A *short* change is one that ends before the last round, or covers just one. The rules leave it few seatings to choose from, so it gets a further search for fewer repeats and more even turns, which adds about a second. It can still miss the best seating. With 36 players over 8 rounds, for instance, withdrawing an absence sometimes leaves one repeat where there was none.
 
 A change is refused if it would touch a played round, leave a round with five players or fewer than three, or change nothing for one of those named.
 
@@ -93,12 +95,12 @@ After a change of attendance, the old module's seating starts from your own earl
 
 ## What's only tested
 - The C module, and that it's told who has met whom.
-- That the files which are used are the ones that were named.
+- That the files which are used are the ones that were named, and that an option which is given twice is refused.
 - Splitting the players' file into lines, and which spellings count as blank or as one name (`roster.key`, `roster.appearance` and `roster.reading`), which the proofs take as definitions.
 - That a valid command is accepted, that a blank name or a change which does nothing is refused, and the reason that's given for a refusal.
-- That a league which an earlier version saved still opens, with the same cards and comparison, and takes a change of attendance.
+- That a league which an earlier version saved still opens, with the same cards and comparison, and takes a change of attendance. If it has two spellings of a name, each finds the member that it did before.
 - That the later cards are kept where the rules allow. For one round of 7, 9 or 10 members, that's compared with trying every seating, but the search could miss one elsewhere. With 16 players and no repeats in 5 rounds, one absence adds none, and nor does withdrawing it.
-- That new tables take the later meetings and turns into account. In some long seasons they do no better than random tables (see REVIEWS.md).
+- That new tables take the later meetings and turns into account. With 22 players over 10 rounds, none of 88 absences may have four repeats more than a separate search found, and six drawn changes may leave no exchange that would save a repeat or even out the turns for free. With 28 over 6, withdrawing anyone's absence from round 1 or 5 leaves no repeat. With 17 over 20, a stand-in for three rounds before the last leaves the turns within three of each other.
 - That turns follow the members' shares. A newcomer to 14 players, for the first or the last 8 of 20 rounds, has to average at most 2.5 turns over ten seeds.
 - How well the search does. Leagues of 6 to 32 players over 3, 4, 6, 8, 10 and 12 rounds have to have at most 6,450 repeats in all, where the old module has 8,315. It's also tested that it spreads repeats over several pairs, that a replan is no worse than crossed-off cards that keep the rules and are as even, and that another seed gives another seating. It needn't find the fewest repeats possible, or the most even turns.
 - The cards' frames, the comparison and the other messages.
