@@ -208,6 +208,7 @@ fn run(command: Command) {
   }
 
   claim if succeeds and command is :cards(_, _) { print_cards returned _ }
+  claim if succeeds and command is :played(_, _) { mark_played returned _ }
   claim if succeeds and command is :attendance(_) { print_attendance returned _ }
   claim if succeeds and command is not :plan(_, _) | :cards(_, _) | :attendance(_) | :compare(_) {
     league_file.update returned _
