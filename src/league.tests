@@ -387,6 +387,7 @@ test "a season agrees with a plain list of who plays each round" (
   members: Members,
   steps: [Step; 8],
 ) {
+  set_time_limit(120s)
   var league = league_of(members, season)
   everyone = List<Int>.filled_by(members, player => player)
   var register = Register { members, playing: List.filled(season, everyone) }

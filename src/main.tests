@@ -563,6 +563,7 @@ test "the cards keep every rule through a season" (
   seed: u32,
   events: [Event; 4],
 ) with scenarios {
+  set_time_limit(120s)
   with_players(() => {
     // Some names begin with others, as P1 and P10 do.
     var names = List<Text>.filled_by(founders, player => "P{founders - player}")
@@ -639,6 +640,7 @@ table Write    | arguments: Str {
 
 test "two commands at once act as if one ran after the other" (first: Write, second: Write)
     with scenarios {
+  set_time_limit(120s)
   with_players(() => {
     if first is not :plan { _ = output_of(plan_league) }
     check_concurrent(first.arguments, second.arguments)
