@@ -227,7 +227,7 @@ fn run(command: Command) {
   }
 }
 
-fn main() -> u8 {
+pub fn main() -> u8 {
   command = cli.read<Command>("skat", reject_repeats: true) catch e { return cli.report(e) }
   run(command) catch e { return io.report(1, "skat: {e}") }
   0

@@ -3,17 +3,13 @@ import json
 import server/scenarios {
   CommandResult, check_all_or_nothing, check_concurrent, read_file, run_command, write_file,
 }
-import ./old_module { OldModule, TableSize }
-
-const players = "Resi\nSepp\nVroni\nXaver\nZenzi\nJörg\nWastl\nLiesl\nKorbinian\n"
-const plan_league = "plan league.json --players players.txt --rounds 3"
-
-fn with_players(scene: fn()) {
-  scenarios.run(main, autostart: false, files: [("players.txt", players)], scene)
+import ./commands/card_reader { checked_cards, checked_report, read_cards }
+import ./commands/running {
+  output_of, plan_for, plan_league, players, refusal, replanned, with_players,
 }
-
-fn refusal(message: Str) -> CommandResult {
-  CommandResult { exit_code: 1, stderr: "skat: {message}\n" }
+import ./commands/saved_leagues {
+  four_over_five_rounds, saved_with_a_departure, saved_with_both_spellings,
+  saved_with_early_repeats, saved_with_many_turns, sixteen_without_repeats,
 }
 
 test "a plan is saved, and never replaces another" with scenarios {
@@ -59,13 +55,6 @@ test "the organizer is never told that rounds begin at 0" with scenarios {
     expect outcome == run_command("{command} 0")
     expect not output_of("plan --help").contains("at least 0")
   })
-}
-
-// Runs a command that has to succeed, and returns what it prints.
-fn output_of(arguments: Str) -> Text {
-  outcome = run_command(arguments)
-  expect outcome.stderr == "" and outcome.exit_code == 0
-  outcome.stdout
 }
 
 type FewShuffles = Int where 1 <= it <= 2000
@@ -440,112 +429,6 @@ test "an option that's given twice is a wrong command line, and saves nothing" w
   })
 }
 
-type NamedTable = List<Text>
-
-// Reads a round's tables off its cards, as a player would.
-fn read_cards(printed: Str, round: Int) -> List<NamedTable> {
-  var tables = List<NamedTable>()
-  for line in printed.lines() {
-    inside = line.strip_prefix("│ ") else continue
-    text = inside.trim_suffix("│").trim_end()
-    if text == "Round {round}, table {tables.size + 1}" {
-      tables.push([])
-    } else {
-      edit seats = tables[tables.size - 1]
-      seats.push(text.strip_prefix("Seat {seats.size + 1}  ") else panic("a card says {text}"))
-    }
-  }
-
-  tables
-}
-
-// These two count by name, and share nothing with the program's own counting.
-fn repeats_among(names: [Text], tables: [NamedTable]) -> Int {
-  names.sum(a => names.sum(b => if a < b {
-    max(tables.count(seats => seats.has(a) and seats.has(b)) - 1, 0)
-  } else {
-    0
-  }))
-}
-
-fn turns_among(names: [Text], tables: [NamedTable]) -> List<Int> {
-  names.map(name => Int(tables.count(seats => seats.size == 3 and seats.has(name))))
-}
-
-// Checks the saved league's cards against who should play each round, and returns them.
-fn checked_cards(names: [Text], playing: [List<Text>]) -> List<Text> {
-  printed = List.filled_by(playing.size, index => output_of("cards league.json {index + 1}"))
-  var accepted = List<NamedTable>()
-  for index, cards in printed {
-    tables = read_cards(cards, index + 1)
-    expect tables.flat_map(seats => seats).sorted() == playing[index].sorted()
-    expect OldModule.table_sizes(playing[index].size) == tables.map(seats => TableSize(seats.size))
-    accepted.append(tables)
-  }
-
-  league = json.decode_saved<League>(read_file("league.json") else panic("the league is gone"))
-  var shuffled = List<NamedTable>()
-  for round in league.old_rounds {
-    shuffled.append(round.tables.map(seats => seats.map(player => names[player])))
-    expect repeats_among(names, accepted[..shuffled.size]) <= repeats_among(names, shuffled)
-  }
-
-  (now, was) = (repeats_among(names, accepted), repeats_among(names, shuffled))
-  expect now <= was
-  expect turns_among(names, accepted).sum(turns => turns * turns)
-    <= turns_among(names, shuffled).sum(turns => turns * turns)
-
-  staying = playing[playing.size - 1]
-  most = turns_among(staying, shuffled).max() else panic("nobody stays")
-  expect turns_among(staying, accepted).all(turns => turns <= most)
-  compared = output_of("compare league.json").lines().map(line => line.words().list().join(" "))
-  expect compared.has("Total {was} {now}")
-  ranges = [shuffled, accepted].map(tables => as_range(turns_among(staying, tables)))
-  expect compared.has("Turns each at tables for three {ranges.join(" ")}")
-  expect output_of("attendance league.json")
-    == names.map(name => "{name}: {as_runs(playing.map(round => round.has(name)))}\n").join("")
-  printed
-}
-
-fn as_range(turns: [Int]) -> Text {
-  sorted = turns.sorted()
-  (fewest, most) = (sorted[0], sorted[sorted.size - 1])
-  if fewest == most { "{most}" } else { "{fewest} to {most}" }
-}
-
-// Lists the rounds that are played, going by each one's neighbors.
-fn as_runs(plays: [Bool]) -> Text {
-  var listed = ""
-  for index, is_played in plays {
-    if not is_played { continue }
-    if plays.get(index - 1) != true {
-      listed.add(", {index + 1}")
-    } else if plays.get(index + 1) != true {
-      listed.add("-{index + 1}")
-    }
-  }
-
-  listed.strip_prefix(", ") else "none"
-}
-
-// Checks what a change to these rounds of four has printed, and returns the last round that it
-// names.
-fn checked_report(printed: Str, names: [Text], from: Int, to: Int) -> Int {
-  [notice, counts] = printed.lines() else panic("a change prints two lines")
-  tables = [1, 2, 3, 4].flat_map(round => read_cards(output_of("cards league.json {round}"), round))
-  expect counts.starts_with("Repeated pairings: {repeats_among(names, tables)} (")
-
-  rounds = notice.trim_prefix("Replanned ").trim_suffix(", so print those cards again.")
-  for last in to..4 {
-    if rounds == if last == from { "round {from}" } else { "rounds {from} to {last}" } {
-      return last
-    }
-  }
-
-  expect rounds == "from round {from}"
-  4
-}
-
 // Ten or more can lose four and still be seated.
 type Founders = Int where 10 <= it <= 14
 
@@ -664,33 +547,6 @@ test "whatever fails, a newcomer is added with their seats or not at all" with s
   })
 }
 
-// An earlier version saved these. The first has its repeats sooner than the old module's seating,
-// and in the second, B has all three turns at the table for three.
-const saved_with_early_repeats = """
-  \{"members":[\{"name":"Resi Huber"},\{"name":"Sepp Maier"},\{"name":"Vroni Gruber"},
-  \{"name":"Xaver Brandl"},\{"name":"Zenzi Moser"},\{"name":"Jörg Weiß"},\{"name":"Wastl Lechner"},
-  \{"name":"Liesl Bauer"},\{"name":"Korbinian Grünwald"},\{"name":"Traudl Hofer"}],
-  "draw":\{"seed":1,"shuffles":1000},"played":0,"rounds":[
-  \{"tables":[[6,5,7,2],[0,1,4],[3,8,9]]},\{"tables":[[4,0,5,9],[3,2,7],[6,1,8]]},
-  \{"tables":[[5,8,3,0],[9,1,2],[6,4,7]]},\{"tables":[[9,7,1,8],[2,4,5],[3,6,0]]},
-  \{"tables":[[2,1,0,6],[8,5,7],[4,3,9]]},\{"tables":[[2,8,6,4],[9,7,0],[5,1,3]]},
-  \{"tables":[[3,4,7,1],[6,9,5],[8,0,2]]},\{"tables":[[3,9,2,6],[8,1,5],[7,4,0]]}],"old_rounds":[
-  \{"tables":[[3,5,2,1],[8,0,9],[7,6,4]]},\{"tables":[[4,2,3,9],[7,1,8],[6,0,5]]},
-  \{"tables":[[3,6,8,2],[0,4,1],[7,9,5]]},\{"tables":[[9,6,3,1],[2,7,0],[5,8,4]]},
-  \{"tables":[[0,7,3,4],[1,2,6],[5,8,9]]},\{"tables":[[8,3,0,2],[9,5,4],[7,1,6]]},
-  \{"tables":[[6,7,8,5],[1,9,4],[3,2,0]]},\{"tables":[[2,9,4,3],[8,1,7],[6,0,5]]}]}
-  """
-
-const saved_with_many_turns = """
-  \{"members":[\{"name":"A"},\{"name":"B"},\{"name":"C"},\{"name":"D"},\{"name":"E"},\{"name":"F"},
-  \{"name":"G"},\{"name":"H"},\{"name":"I"},\{"name":"J"},\{"name":"K"}],
-  "draw":\{"seed":1,"shuffles":1000},"played":0,"rounds":[
-  \{"tables":[[4,2,9,5],[0,10,8,6],[7,1,3]]},\{"tables":[[3,5,0,10],[8,2,7,4],[9,1,6]]},
-  \{"tables":[[2,6,3,4],[7,9,10,0],[1,5,8]]}],"old_rounds":[
-  \{"tables":[[5,0,1,6],[9,10,2,4],[7,8,3]]},\{"tables":[[3,4,1,6],[10,7,5,2],[8,9,0]]},
-  \{"tables":[[8,2,1,10],[3,6,5,9],[0,7,4]]}]}
-  """
-
 test "an older league keeps its comparison, though it's behind the old module" with scenarios {
   with_players(() => {
     write_file("league.json", saved_with_early_repeats)
@@ -728,11 +584,6 @@ test "an older league keeps its cards, and its rounds can be recorded as played"
     expect read_file("league.json")
       == saved.replace("\n", "").replace(`"played":0`, `"played":2`) + "\n"
   })
-}
-
-fn plan_for(members: Size, rounds: Int) -> Text {
-  write_file("players.txt", List.filled_by(members, player => "P{player}").join("\n"))
-  output_of("plan league.json --players players.txt --rounds {rounds}")
 }
 
 const nine_over_eight_rounds = """
@@ -813,21 +664,6 @@ test "nor does one of them after a twelfth has left" with scenarios {
   })
 }
 
-// An earlier version saved this one too. Dora leaves after round 4.
-const saved_with_a_departure = """
-  \{"members":[\{"name":"Anna Huber"},\{"name":"Bert"},\{"name":"Cilli"},
-  \{"name":"Dora","last_round":4}],"draw":\{"seed":1,"shuffles":1000},"played":1,"rounds":[
-  \{"tables":[[3,1,0,2]]},\{"tables":[[1,2,0,3]]},\{"tables":[[1,3,0,2]]},\{"tables":[[0,2,1,3]]},
-  \{"tables":[[2,0,1]]},\{"tables":[[1,0,2]]}],"old_rounds":[
-  \{"tables":[[3,1,0,2]]},\{"tables":[[1,2,0,3]]},\{"tables":[[1,3,0,2]]},\{"tables":[[0,2,1,3]]},
-  \{"tables":[[2,0,1]]},\{"tables":[[1,0,2]]}]}
-  """
-
-fn replanned(rounds: Str, repeats: Int, old_repeats: Int? = none) -> Text {
-  "Replanned {rounds}, so print those cards again.\n"
-    + "Repeated pairings: {repeats} (the old module had {old_repeats else repeats}).\n"
-}
-
 test "an older league takes an absence, a return and a newcomer" with scenarios {
   with_players(() => {
     write_file("league.json", saved_with_a_departure)
@@ -860,14 +696,6 @@ test "an older league takes an absence, a return and a newcomer" with scenarios 
   })
 }
 
-const saved_with_both_spellings = """
-  \{"members":[\{"name":"H. Maier"},\{"name":"H.Maier","absences":[\{"from":4,"to":4}]},
-  \{"name":"Huber-Maier","last_round":4},\{"name":"D'Angelo"}],"draw":\{"seed":1,"shuffles":1000},
-  "played":3,"rounds":[\{"tables":[[3,1,0,2]]},\{"tables":[[1,2,0,3]]},\{"tables":[[1,3,0,2]]},
-  \{"tables":[[3,2,0]]},\{"tables":[[3,0,1]]}],"old_rounds":[\{"tables":[[3,1,0,2]]},
-  \{"tables":[[1,2,0,3]]},\{"tables":[[1,3,0,2]]},\{"tables":[[3,2,0]]},\{"tables":[[3,0,1]]}]}
-  """
-
 test "an older league with two spellings of a name opens, but takes no third" with scenarios {
   with_players(() => {
     write_file("league.json", saved_with_both_spellings)
@@ -883,25 +711,6 @@ test "an older league with two spellings of a name opens, but takes no third" wi
   })
 }
 
-const sixteen_without_repeats = """
-  \{"members":[\{"name":"Resi Huber"},\{"name":"Sepp Maier"},\{"name":"Vroni Gruber"},
-  \{"name":"Xaver Brandl"},\{"name":"Zenzi Moser"},\{"name":"Jörg Weiß"},\{"name":"Wastl Lechner"},
-  \{"name":"Liesl Bauer"},\{"name":"Korbinian Grünwald"},\{"name":"Traudl Hofer"},
-  \{"name":"Alois Pichler"},\{"name":"Kathi Wimmer"},\{"name":"Schorsch Aigner"},
-  \{"name":"Annamirl Stadler"},\{"name":"Beppo Riedl"},\{"name":"Gretl Obermüller"}],
-  "draw":\{"seed":1,"shuffles":1000},"played":0,"rounds":[
-  \{"tables":[[11,13,4,9],[7,1,6,12],[8,2,15,0],[10,5,3,14]]},
-  \{"tables":[[1,9,14,2],[5,11,12,15],[8,6,13,10],[4,7,0,3]]},
-  \{"tables":[[10,12,4,2],[7,14,11,8],[3,1,15,13],[0,6,5,9]]},
-  \{"tables":[[13,5,7,2],[9,3,8,12],[0,1,10,11],[6,15,4,14]]},
-  \{"tables":[[12,0,13,14],[2,11,6,3],[8,4,5,1],[9,10,15,7]]}],"old_rounds":[
-  \{"tables":[[11,13,4,14],[7,1,6,12],[8,9,15,0],[10,5,3,2]]},
-  \{"tables":[[1,9,14,2],[5,11,12,15],[8,6,13,10],[4,7,0,3]]},
-  \{"tables":[[12,0,2,4],[6,14,11,8],[3,1,15,10],[13,7,5,9]]},
-  \{"tables":[[9,10,7,4],[13,3,8,12],[0,1,5,11],[6,15,2,14]]},
-  \{"tables":[[12,10,3,14],[2,0,6,13],[8,4,5,1],[9,11,15,7]]}]}
-  """
-
 test "one of sixteen misses an evening and withdraws that, and no other card changes"
     with scenarios {
   with_players(() => {
@@ -916,14 +725,6 @@ test "one of sixteen misses an evening and withdraws that, and no other card cha
     }
   })
 }
-
-const four_over_five_rounds = """
-  \{"members":[\{"name":"Anna"},\{"name":"Bert"},\{"name":"Cilli"},\{"name":"Dora"}],
-  "draw":\{"seed":1,"shuffles":1000},"played":1,"rounds":[\{"tables":[[3,1,0,2]]},
-  \{"tables":[[1,2,0,3]]},\{"tables":[[1,3,0,2]]},\{"tables":[[3,2,1,0]]},\{"tables":[[2,3,0,1]]}],
-  "old_rounds":[\{"tables":[[3,1,0,2]]},
-  \{"tables":[[1,2,0,3]]},\{"tables":[[1,3,0,2]]},\{"tables":[[3,2,1,0]]},\{"tables":[[2,3,0,1]]}]}
-  """
 
 test "a stand-in leaves the later cards alone too" with scenarios {
   with_players(() => {
