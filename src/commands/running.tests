@@ -30,3 +30,20 @@ pub fn replanned(rounds: Str, repeats: Int, old_repeats: Int? = none) -> Text {
   "Replanned {rounds}, so print those cards again.\n"
     + "Repeated pairings: {repeats} (the old module had {old_repeats else repeats}).\n"
 }
+
+// This is what `compare` prints for nine players over eight rounds.
+pub const nine_over_eight_rounds = """
+  Repeated pairings               Old module  Accepted
+  Round 1, 9 players                       0         0
+  Round 2, 9 players                       0         0
+  Round 3, 9 players                       0         0
+  Round 4, 9 players                       0         0
+  Round 5, 9 players                       9         9
+  Round 6, 9 players                       9         9
+  Round 7, 9 players                       9         9
+  Round 8, 9 players                       9         9
+  Total                                   36        36
+
+  Turns each at tables for three           8         8
+
+  """
