@@ -2,7 +2,7 @@
 import server/scenarios { run_command, write_file }
 import ./card_reader { checked_cards, read_cards }
 import ./running { output_of, plan_for, plan_league, players, refusal, replanned, with_players }
-import ./saved_leagues { four_over_five_rounds, sixteen_without_repeats }
+import ./saved_leagues { four_over_five_rounds, saved_with_absences, sixteen_without_repeats }
 
 test "a departure changes only the later cards" with scenarios {
   with_players(() => {
@@ -171,5 +171,14 @@ test "later cards that would be behind the old module's are replanned, and named
     playing[round - 1] = copy names[1..]
     cards = checked_cards(names, playing)
     expect cards[..round - 1] == earlier[..round - 1] and cards[last..] == earlier[last..]
+  })
+}
+
+test "members can leave from a round that they were to miss" with scenarios {
+  with_players(() => {
+    write_file("league.json", saved_with_absences)
+    expect output_of("leave league.json Emil Fanni --after 1") == replanned("from round 2", 9)
+    expect output_of("attendance league.json")
+      == "Anna: 1-3\nBert: 1-3\nCilli: 1-3\nDora: 1-3\nEmil: 1\nFanni: 1\nGustl: none\n"
   })
 }

@@ -2,7 +2,8 @@
 import server/scenarios {
   check_all_or_nothing, check_concurrent, read_file, run_command, write_file,
 }
-import ./running { output_of, plan_league, with_players }
+import ./running { output_of, plan_league, refusal, with_players }
+import ./saved_leagues { saved_with_a_long_name }
 
 // Returns a file for three members and one round, whose accepted seating has these tables.
 fn league_file_with(tables: Str) -> Text {
@@ -22,6 +23,16 @@ test "a league file that's damaged or breaks a rule is refused" with scenarios {
       outcome = run_command("cards league.json")
       expect outcome.exit_code == 1 and outcome.stderr.contains("isn't a valid league file")
     }
+  })
+}
+
+test "a league file is refused even if it's another round that breaks a rule" with scenarios {
+  with_players(() => {
+    (accepted, some(old_rounds)) =
+      saved_with_a_long_name.cut_text("old_") else panic("no old rounds")
+    write_file("league.json", "{accepted.replace("[2,0,1]", "[2,0,0]")}old_{old_rounds}")
+    expect run_command("cards league.json 1")
+      == refusal(`that isn't a valid league file: breaks a rule on "members" and "rounds"`)
   })
 }
 

@@ -7,6 +7,7 @@ import ../roster
 import ./running {
   nine_over_eight_rounds, output_of, plan_for, plan_league, players, refusal, with_players,
 }
+import ./saved_leagues { saved_with_a_long_name }
 
 test "a plan is saved, and never replaces another" with scenarios {
   with_players(() => {
@@ -128,5 +129,31 @@ test "played names the last round that's locked, even if it's given an earlier o
       expect output_of("played league.json {given}")
         == "The rounds up to round {locked} are played, and won't change.\n"
     }
+  })
+}
+
+test "the cards keep their width after the longest name has left" with scenarios {
+  with_players(() => {
+    write_file("league.json", saved_with_a_long_name)
+    expect output_of("cards league.json") == """
+      ┌────────────────────────────┐
+      │ Round 1, table 1           │
+      ├────────────────────────────┤
+      │ Seat 1  Korbinian Grünwald │
+      │ Seat 2  Jörg Weiß          │
+      │ Seat 3  Resi               │
+      │ Seat 4  Sepp               │
+      └────────────────────────────┘
+
+      ┌────────────────────────────┐
+      │ Round 2, table 1           │
+      ├────────────────────────────┤
+      │ Seat 1  Sepp               │
+      │ Seat 2  Resi               │
+      │ Seat 3  Jörg Weiß          │
+      └────────────────────────────┘
+
+
+      """
   })
 }

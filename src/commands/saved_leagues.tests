@@ -71,3 +71,21 @@ pub const four_over_five_rounds = """
   "old_rounds":[\{"tables":[[3,1,0,2]]},
   \{"tables":[[1,2,0,3]]},\{"tables":[[1,3,0,2]]},\{"tables":[[3,2,1,0]]},\{"tables":[[2,3,0,1]]}]}
   """
+
+// Emil and Fanni miss round 2, and Gustl never plays.
+pub const saved_with_absences = """
+  \{"members":[\{"name":"Anna"},\{"name":"Bert"},\{"name":"Cilli"},\{"name":"Dora"},\{"name":"Emil",
+  "absences":[\{"from":2,"to":2}]},\{"name":"Fanni","absences":[\{"from":2,"to":2}]},
+  \{"name":"Gustl","last_round":0}],"draw":\{"seed":1,"shuffles":1000},"played":1,
+  "rounds":[\{"tables":[[0,1,2],[3,4,5]]},\{"tables":[[0,1,2,3]]},\{"tables":[[0,3,4],[1,2,5]]}],
+  "old_rounds":[\{"tables":[[0,1,2],[3,4,5]]},\{"tables":[[0,1,2,3]]},
+  \{"tables":[[0,3,4],[1,2,5]]}]}
+  """
+
+// The member with the longest name leaves after round 1.
+pub const saved_with_a_long_name = """
+  \{"members":[\{"name":"Resi"},\{"name":"Jörg Weiß"},\{"name":"Sepp"},
+  \{"name":"Korbinian Grünwald","last_round":1}],"draw":\{"seed":1,"shuffles":1000},"played":0,
+  "rounds":[\{"tables":[[3,1,0,2]]},\{"tables":[[2,0,1]]}],"old_rounds":[\{"tables":[[3,1,0,2]]},
+  \{"tables":[[2,0,1]]}]}
+  """
