@@ -31,19 +31,32 @@ fn slow_debt(rounds: [Round], start: [Round], stays: [Bool]) -> Int {
   debt
 }
 
+// Stands for a round and two of its seats.
+type Pick = (u8, u8, u8)
+
+// Returns none if the two seats are at one table.
+fn picked_offer(board: Board, pick: Pick) -> Offer? {
+  index = Int(pick.0) % board.rounds.size
+  seats = board.rounds[index].seats()
+  (a, b) = (seats[Int(pick.1) % seats.size], seats[Int(pick.2) % seats.size])
+  if a.table == b.table { none } else { board.offer(index, a, b) }
+}
+
+fn exchange_picked(edit board: Board, picks: [Pick]) {
+  for pick in picks {
+    if picked_offer(board, pick) is some(offer) { board.exchange(offer) }
+  }
+}
+
 test "the running score agrees with a fresh count" (
   members: Members,
   rounds: Rounds,
-  picks: List<(u8, u8, u8)>,
+  picks: List<Pick>,
   stays: [Bool; 19],
 ) {
   start = old_seating(members, rounds)
-  seats = start[0].seats()
   var board = Board(start, start, stays[..members])
-  for (round, first, second) in picks {
-    (a, b) = (seats[Int(first) % members], seats[Int(second) % members])
-    if a.table != b.table { board.exchange(board.offer(Int(round) % rounds, a, b)) }
-  }
+  exchange_picked(edit board, picks)
 
   fresh = slow_score(board.rounds, members)
   expect slow_score(start, members).plus(board.score) == fresh
@@ -51,15 +64,10 @@ test "the running score agrees with a fresh count" (
   expect board.debt() == slow_debt(board.rounds, start, stays[..members])
 }
 
-test "it does so too if the members play different rounds" (picks: List<(u8, u8, u8)>) {
+test "it does so too if the members play different rounds" (picks: List<Pick>) {
   start = old_seating(10, 2) + old_seating(7, 1) + old_seating(11, 2)
   var board = Board(start, start, all_stay(11))
-  for (pick, first, second) in picks {
-    round = Int(pick) % start.size
-    seats = start[round].seats()
-    (a, b) = (seats[Int(first) % seats.size], seats[Int(second) % seats.size])
-    if a.table != b.table { board.exchange(board.offer(round, a, b)) }
-  }
+  exchange_picked(edit board, picks)
 
   expect slow_score(start, 11).plus(board.score) == slow_score(board.rounds, 11)
   expect board.debt() == slow_debt(board.rounds, start, all_stay(11))
@@ -68,16 +76,12 @@ test "it does so too if the members play different rounds" (picks: List<(u8, u8,
 test "and if the rival is another seating than the start" (
   members: Members,
   rounds: Rounds,
-  picks: List<(u8, u8, u8)>,
+  picks: List<Pick>,
   stays: [Bool; 19],
 ) {
   (start, rival) = (old_seating(members, rounds), old_seating(members, rounds, seed: 2))
-  seats = start[0].seats()
   var board = Board(start, rival, stays[..members])
-  for (round, first, second) in picks {
-    (a, b) = (seats[Int(first) % members], seats[Int(second) % members])
-    if a.table != b.table { board.exchange(board.offer(Int(round) % rounds, a, b)) }
-  }
+  exchange_picked(edit board, picks)
 
   zero = Score { ..slow_score(rival, members), pile_up: slow_score(start, members).pile_up }
   expect zero.plus(board.score) == slow_score(board.rounds, members)
@@ -87,16 +91,13 @@ test "and if the rival is another seating than the start" (
 test "an exchange adds the debt and the shortfall that were foreseen" (
   members: Members,
   rounds: Rounds,
-  picks: List<(u8, u8, u8)>,
+  picks: List<Pick>,
   stays: [Bool; 19],
 ) {
   (start, rival) = (old_seating(members, rounds), old_seating(members, rounds, seed: 2))
-  seats = start[0].seats()
   var board = Board(start, rival, stays[..members])
-  for (pick, first, second) in picks {
-    (round, a, b) = (Int(pick) % rounds, seats[Int(first) % members], seats[Int(second) % members])
-    if a.table == b.table { continue }
-    offer = board.offer(round, a, b)
+  for pick in picks {
+    offer = picked_offer(board, pick) else continue
     (debt, shortfall) = (board.debt() + offer.added_debt, board.shortfall() + offer.added_shortfall)
     board.exchange(offer)
     expect board.debt() == debt and board.shortfall() == shortfall
