@@ -64,7 +64,7 @@ test "the running score agrees with a fresh count" (
   expect board.debt() == slow_debt(board.rounds, start, stays[..members])
 }
 
-test "it does so too if the members play different rounds" (picks: List<Pick>) {
+test "the running score is right if the members play different rounds" (picks: List<Pick>) {
   start = old_seating(10, 2) + old_seating(7, 1) + old_seating(11, 2)
   var board = Board(start, start, all_stay(11))
   exchange_picked(edit board, picks)
@@ -73,7 +73,7 @@ test "it does so too if the members play different rounds" (picks: List<Pick>) {
   expect board.debt() == slow_debt(board.rounds, start, all_stay(11))
 }
 
-test "and if the rival is another seating than the start" (
+test "the running score is right if the start isn't the old module's seating" (
   members: Members,
   rounds: Rounds,
   picks: List<Pick>,

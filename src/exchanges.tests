@@ -8,7 +8,7 @@ fn improve_after(start: [Round], kept: Size, stays: [Bool], seed: u32) -> List<R
   improve(start, start, kept, start.size, stays, seed)
 }
 
-test "it finds seatings in which everyone meets exactly once" {
+test "the search finds seatings in which everyone meets exactly once" {
   (members, rounds) = each((9, 4), (16, 5))
   seed = u32(each(0..5))
   expect repeats.count(
@@ -16,7 +16,7 @@ test "it finds seatings in which everyone meets exactly once" {
   ) == 0
 }
 
-test "it removes the repeats that shuffling leaves in a league of forty" {
+test "the search removes the repeats that shuffling leaves in a league of forty" {
   start = old_seating(40, 8)
   expect repeats.count(start) > 20
   expect repeats.count(improve_after(start, 0, all_stay(40), 1)) == 0
@@ -48,7 +48,12 @@ fn expect_no_worse(members: Members, rounds: Rounds, kept: Size, seed: u32) {
   expect turns_at_threes(improved, members).all(turns => turns <= most)
 }
 
-test "nothing gets worse" (members: Members, rounds: Rounds, kept: u8, seed: u32) {
+test "the search makes neither the repeats nor the turns worse" (
+  members: Members,
+  rounds: Rounds,
+  kept: u8,
+  seed: u32,
+) {
   expect_no_worse(members, rounds, Int(kept) % (rounds + 1), seed)
 }
 
@@ -83,7 +88,7 @@ test "turns at tables for three are shared out, even if there are no repeats to 
   expect repeats.count(improved) == 0 and turns_at_threes(improved, 41).max() == 1
 }
 
-test "turns in a kept round count too" {
+test "the search counts the turns in a round that it keeps" {
   // Seven rounds have 42 seats at tables for three, which is one for each player.
   improved = improve_after(old_seating(42, 7), 1, all_stay(42), 1)
   expect turns_at_threes(improved, 42) == List.filled(42, 1)
@@ -131,7 +136,7 @@ test "a round is seated around the later meetings, as well as the earlier ones" 
   }
 }
 
-test "and around the later turns" {
+test "a round is seated around the later turns at tables for three" {
   first = Round { tables: [[0, 1, 2, 3], [4, 5, 6]] }
   rival = [first, Round { tables: [[3, 4, 5, 6], [0, 1, 2]] }]
   improved = improve([first, first], rival, 0, 1, all_stay(7), 1)

@@ -44,7 +44,7 @@ test "a departure adds no repeat if the leaver can just be crossed off" {
   expect repeats.count(league.rounds) == 0
 }
 
-test "nor does an absence" {
+test "an absence adds no repeat if the member can just be crossed off" {
   planned = league_of(24, 5)
   round = each(1..=5)
   var league = copy planned
@@ -169,7 +169,7 @@ test "somebody who plays 8 of 20 rounds doesn't catch up on turns" {
   expect turns_at_threes(league.rounds, 15)[14] is 1..=2
 }
 
-test "nor does a member who has left, or is away" {
+test "a member who has left, or is away, doesn't catch up on turns" {
   set_time_limit(120s)
   var league = league_of(15, 20)
   _ = league.apply(each(Change.departure(["P0"], 8), Change.absence(["P0"], 5, 16)))
@@ -259,7 +259,7 @@ test "crossed-off cards aren't taken if their repeats come sooner than the old m
   }
 }
 
-test "nor if they have the absent member catch up on turns" {
+test "crossed-off cards aren't taken if they have the absent member catch up on turns" {
   // P6 misses the last round, in which everyone has a turn. Of the other two, a share is 6/7.
   members = List.filled_by(6, player => Member { name: "P{player}" })
     + [Member { name: "P6", last_round: 2 }]

@@ -16,7 +16,7 @@ test "a departure changes only the later cards" with scenarios {
   })
 }
 
-test "nor does one of them after a twelfth has left" with scenarios {
+test "nobody sits at the table for three all evening after one of twelve has left" with scenarios {
   // Crossing L off these cards would save a repeat, but give B all three turns.
   rounds = `[{"tables":[[4,2,9,5],[0,10,8,6],[7,1,3,11]]},`
     + `{"tables":[[3,5,0,10],[8,2,7,4],[9,1,6,11]]},{"tables":[[2,6,3,4],[7,9,10,0],[1,5,8,11]]}]`
@@ -141,7 +141,7 @@ test "one of sixteen misses an evening and withdraws that, and no other card cha
   })
 }
 
-test "a stand-in leaves the later cards alone too" with scenarios {
+test "an absence and a stand-in leave the later cards alone" with scenarios {
   with_players(() => {
     write_file("league.json", four_over_five_rounds)
     printed = output_of("cards league.json 4")
