@@ -1,15 +1,15 @@
 import json
+import ./hand_made { Tables, league_text, members_named }
+import ./span { Span }
 
 test "repeats are counted by round, and turns for those who stay" {
-  first = `{"tables":[[0,1,2,6],[3,4,5]]}`
-  saved = `{"members":[{"name":"A"},{"name":"B"},{"name":"C"},{"name":"D"},{"name":"E"},`
-    + `{"name":"F"},{"name":"G","last_round":1}],"draw":{"seed":1,"shuffles":1},"played":1,`
-    + `"rounds":[`
-    + first
-    + `,{"tables":[[0,1,3],[2,4,5]]}],`
-    + `"old_rounds":[`
-    + first
-    + `,{"tables":[[0,1,2],[3,4,5]]}]}`
+  first: Tables = [[0, 1, 2, 6], [3, 4, 5]]
+  saved = league_text(
+    members_named("A B C D E F") + [Member { name: "G", last_round: 1 }],
+    rounds: [first, [[0, 1, 3], [2, 4, 5]]],
+    old_rounds: [first, [[0, 1, 2], [3, 4, 5]]],
+    played: 1,
+  )
 
   expect report(json.decode_saved<League>(saved)) == """
     Repeated pairings               Old module  Accepted
@@ -24,13 +24,12 @@ test "repeats are counted by round, and turns for those who stay" {
 
 test "those who stay are those with a seat in the last round" {
   // G is back for it, and has had no turn. C, E and F miss it, and have had two.
-  rounds = `[{"tables":[[0,1,2],[3,4,5]]},{"tables":[[0,1,3,6],[2,4,5]]},{"tables":[[0,1,3,6]]}]`
-  away = `"absences":[{"from":3,"to":3}]`
-  saved = """
-    \{"members":[\{"name":"A"},\{"name":"B"},\{"name":"C",{away}},\{"name":"D"},\{"name":"E",{away}},
-    \{"name":"F",{away}},\{"name":"G","absences":[\{"from":1,"to":1}]}],
-    "draw":\{"seed":1,"shuffles":1},"played":0,"rounds":{rounds},"old_rounds":{rounds}}
-    """
+  rounds: List<Tables> = [[[0, 1, 2], [3, 4, 5]], [[0, 1, 3, 6], [2, 4, 5]], [[0, 1, 3, 6]]]
+  var members = members_named("A B C D E F G")
+  for (player, missed) in [(2, 3), (4, 3), (5, 3), (6, 1)] {
+    members[player].absences = [Span { from: missed, to: missed }]
+  }
 
+  saved = league_text(members, rounds, old_rounds: rounds)
   expect report(json.decode_saved<League>(saved)).ends_with("0 to 1    0 to 1\n")
 }

@@ -1,4 +1,5 @@
 import random
+import ./hand_made { Tables, league_text, members_named }
 import ./old_plan { PlanError }
 import ./samples { Members, league_of, old_seating }
 import ./seating { Table }
@@ -419,25 +420,22 @@ test "a saved league with more repeats than the old module's is refused" {
 }
 
 // Returns a file for seven members and two rounds. Its two seatings have these tables in round 2.
-fn saved_with(accepted: Str, shuffled: Str) -> Text {
-  members = ["A", "B", "C", "D", "E", "F", "G"].map(name => "\{\"name\":\"{name}\"}").join(",")
-  first = `{"tables":[[0,1,2,3],[4,5,6]]}`
-  """
-    \{"members":[{members}],"draw":\{"seed":1,"shuffles":1},"played":0,
-    "rounds":[{first},\{"tables":{accepted}}],"old_rounds":[{first},\{"tables":{shuffled}}]}
-    """
+fn saved_with(second: Tables, old_second: Tables) -> Text {
+  first: Tables = [[0, 1, 2, 3], [4, 5, 6]]
+  league_text(members_named("A B C D E F G"), [first, second], old_rounds: [first, old_second])
 }
 
 test "a saved league with less even turns than the old module's is refused" {
   // The second has fewer repeats, but gives G a second turn.
-  (even, uneven) = ("[[3,4,5,6],[0,1,2]]", "[[0,1,4,5],[2,3,6]]")
+  even: Tables = [[3, 4, 5, 6], [0, 1, 2]]
+  uneven: Tables = [[0, 1, 4, 5], [2, 3, 6]]
   expect json.decode_saved<League>(saved_with(even, even)) succeeds
   expect json.decode_saved<League>(saved_with(uneven, uneven)) succeeds
   expect json.decode_saved<League>(saved_with(uneven, even)) fails json.Error { .. }
 }
 
 test "a later round whose tables were reordered by hand is replanned too" {
-  reordered = "[[0,1,2],[3,4,5,6]]"
+  reordered: Tables = [[0, 1, 2], [3, 4, 5, 6]]
   var league = json.decode_saved<League>(saved_with(reordered, reordered))
   expect league.apply(:absence(["A"], 1, 1)) == Span { from: 1, to: 2 }
   expect league.rounds[1].tables[0].size == 4

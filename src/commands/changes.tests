@@ -1,5 +1,6 @@
 // Changes of attendance: whose seats they give or take, and which cards they leave alone.
 import server/scenarios { run_command, write_file }
+import ../hand_made { Tables, league_text, members_named }
 import ./card_reader { checked_cards, read_cards }
 import ./running { output_of, plan_for, plan_league, players, refusal, replanned, with_players }
 import ./saved_leagues { four_over_five_rounds, saved_with_absences, sixteen_without_repeats }
@@ -18,17 +19,14 @@ test "a departure changes only the later cards" with scenarios {
 
 test "nobody sits at the table for three all evening after one of twelve has left" with scenarios {
   // Crossing L off these cards would save a repeat, but give B all three turns.
-  rounds = `[{"tables":[[4,2,9,5],[0,10,8,6],[7,1,3,11]]},`
-    + `{"tables":[[3,5,0,10],[8,2,7,4],[9,1,6,11]]},{"tables":[[2,6,3,4],[7,9,10,0],[1,5,8,11]]}]`
-  members = "A B C D E F G H I J K L".words().map(name => "\{\"name\":\"{name}\"}").join(",")
+  rounds: List<Tables> = [
+    [[4, 2, 9, 5], [0, 10, 8, 6], [7, 1, 3, 11]],
+    [[3, 5, 0, 10], [8, 2, 7, 4], [9, 1, 6, 11]],
+    [[2, 6, 3, 4], [7, 9, 10, 0], [1, 5, 8, 11]],
+  ]
+  members = members_named("A B C D E F G H I J K L")
   with_players(() => {
-    write_file(
-      "league.json",
-      """
-        \{"members":[{members}],"draw":\{"seed":1,"shuffles":1000},"played":0,
-        "rounds":{rounds},"old_rounds":{rounds}}
-        """,
-    )
+    write_file("league.json", league_text(members, rounds, old_rounds: rounds, shuffles: 1000))
     _ = output_of("leave league.json L --after 0")
     expect output_of("compare league.json").ends_with("0 to 2    0 to 2\n")
   })

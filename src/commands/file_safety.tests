@@ -2,24 +2,25 @@
 import server/scenarios {
   check_all_or_nothing, check_concurrent, read_file, run_command, write_file,
 }
+import ../hand_made { Tables, league_text, members_named }
 import ./running { output_of, plan_league, refusal, with_players }
 import ./saved_leagues { saved_with_a_long_name }
 
 // Returns a file for three members and one round, whose accepted seating has these tables.
-fn league_file_with(tables: Str) -> Text {
-  `{"members":[{"name":"A"},{"name":"B"},{"name":"C"}],"draw":{"seed":1,"shuffles":1},"played":0,`
-    + `"rounds":[{"tables":`
-    + tables
-    + `}],"old_rounds":[{"tables":[[0,1,2]]}]}`
+fn league_file_with(tables: Tables) -> Text {
+  league_text(members_named("A B C"), [tables], old_rounds: [[[0, 1, 2]]])
 }
 
 test "a league file that's damaged or breaks a rule is refused" with scenarios {
   with_players(() => {
-    write_file("league.json", league_file_with("[[2,0,1]]"))
+    valid = league_file_with([[2, 0, 1]])
+    write_file("league.json", valid)
     expect output_of("cards league.json").contains("Seat 1  C")
 
-    for tables in ["[[2,0,1]", "[[2,0,0]]", "[[2,0,7]]", "[[2,0,-1]]", "[[2,0],[1]]", "[]"] {
-      write_file("league.json", league_file_with(tables))
+    unclosed = valid.replace("[[2,0,1]]", "[[2,0,1]")
+    wrong: List<Tables> = [[[2, 0, 0]], [[2, 0, 7]], [[2, 0, -1]], [[2, 0], [1]], []]
+    for saved in [unclosed] + wrong.map(tables => league_file_with(tables)) {
+      write_file("league.json", saved)
       outcome = run_command("cards league.json")
       expect outcome.exit_code == 1 and outcome.stderr.contains("isn't a valid league file")
     }
@@ -38,7 +39,7 @@ test "a league file is refused even if it's another round that breaks a rule" wi
 
 test "a league file in which two members have one name is refused" with scenarios {
   with_players(() => {
-    saved = league_file_with("[[2,0,1]]").replace(`"C"`, each(`"A"`, `"b"`, `" B "`))
+    saved = league_file_with([[2, 0, 1]]).replace(`"C"`, each(`"A"`, `"b"`, `" B "`))
     write_file("league.json", saved)
     outcome = run_command(each("cards league.json", "played league.json 1"))
     expect outcome.exit_code == 1 and outcome.stderr.contains("isn't a valid league file")
