@@ -1,5 +1,6 @@
 // Lists the rounds that each member plays.
-import ./league { League, Member, everyone_present_has_one_seat }
+import ./league { League, everyone_present_has_one_seat }
+import ./member { Member }
 import ./seating { Player }
 import ./span { Span }
 

@@ -1,6 +1,6 @@
 // The cards that go on the tables.
 import unicode
-import ./league { Member }
+import ./member { Member }
 import ./seating { Round, Table }
 
 // These are the lines to print, including the frame.

@@ -1,6 +1,7 @@
 // Sets the old module's seating beside the accepted one.
 import unicode
-import ./league { League, Member, turns_of_staying }
+import ./league { League, turns_of_staying }
+import ./member { Member }
 import ./repeats
 import ./seating { Round }
 

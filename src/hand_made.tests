@@ -1,6 +1,6 @@
 // League files that are written by hand, and so needn't keep any rule.
 import json { Json }
-import ./league { Member }
+import ./member { Member }
 import ./old_plan { Draw }
 
 // One round's tables, which may have any sizes and any numbers.

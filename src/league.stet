@@ -3,61 +3,13 @@ part proofs/league
 
 import json { Json }
 import ./exchanges
+import ./member { Member, keeps_names, names_of, plays_after, present }
 import ./old_plan { Draw, has_module_order, has_module_sizes }
 import ./repeats
 import ./roster { Name }
 import ./seating { Player, Round, count_unevenness, turns_at_threes, turns_of, unevenness }
 import ./shares
 import ./span { RoundNumber, Span }
-
-// A member plays every round up to `last_round`, apart from their absences, which may overlap.
-// `last_round` is none if there's no such limit, and 0 for one who never plays.
-pub data Member { name: Name, last_round: Size? = none, absences: List<Span> = [] }
-
-// A league without absences is saved just as earlier versions saved it.
-pub Member is Json { omits_defaults = true }
-
-pub fn Member.plays_in(self, round: Int) -> Bool {
-  round <= (@last_round else round) and not @absences.any(absence => absence.covers(round))
-}
-
-fn Member.without_seats(self, span: Span, round_count: Size) -> Member {
-  claim result.name == @name
-  claim every round in 1..=round_count {
-    result.plays_in(round) == (@plays_in(round) and not span.covers(round))
-  }
-
-  if span.to < round_count { return Member { ..self, absences: @absences + [span] } }
-  Member { ..self, last_round: min(span.from - 1, @last_round else round_count) }
-}
-
-fn Member.with_seats(self, span: Span) -> Member {
-  claim result.name == @name
-  claim every round: Int {
-    result.plays_in(round) == (@plays_in(round) or span.covers(round))
-  }
-
-  var member = Member { ..self, absences: @absences.flat_map(absence => absence.outside(span)) }
-  if @last_round is some(last) and last < span.to {
-    // They had left, so they stay away until they're back, and leave again afterwards.
-    if last + 1 < span.from {
-      member.absences.push(Span { from: last + 1, to: span.from - 1 })
-    }
-
-    member.last_round = span.to
-  }
-
-  member
-}
-
-// Returns the last of the season's rounds that the member plays, or 0 if there's none.
-fn Member.last_seat(self, round_count: Size) -> Size {
-  for index in reverse 0..round_count {
-    if @plays_in(index + 1) { return index + 1 }
-  }
-
-  0
-}
 
 pub type League {
   pub readonly members: List<Member>,
@@ -169,13 +121,6 @@ pub fn turns_of_staying(rounds: [Round], members: [Member]) -> List<Int> {
   }
 
   staying
-}
-
-fn names_of(members: [Member]) -> List<Name> { members.map(member => member.name) }
-
-// True if every member is still there, with the same name and number. Others may have joined.
-spec fn keeps_names(was: [Member], now: [Member]) -> Bool {
-  was.size <= now.size and every player, member in was { now[player].name == member.name }
 }
 
 pub spec fn keeps_played(was: League, now: League) -> Bool {
@@ -315,17 +260,6 @@ spec fn is_replanned_by_module(league: League, kept: Size) -> Bool {
     and league.old_rounds[..kept] == league.rounds[..kept]
     and have_module_sizes(league.rounds, kept, league.members)
     and have_module_order(league.old_rounds, kept, league.members)
-}
-
-// True if the name means this member. One who's spelled less like it never goes before another.
-spec fn Member.is_named(self, name: Str, members: [Member]) -> Bool {
-  if any other in members { roster.key(other.name) == roster.key(name) } {
-    roster.key(@name) == roster.key(name)
-  } else if any other in members { roster.appearance(other.name) == roster.appearance(name) } {
-    roster.appearance(@name) == roster.appearance(name)
-  } else {
-    roster.reading(@name) == roster.reading(name)
-  }
 }
 
 // Returns the rounds that were replanned, if any.
@@ -721,30 +655,6 @@ fn or_crossed_off(
   }
 
   if is_no_worse(mended, shuffled, members) { mended } else { found }
-}
-
-// This says what `Member.plays_in` does for the round after this one, but shares no code with it.
-spec fn plays_after(members: [Member], player: Player, round: Int) -> Bool {
-  player < members.size
-    and match members[player].last_round {
-      some(last) => last > round
-      none => true
-    }
-    and every absence in members[player].absences {
-      round + 1 < absence.from or absence.to <= round
-    }
-}
-
-// Returns the players of the round at this index.
-fn present(members: [Member], index: Size) -> List<Player> {
-  claim every player: Player { result.has(player) == plays_after(members, player, index) }
-
-  var players = List<Player>()
-  for player, member in members {
-    if member.plays_in(index + 1) { players.push(player) }
-  }
-
-  players
 }
 
 fn seats_everyone(rounds: [Round], members: [Member]) -> Bool {
