@@ -1,8 +1,9 @@
 // Sets the old module's seating beside the accepted one.
 import unicode
-import ./league { League, turns_of_staying }
+import ./league { League }
 import ./member { Member }
 import ./repeats
+import ./rules { turns_of_staying }
 import ./seating { Round }
 
 pub fn report(league: League) -> Text {

@@ -1,13 +1,12 @@
 // A league's members and seating. The claims on League are the rules that its members rely on.
-part proofs/league
-
 import json { Json }
 import ./exchanges
 import ./member { Member, keeps_names, names_of, plays_after, present }
 import ./old_plan { Draw, has_module_order, has_module_sizes }
 import ./repeats
 import ./roster { Name }
-import ./seating { Player, Round, count_unevenness, turns_at_threes, turns_of, unevenness }
+import ./rules { have_same_sizes, is_fair, is_no_worse, keeps_rules, seats_everyone }
+import ./seating { Player, Round, count_unevenness, unevenness }
 import ./shares
 import ./span { RoundNumber, Span }
 
@@ -67,60 +66,10 @@ pub proof fn has_no_more_repeats(league: League) {
   claim repeats.count(league.rounds) <= repeats.count(league.old_rounds)
 
   // The two ways of counting only agree if nobody has two seats at one table.
-  tables_are_proper(league.rounds, league.members)
+  rules.tables_are_proper(league.rounds, league.members)
 
   // The same goes for the old seating.
-  tables_are_proper(league.old_rounds, league.members)
-}
-
-// True if repeats come no sooner than with the old module, and nobody bears more of the turns.
-spec fn is_fair(rounds: [Round], old_rounds: [Round], members: [Member]) -> Bool {
-  repeats.is_never_behind(rounds, old_rounds, members.size)
-    and keeps_turns_down(rounds, old_rounds, members)
-}
-
-// True if nobody who stays has more turns at tables for three than the old seating gives to
-// someone who stays.
-spec fn keeps_turns_down(rounds: [Round], old_rounds: [Round], members: [Member]) -> Bool {
-  every player in 0..members.size {
-    not plays_after(members, player, rounds.size - 1) or any other in 0..members.size {
-      plays_after(members, other, rounds.size - 1)
-        and turns_of(rounds, player) <= turns_of(old_rounds, other)
-    }
-  }
-}
-
-fn checks_as_fair(rounds: [Round], old_rounds: [Round], members: [Member]) -> Bool {
-  proved require rounds.size == old_rounds.size
-  proved require seats_everyone(rounds, members) and seats_everyone(old_rounds, members)
-  claim result == is_fair(rounds, old_rounds, members)
-
-  proof tables_are_proper(rounds, members)
-  proof tables_are_proper(old_rounds, members)
-  most = turns_of_staying(old_rounds, members).max()
-  repeats.keeps_pace(rounds, old_rounds)
-    and turns_of_staying(rounds, members).all(turns => most is some(limit) and turns <= limit)
-}
-
-// Returns the turns at tables for three of those who stay to the end, which means that they have a
-// seat in the last round.
-pub fn turns_of_staying(rounds: [Round], members: [Member]) -> List<Int> {
-  claim every player, member in members {
-    if member.plays_in(rounds.size) { result.has(turns_of(rounds, player)) }
-  }
-
-  claim every turns in result {
-    any player, member in members {
-      member.plays_in(rounds.size) and turns == turns_of(rounds, player)
-    }
-  }
-
-  var staying = List<Int>()
-  for player, turns in turns_at_threes(rounds, members.size) {
-    if members[player].plays_in(rounds.size) { staying.push(turns) }
-  }
-
-  staying
+  rules.tables_are_proper(league.old_rounds, league.members)
 }
 
 pub spec fn keeps_played(was: League, now: League) -> Bool {
@@ -430,8 +379,8 @@ fn League.set_seats(edit self, names: [Text], span: Span, has_seat: Bool) -> Spa
         }
     }
   } by {
-    seats_follow_attendance(@rounds, @members, index, player)
-    seats_follow_attendance(was.rounds, was.members, index, player)
+    rules.seats_follow_attendance(@rounds, @members, index, player)
+    rules.seats_follow_attendance(was.rounds, was.members, index, player)
   }
 
   replanned
@@ -482,8 +431,8 @@ fn League.join(edit self, newcomers: [Text], span: Span) -> Span {
         }
     }
   } by {
-    seats_follow_attendance(@rounds, @members, index, player)
-    seats_follow_attendance(was.rounds, was.members, index, player)
+    rules.seats_follow_attendance(@rounds, @members, index, player)
+    rules.seats_follow_attendance(was.rounds, was.members, index, player)
   }
 
   replanned
@@ -657,10 +606,6 @@ fn or_crossed_off(
   if is_no_worse(mended, shuffled, members) { mended } else { found }
 }
 
-fn seats_everyone(rounds: [Round], members: [Member]) -> Bool {
-  every index, round in rounds { round.seats_exactly(present(members, index)) }
-}
-
 // True if each round after the kept ones has the table sizes that the C set for its players.
 spec fn have_module_sizes(rounds: [Round], kept: Size, members: [Member]) -> Bool {
   every index in kept..rounds.size {
@@ -671,10 +616,6 @@ spec fn have_module_sizes(rounds: [Round], kept: Size, members: [Member]) -> Boo
 // True if each round after the kept ones is the C's shuffle of its players.
 spec fn have_module_order(rounds: [Round], kept: Size, members: [Member]) -> Bool {
   every index in kept..rounds.size { has_module_order(rounds[index], present(members, index)) }
-}
-
-fn have_same_sizes(rounds: [Round], others: [Round]) -> Bool {
-  rounds.size == others.size and every index, round in rounds { round.has_sizes_of(others[index]) }
 }
 
 pub fn League.plan(names: [Name], round_count: RoundNumber, draw: Draw) -> League {
@@ -743,25 +684,6 @@ fn search(
 
   // The search keeps its own score, which isn't proved, so repeats and turns are counted afresh.
   if is_no_worse(proposed, shuffled, members) { proposed } else { none }
-}
-
-// True if these rounds could be accepted beside this seating of the old module's.
-spec fn keeps_rules(rounds: [Round], shuffled: [Round], members: [Member]) -> Bool {
-  seats_everyone(rounds, members)
-    and have_same_sizes(rounds, shuffled)
-    and repeats.count(rounds) <= repeats.count(shuffled)
-    and unevenness(rounds, members.size) <= unevenness(shuffled, members.size)
-    and is_fair(rounds, shuffled, members)
-}
-
-fn is_no_worse(rounds: [Round], shuffled: [Round], members: [Member]) -> Bool {
-  proved require seats_everyone(rounds, members) and seats_everyone(shuffled, members)
-  claim result == keeps_rules(rounds, shuffled, members)
-
-  have_same_sizes(rounds, shuffled)
-    and repeats.count(rounds) <= repeats.count(shuffled)
-    and count_unevenness(rounds, members.size) <= count_unevenness(shuffled, members.size)
-    and checks_as_fair(rounds, shuffled, members)
 }
 
 // True if these rounds are in the season, and in the others everyone has the same table and seat.

@@ -1,8 +1,9 @@
 import random
 import ./hand_made { Tables, league_text, members_named }
 import ./old_plan { PlanError }
+import ./rules { checks_as_fair, turns_of_staying }
 import ./samples { Members, league_of, old_seating }
-import ./seating { Table }
+import ./seating { Table, turns_at_threes }
 
 test "a new league improves on the old module's seating" {
   league = league_of(16, 5)

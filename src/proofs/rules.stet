@@ -1,7 +1,7 @@
-// Lemmas for the claims in league.stet.
-part of league
+// Lemmas for the claims in rules.stet.
+part of rules
 
-proof fn tables_are_proper(rounds: [Round], members: [Member]) {
+pub proof fn tables_are_proper(rounds: [Round], members: [Member]) {
   require seats_everyone(rounds, members)
   claim repeats.are_proper(rounds, members.size)
 
@@ -23,7 +23,12 @@ proof fn table_is_proper(round: Round, table: Size, players: [Player], members: 
   }
 }
 
-proof fn seats_follow_attendance(rounds: [Round], members: [Member], index: Size, player: Player) {
+pub proof fn seats_follow_attendance(
+  rounds: [Round],
+  members: [Member],
+  index: Size,
+  player: Player,
+) {
   require seats_everyone(rounds, members), index < rounds.size
   claim rounds[index].seat_count(player) == Int(plays_after(members, player, index))
 }

@@ -1,0 +1,83 @@
+// The rules that a seating has to keep, by itself and against the old module's.
+part proofs/rules
+
+import ./member { Member, plays_after, present }
+import ./repeats
+import ./seating { Player, Round, count_unevenness, turns_at_threes, turns_of, unevenness }
+
+pub fn seats_everyone(rounds: [Round], members: [Member]) -> Bool {
+  every index, round in rounds { round.seats_exactly(present(members, index)) }
+}
+
+pub fn have_same_sizes(rounds: [Round], others: [Round]) -> Bool {
+  rounds.size == others.size and every index, round in rounds { round.has_sizes_of(others[index]) }
+}
+
+// True if these rounds could be accepted beside this seating of the old module's.
+pub spec fn keeps_rules(rounds: [Round], shuffled: [Round], members: [Member]) -> Bool {
+  seats_everyone(rounds, members)
+    and have_same_sizes(rounds, shuffled)
+    and repeats.count(rounds) <= repeats.count(shuffled)
+    and unevenness(rounds, members.size) <= unevenness(shuffled, members.size)
+    and is_fair(rounds, shuffled, members)
+}
+
+pub fn is_no_worse(rounds: [Round], shuffled: [Round], members: [Member]) -> Bool {
+  proved require seats_everyone(rounds, members) and seats_everyone(shuffled, members)
+  claim result == keeps_rules(rounds, shuffled, members)
+
+  have_same_sizes(rounds, shuffled)
+    and repeats.count(rounds) <= repeats.count(shuffled)
+    and count_unevenness(rounds, members.size) <= count_unevenness(shuffled, members.size)
+    and checks_as_fair(rounds, shuffled, members)
+}
+
+// True if repeats come no sooner than with the old module, and nobody bears more of the turns.
+pub spec fn is_fair(rounds: [Round], old_rounds: [Round], members: [Member]) -> Bool {
+  repeats.is_never_behind(rounds, old_rounds, members.size)
+    and keeps_turns_down(rounds, old_rounds, members)
+}
+
+pub fn checks_as_fair(rounds: [Round], old_rounds: [Round], members: [Member]) -> Bool {
+  proved require rounds.size == old_rounds.size
+  proved require seats_everyone(rounds, members) and seats_everyone(old_rounds, members)
+  claim result == is_fair(rounds, old_rounds, members)
+
+  proof tables_are_proper(rounds, members)
+  proof tables_are_proper(old_rounds, members)
+  most = turns_of_staying(old_rounds, members).max()
+  repeats.keeps_pace(rounds, old_rounds)
+    and turns_of_staying(rounds, members).all(turns => most is some(limit) and turns <= limit)
+}
+
+// True if nobody who stays has more turns at tables for three than the old seating gives to
+// someone who stays.
+spec fn keeps_turns_down(rounds: [Round], old_rounds: [Round], members: [Member]) -> Bool {
+  every player in 0..members.size {
+    not plays_after(members, player, rounds.size - 1) or any other in 0..members.size {
+      plays_after(members, other, rounds.size - 1)
+        and turns_of(rounds, player) <= turns_of(old_rounds, other)
+    }
+  }
+}
+
+// Returns the turns at tables for three of those who stay to the end, which means that they have a
+// seat in the last round.
+pub fn turns_of_staying(rounds: [Round], members: [Member]) -> List<Int> {
+  claim every player, member in members {
+    if member.plays_in(rounds.size) { result.has(turns_of(rounds, player)) }
+  }
+
+  claim every turns in result {
+    any player, member in members {
+      member.plays_in(rounds.size) and turns == turns_of(rounds, player)
+    }
+  }
+
+  var staying = List<Int>()
+  for player, turns in turns_at_threes(rounds, members.size) {
+    if members[player].plays_in(rounds.size) { staying.push(turns) }
+  }
+
+  staying
+}
