@@ -154,7 +154,7 @@ test "polishing gains on the rival, and is behind it in no way" {
   (members, kept, end) = each((19, 1, 2), (18, 2, 4), (21, 4, 5), (23, 7, 8))
   start = old_seating(members, 8)
   polished = polish(start, start, kept, end, all_stay(members), 1)
-  expect repeats.count(polished) < repeats.count(start) and repeats.keeps_pace(polished, start)
+  expect repeats.count(polished) < repeats.count(start) and repeats.check_pace(polished, start)
 
   (now, was) = (turns_at_threes(polished, members), turns_at_threes(start, members))
   expect now.sum(turns => turns * turns) <= was.sum(turns => turns * turns)

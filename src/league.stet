@@ -5,7 +5,9 @@ import ./member { Member, keeps_names, names_of, plays_after, present }
 import ./old_plan { Draw, has_module_order, has_module_sizes }
 import ./repeats
 import ./roster { Name }
-import ./rules { have_same_sizes, is_fair, is_no_worse, keeps_rules, seats_everyone }
+import ./rules {
+  check_every_rule, have_same_sizes, keeps_every_rule, keeps_pace_and_turn_limit, seats_everyone,
+}
 import ./seating { Player, Round, count_unevenness, unevenness }
 import ./shares
 import ./span { RoundNumber, Span }
@@ -33,11 +35,11 @@ pub type League {
   // Its turns at tables for three are never less even than the old one's.
   claim unevenness(@rounds, @members.size) <= unevenness(@old_rounds, @members.size)
 
-  // Whatever changes a seating leaves it fair. This isn't claimed of every League, since a file
-  // that an earlier version saved may not be, and has to open all the same.
+  // Whatever changes a seating keeps these two rules as well. They aren't claimed of every League,
+  // since a file that an earlier version saved may break them, and has to open all the same.
   claim every method {
     (@rounds == old @rounds and @old_rounds == old @old_rounds and @members == old @members)
-      or is_fair(@rounds, @old_rounds, @members)
+      or keeps_pace_and_turn_limit(@rounds, @old_rounds, @members)
   }
 
   // Rounds already played never change, and nor do the names on their cards.
@@ -220,7 +222,10 @@ pub fn League.apply(edit self, change: Change) -> Span? {
     result is some(span) and span.from == kept + 1
   }
 
-  claim if succeeds and change is not :played(_) { is_fair(@rounds, @old_rounds, @members) }
+  claim if succeeds and change is not :played(_) {
+    keeps_pace_and_turn_limit(@rounds, @old_rounds, @members)
+  }
+
   claim before shuffle_after(_, _, _, draw) { draw == old @draw }
   claim before search(_, _, _, _, seed) { seed == old @draw.seed }
   claim before polished(_, _, _, _, seed) { seed == old @draw.seed }
@@ -301,7 +306,7 @@ fn League.depart(edit self, names: [Text], after: Size) -> Span {
 
   claim if succeeds { result.from == after + 1 and result.to == @rounds.size }
   claim if succeeds { is_replanned_by_module(self, after) }
-  claim if succeeds { is_fair(@rounds, @old_rounds, @members) }
+  claim if succeeds { keeps_pace_and_turn_limit(@rounds, @old_rounds, @members) }
 
   for name in names {
     last = @members[@find_member(name)].last_seat(@rounds.size)
@@ -327,7 +332,7 @@ fn League.set_seats(edit self, names: [Text], span: Span, has_seat: Bool) -> Spa
   }
 
   claim if succeeds { is_replanned_by_module(self, span.from - 1) }
-  claim if succeeds { is_fair(@rounds, @old_rounds, @members) }
+  claim if succeeds { keeps_pace_and_turn_limit(@rounds, @old_rounds, @members) }
 
   named = names.map(name => @find_affected(name, span, has_seat))
 
@@ -396,7 +401,7 @@ fn League.join(edit self, newcomers: [Text], span: Span) -> Span {
   }
 
   claim if succeeds { is_replanned_by_module(self, span.from - 1) }
-  claim if succeeds { is_fair(@rounds, @old_rounds, @members) }
+  claim if succeeds { keeps_pace_and_turn_limit(@rounds, @old_rounds, @members) }
 
   names = roster.with_newcomers(names_of(@members), newcomers)
   members = List.filled_by(names.size, player => if player < @members.size {
@@ -459,7 +464,7 @@ fn League.replan(edit self, members: [Member], span: Span) -> Span {
   }
 
   claim if succeeds { is_replanned_by_module(self, span.from - 1) }
-  claim if succeeds { is_fair(@rounds, @old_rounds, @members) }
+  claim if succeeds { keeps_pace_and_turn_limit(@rounds, @old_rounds, @members) }
 
   prove every index in 0..@rounds.size {
     if not span.covers(index + 1) { @rounds[index].seats_exactly(present(members, index)) }
@@ -498,8 +503,8 @@ fn polished(
   seed: u32,
 ) -> List<Round> {
   proved require span.to <= found.size
-  proved require keeps_rules(found, shuffled, members) and seats_everyone(shuffled, members)
-  claim keeps_rules(result, shuffled, members) and differ_only_in(span, result, found)
+  proved require keeps_every_rule(found, shuffled, members) and seats_everyone(shuffled, members)
+  claim keeps_every_rule(result, shuffled, members) and differ_only_in(span, result, found)
   claim before exchanges.polish(_, _, _, _, _, used) { used == seed }
 
   stays = members.map(member => member.plays_in(found.size))
@@ -510,7 +515,7 @@ fn polished(
     seating.rearranging_seats_the_same(proposed[index], found[index], present(members, index))
   }
 
-  if is_no_worse(proposed, shuffled, members) { proposed } else { found }
+  if check_every_rule(proposed, shuffled, members) { proposed } else { found }
 }
 
 // Returns a seating and the rounds that were replanned for it. The later cards may be too far
@@ -530,7 +535,8 @@ fn reseat_or_widen(
     earlier[index].seats_exactly(present(members, index))
   }
 
-  claim keeps_rules(result.0, shuffled, members) and differ_only_in(result.1, result.0, earlier)
+  claim keeps_every_rule(result.0, shuffled, members)
+    and differ_only_in(result.1, result.0, earlier)
   claim result.1.extends(span)
 
   var tried = span
@@ -559,7 +565,7 @@ fn reseat(
   }
 
   claim if result is some(rounds) {
-    keeps_rules(rounds, shuffled, members) and differ_only_in(span, rounds, earlier)
+    keeps_every_rule(rounds, shuffled, members) and differ_only_in(span, rounds, earlier)
   }
 
   start = shuffled[..span.to] + earlier[span.to..]
@@ -579,7 +585,7 @@ fn or_crossed_off(
   proved require span.to <= earlier.size and seats_everyone(shuffled, members)
   claim result == found
     or (result is some(rounds)
-      and keeps_rules(rounds, shuffled, members)
+      and keeps_every_rule(rounds, shuffled, members)
       and differ_only_in(span, rounds, earlier))
 
   claim if found is some(replanned) {
@@ -603,7 +609,7 @@ fn or_crossed_off(
     if not is_better { return found }
   }
 
-  if is_no_worse(mended, shuffled, members) { mended } else { found }
+  if check_every_rule(mended, shuffled, members) { mended } else { found }
 }
 
 // True if each round after the kept ones has the table sizes that the C set for its players.
@@ -624,7 +630,10 @@ pub fn League.plan(names: [Name], round_count: RoundNumber, draw: Draw) -> Leagu
   claim if succeeds { result.members == names.map(name => Member { name }) }
   claim if succeeds { have_module_sizes(result.rounds, 0, result.members) }
   claim if succeeds { have_module_order(result.old_rounds, 0, result.members) }
-  claim if succeeds { is_fair(result.rounds, result.old_rounds, result.members) }
+  claim if succeeds {
+    keeps_pace_and_turn_limit(result.rounds, result.old_rounds, result.members)
+  }
+
   claim if succeeds { result.draw == draw }
   claim before shuffle_after(_, _, _, used) { used == draw }
   claim before search(_, _, _, _, seed) { seed == draw.seed }
@@ -666,7 +675,7 @@ fn search(
   proved require span.to <= start.size
   proved require seats_everyone(start, members) and seats_everyone(shuffled, members)
   claim if result is some(rounds) {
-    keeps_rules(rounds, shuffled, members) and differ_only_in(span, rounds, start)
+    keeps_every_rule(rounds, shuffled, members) and differ_only_in(span, rounds, start)
   }
 
   claim before exchanges.improve(_, _, _, _, _, used) { used == seed }
@@ -683,7 +692,7 @@ fn search(
   }
 
   // The search keeps its own score, which isn't proved, so repeats and turns are counted afresh.
-  if is_no_worse(proposed, shuffled, members) { proposed } else { none }
+  if check_every_rule(proposed, shuffled, members) { proposed } else { none }
 }
 
 // True if these rounds are in the season, and in the others everyone has the same table and seat.

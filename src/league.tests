@@ -1,7 +1,7 @@
 import random
 import ./hand_made { Tables, league_text, members_named }
 import ./old_plan { PlanError }
-import ./rules { checks_as_fair, turns_of_staying }
+import ./rules { check_pace_and_turn_limit, turns_of_staying }
 import ./samples { Members, league_of, old_seating }
 import ./seating { Table, turns_at_threes }
 
@@ -107,7 +107,7 @@ test "the later cards are kept just if some seating of the one round keeps the r
       is_possible = seatings.any(other => {
         var rounds = copy planned.rounds
         rounds[round - 1].tables = other
-        is_no_worse(rounds, league.old_rounds, league.members)
+        check_every_rule(rounds, league.old_rounds, league.members)
       })
 
       expect (replanned == Span { from: round, to: round }) == is_possible
@@ -129,7 +129,7 @@ fn missed_exchanges(league: League, index: Size) -> List<(Player, Player)> {
         shares.added_burden(other, league.rounds, league.members.size),
       ]
       is_gain = added.all(amount => amount <= 0) and added.any(amount => amount < 0)
-      if is_gain and is_no_worse(other, league.old_rounds, league.members) {
+      if is_gain and check_every_rule(other, league.old_rounds, league.members) {
         missed.push((round.player_at(a), round.player_at(b)))
       }
     }
@@ -225,13 +225,13 @@ test "crossing the leavers off the cards never beats a replan" (
       _ = league.apply(:departure(leavers.map(player => "P{player}"), after))
       has_the_sizes = sorted_sizes(by_hand) == sorted_sizes(league.rounds)
       is_as_even = count_unevenness(by_hand, members) <= count_unevenness(league.rounds, members)
-      is_never_behind = every done in 1..=5 {
+      keeps_pace = every done in 1..=5 {
         repeats.count(by_hand[..done]) <= repeats.count(league.old_rounds[..done])
       }
 
       most = turns_of_staying(league.old_rounds, league.members).max() else panic("nobody stays")
-      keeps_turns_down = turns_of_staying(by_hand, league.members).all(turns => turns <= most)
-      if has_the_sizes and is_as_even and is_never_behind and keeps_turns_down {
+      keeps_turn_limit = turns_of_staying(by_hand, league.members).all(turns => turns <= most)
+      if has_the_sizes and is_as_even and keeps_pace and keeps_turn_limit {
         expect repeats.count(league.rounds) <= repeats.count(by_hand)
       }
     }
@@ -273,7 +273,7 @@ test "crossed-off cards aren't taken if they have the absent member catch up on 
     crossed_off = [first, second, Round { tables: [[0, 2, 4], [1, 3, 5]] }]
     expect repeats.count(crossed_off) < repeats.count(replanned)
     expect count_unevenness(crossed_off, 7) <= count_unevenness(replanned, 7)
-    expect checks_as_fair(crossed_off, replanned, members)
+    expect check_pace_and_turn_limit(crossed_off, replanned, members)
 
     var earlier = copy crossed_off
     earlier[2].tables[0].push(6)

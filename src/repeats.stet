@@ -50,7 +50,7 @@ pub spec fn by_members(rounds: [Round], members: Size) -> Int {
 }
 
 // True if, wherever the season is cut short, it has had no more repeats by then than the other.
-pub spec fn is_never_behind(rounds: [Round], others: [Round], members: Size) -> Bool {
+pub spec fn keeps_pace(rounds: [Round], others: [Round], members: Size) -> Bool {
   rounds.size == others.size and every last in 0..rounds.size {
     by_members(rounds[..last + 1], members) <= by_members(others[..last + 1], members)
   }
@@ -130,11 +130,11 @@ pub fn by_round(rounds: [Round]) -> List<Int> {
 }
 
 // True if these rounds have no more repeats so far than the others, after each of them.
-pub fn keeps_pace(rounds: [Round], others: [Round]) -> Bool {
+pub fn check_pace(rounds: [Round], others: [Round]) -> Bool {
   require rounds.size == others.size
   claim every members: Size {
     if are_proper(rounds, members) and are_proper(others, members) {
-      result == is_never_behind(rounds, others, members)
+      result == keeps_pace(rounds, others, members)
     }
   }
 

@@ -32,7 +32,7 @@ test "a round's repeats are those that it adds to the earlier rounds'" (
 }
 
 test "a round may have more repeats than the other's, but only if earlier ones saved as many" {
-  expect keeps_pace([rows, columns, rows], [rows, rows, columns])
-  expect not keeps_pace([rows, rows, columns], [rows, columns, rows])
-  expect not keeps_pace([rows, rows], [rows, columns])
+  expect check_pace([rows, columns, rows], [rows, rows, columns])
+  expect not check_pace([rows, rows, columns], [rows, columns, rows])
+  expect not check_pace([rows, rows], [rows, columns])
 }

@@ -1,4 +1,10 @@
 // The rules that a seating has to keep, by itself and against the old module's.
+//
+// Every league has the right seats and table sizes, no more repeats in all than the old seating,
+// and turns that are no less even. A plan or a replan also keeps pace with the old seating after
+// each round, and keeps to its limit on turns, which a league from an earlier version may not.
+//
+// Each `keeps_…` is a spec, and the `check_…` of the same name is the code that's proved to agree.
 part proofs/rules
 
 import ./member { Member, plays_after, present }
@@ -13,46 +19,50 @@ pub fn have_same_sizes(rounds: [Round], others: [Round]) -> Bool {
   rounds.size == others.size and every index, round in rounds { round.has_sizes_of(others[index]) }
 }
 
-// True if these rounds could be accepted beside this seating of the old module's.
-pub spec fn keeps_rules(rounds: [Round], shuffled: [Round], members: [Member]) -> Bool {
+// True if a plan or a replan could end with these rounds.
+pub spec fn keeps_every_rule(rounds: [Round], shuffled: [Round], members: [Member]) -> Bool {
   seats_everyone(rounds, members)
     and have_same_sizes(rounds, shuffled)
     and repeats.count(rounds) <= repeats.count(shuffled)
     and unevenness(rounds, members.size) <= unevenness(shuffled, members.size)
-    and is_fair(rounds, shuffled, members)
+    and keeps_pace_and_turn_limit(rounds, shuffled, members)
 }
 
-pub fn is_no_worse(rounds: [Round], shuffled: [Round], members: [Member]) -> Bool {
+pub fn check_every_rule(rounds: [Round], shuffled: [Round], members: [Member]) -> Bool {
   proved require seats_everyone(rounds, members) and seats_everyone(shuffled, members)
-  claim result == keeps_rules(rounds, shuffled, members)
+  claim result == keeps_every_rule(rounds, shuffled, members)
 
   have_same_sizes(rounds, shuffled)
     and repeats.count(rounds) <= repeats.count(shuffled)
     and count_unevenness(rounds, members.size) <= count_unevenness(shuffled, members.size)
-    and checks_as_fair(rounds, shuffled, members)
+    and check_pace_and_turn_limit(rounds, shuffled, members)
 }
 
 // True if repeats come no sooner than with the old module, and nobody bears more of the turns.
-pub spec fn is_fair(rounds: [Round], old_rounds: [Round], members: [Member]) -> Bool {
-  repeats.is_never_behind(rounds, old_rounds, members.size)
-    and keeps_turns_down(rounds, old_rounds, members)
+pub spec fn keeps_pace_and_turn_limit(
+  rounds: [Round],
+  old_rounds: [Round],
+  members: [Member],
+) -> Bool {
+  repeats.keeps_pace(rounds, old_rounds, members.size)
+    and keeps_turn_limit(rounds, old_rounds, members)
 }
 
-pub fn checks_as_fair(rounds: [Round], old_rounds: [Round], members: [Member]) -> Bool {
+pub fn check_pace_and_turn_limit(rounds: [Round], old_rounds: [Round], members: [Member]) -> Bool {
   proved require rounds.size == old_rounds.size
   proved require seats_everyone(rounds, members) and seats_everyone(old_rounds, members)
-  claim result == is_fair(rounds, old_rounds, members)
+  claim result == keeps_pace_and_turn_limit(rounds, old_rounds, members)
 
   proof tables_are_proper(rounds, members)
   proof tables_are_proper(old_rounds, members)
   most = turns_of_staying(old_rounds, members).max()
-  repeats.keeps_pace(rounds, old_rounds)
+  repeats.check_pace(rounds, old_rounds)
     and turns_of_staying(rounds, members).all(turns => most is some(limit) and turns <= limit)
 }
 
 // True if nobody who stays has more turns at tables for three than the old seating gives to
 // someone who stays.
-spec fn keeps_turns_down(rounds: [Round], old_rounds: [Round], members: [Member]) -> Bool {
+spec fn keeps_turn_limit(rounds: [Round], old_rounds: [Round], members: [Member]) -> Bool {
   every player in 0..members.size {
     not plays_after(members, player, rounds.size - 1) or any other in 0..members.size {
       plays_after(members, other, rounds.size - 1)
