@@ -1,15 +1,12 @@
 // A league's members and seating. The claims on League are the rules that its members rely on.
 import json { Json }
-import ./exchanges
 import ./member { Member, keeps_names, names_of, plays_after, present }
-import ./old_plan { Draw, has_module_order, has_module_sizes }
+import ./old_plan { Draw }
+import ./planner { differ_only_in, have_module_order, have_module_sizes }
 import ./repeats
 import ./roster { Name }
-import ./rules {
-  check_every_rule, have_same_sizes, keeps_every_rule, keeps_pace_and_turn_limit, seats_everyone,
-}
-import ./seating { Player, Round, count_unevenness, unevenness }
-import ./shares
+import ./rules { have_same_sizes, keeps_pace_and_turn_limit, seats_everyone }
+import ./seating { Player, Round, unevenness }
 import ./span { RoundNumber, Span }
 
 pub type League {
@@ -226,9 +223,9 @@ pub fn League.apply(edit self, change: Change) -> Span? {
     keeps_pace_and_turn_limit(@rounds, @old_rounds, @members)
   }
 
-  claim before shuffle_after(_, _, _, draw) { draw == old @draw }
-  claim before search(_, _, _, _, seed) { seed == old @draw.seed }
-  claim before polished(_, _, _, _, seed) { seed == old @draw.seed }
+  claim before planner.shuffle_after(_, _, _, draw) { draw == old @draw }
+  claim before planner.search(_, _, _, _, seed) { seed == old @draw.seed }
+  claim before planner.polished(_, _, _, _, seed) { seed == old @draw.seed }
 
   match change {
     :played(number) => {
@@ -475,153 +472,19 @@ fn League.replan(edit self, members: [Member], span: Span) -> Span {
     }
   }
 
-  shuffled = shuffle_after(@rounds[..span.from - 1], members, @rounds.size, @draw)
-  (found, replanned) = reseat_or_widen(@rounds, shuffled, span, members, @draw.seed)
-  accepted = if is_short(span, @rounds.size) {
-    best = polished(found, shuffled, replanned, members, @draw.seed)
+  shuffled = planner.shuffle_after(@rounds[..span.from - 1], members, @rounds.size, @draw)
+  (found, replanned) = planner.reseat_or_widen(@rounds, shuffled, span, members, @draw.seed)
+  accepted = if planner.is_short(span, @rounds.size) {
+    best = planner.polished(found, shuffled, replanned, members, @draw.seed)
 
     // That may have given up some evenness, which is all that ruled out the crossed-off cards.
-    or_crossed_off(best, shuffled, @rounds, replanned, members) else best
+    planner.or_crossed_off(best, shuffled, @rounds, replanned, members) else best
   } else {
     found
   }
 
   (@members, @rounds, @old_rounds) = (members, accepted, shuffled)
   replanned
-}
-
-// True if a change to these rounds has to fit around later cards, or has just one round to work
-// with.
-fn is_short(span: Span, round_count: Size) -> Bool { span.to < round_count or span.from == span.to }
-
-// Searches on from a seating that keeps the rules, in the same rounds.
-fn polished(
-  found: [Round],
-  shuffled: [Round],
-  span: Span,
-  members: [Member],
-  seed: u32,
-) -> List<Round> {
-  proved require span.to <= found.size
-  proved require keeps_every_rule(found, shuffled, members) and seats_everyone(shuffled, members)
-  claim keeps_every_rule(result, shuffled, members) and differ_only_in(span, result, found)
-  claim before exchanges.polish(_, _, _, _, _, used) { used == seed }
-
-  stays = members.map(member => member.plays_in(found.size))
-  proposed = exchanges.polish(found, shuffled, span.from - 1, span.to, stays, seed)
-  prove every index in span.from - 1..span.to {
-    proposed[index].seats_exactly(present(members, index))
-  } by {
-    seating.rearranging_seats_the_same(proposed[index], found[index], present(members, index))
-  }
-
-  if check_every_rule(proposed, shuffled, members) { proposed } else { found }
-}
-
-// Returns a seating and the rounds that were replanned for it. The later cards may be too far
-// behind the old module's for these rounds to make up. It then takes in 1, 2, 4 and so on of the
-// next ones.
-fn reseat_or_widen(
-  earlier: [Round],
-  shuffled: [Round],
-  span: Span,
-  members: [Member],
-  seed: u32,
-) -> (List<Round>, Span) {
-  proved require span.to <= earlier.size == shuffled.size
-  proved require shuffled[..span.from - 1] == earlier[..span.from - 1]
-  proved require seats_everyone(shuffled, members)
-  proved require every index in span.to..earlier.size {
-    earlier[index].seats_exactly(present(members, index))
-  }
-
-  claim keeps_every_rule(result.0, shuffled, members)
-    and differ_only_in(result.1, result.0, earlier)
-  claim result.1.extends(span)
-
-  var tried = span
-  loop {
-    if reseat(earlier, shuffled, tried, members, seed) is some(rounds) { return (rounds, tried) }
-    if tried.to == earlier.size { return (shuffled, tried) }
-    extra = max(2 * (tried.to - span.to), 1)
-    tried = Span { from: span.from, to: min(span.to + extra, earlier.size) }
-  }
-}
-
-// Returns the earlier seating with just these rounds seated afresh, or none if it finds no way to
-// do that within the rules.
-fn reseat(
-  earlier: [Round],
-  shuffled: [Round],
-  span: Span,
-  members: [Member],
-  seed: u32,
-) -> List<Round>? {
-  proved require span.to <= earlier.size == shuffled.size
-  proved require shuffled[..span.from - 1] == earlier[..span.from - 1]
-  proved require seats_everyone(shuffled, members)
-  proved require every index in span.to..earlier.size {
-    earlier[index].seats_exactly(present(members, index))
-  }
-
-  claim if result is some(rounds) {
-    keeps_every_rule(rounds, shuffled, members) and differ_only_in(span, rounds, earlier)
-  }
-
-  start = shuffled[..span.to] + earlier[span.to..]
-  or_crossed_off(search(start, shuffled, span, members, seed), shuffled, earlier, span, members)
-}
-
-// The search starts afresh, so it may miss a seating as good as the earlier one with the absent
-// members crossed off. That's taken if it keeps the rules, and either the search found nothing, or
-// it has fewer repeats and turns that are as even, both outright and by the members' shares.
-fn or_crossed_off(
-  found: List<Round>?,
-  shuffled: [Round],
-  earlier: [Round],
-  span: Span,
-  members: [Member],
-) -> List<Round>? {
-  proved require span.to <= earlier.size and seats_everyone(shuffled, members)
-  claim result == found
-    or (result is some(rounds)
-      and keeps_every_rule(rounds, shuffled, members)
-      and differ_only_in(span, rounds, earlier))
-
-  claim if found is some(replanned) {
-    result is some(rounds)
-      and repeats.count(rounds) <= repeats.count(replanned)
-      and unevenness(rounds, members.size) <= unevenness(replanned, members.size)
-  }
-
-  var mended: List<Round> = copy earlier
-  everyone = List<Player>.filled_by(members.size, player => player)
-  for index in span.from - 1..span.to {
-    absent = everyone.filter(player => not members[player].plays_in(index + 1))
-    mended[index] = earlier[index].without(absent) else return found
-  }
-
-  if not seats_everyone(mended, members) or not have_same_sizes(mended, shuffled) { return found }
-  if found is some(replanned) {
-    is_better = repeats.count(mended) < repeats.count(replanned)
-      and count_unevenness(mended, members.size) <= count_unevenness(replanned, members.size)
-      and not shares.is_less_even(mended, replanned, members.size)
-    if not is_better { return found }
-  }
-
-  if check_every_rule(mended, shuffled, members) { mended } else { found }
-}
-
-// True if each round after the kept ones has the table sizes that the C set for its players.
-spec fn have_module_sizes(rounds: [Round], kept: Size, members: [Member]) -> Bool {
-  every index in kept..rounds.size {
-    has_module_sizes(rounds[index], present(members, index).size)
-  }
-}
-
-// True if each round after the kept ones is the C's shuffle of its players.
-spec fn have_module_order(rounds: [Round], kept: Size, members: [Member]) -> Bool {
-  every index in kept..rounds.size { has_module_order(rounds[index], present(members, index)) }
 }
 
 pub fn League.plan(names: [Name], round_count: RoundNumber, draw: Draw) -> League {
@@ -635,68 +498,11 @@ pub fn League.plan(names: [Name], round_count: RoundNumber, draw: Draw) -> Leagu
   }
 
   claim if succeeds { result.draw == draw }
-  claim before shuffle_after(_, _, _, used) { used == draw }
-  claim before search(_, _, _, _, seed) { seed == draw.seed }
+  claim before planner.shuffle_after(_, _, _, used) { used == draw }
+  claim before planner.search(_, _, _, _, seed) { seed == draw.seed }
 
   members = names.map(name => Member { name })
-  shuffled = shuffle_after([], members, round_count, draw)
-  found = search(shuffled, shuffled, Span { from: 1, to: round_count }, members, draw.seed)
+  shuffled = planner.shuffle_after([], members, round_count, draw)
+  found = planner.search(shuffled, shuffled, Span { from: 1, to: round_count }, members, draw.seed)
   League { members, draw, played: 0, rounds: found else shuffled, old_rounds: shuffled }
-}
-
-// Returns the kept rounds, and then the old module's seating for all the rest.
-fn shuffle_after(kept: [Round], members: [Member], round_count: Size, draw: Draw) -> List<Round> {
-  proved require seats_everyone(kept, members)
-  claim if succeeds { result.size == round_count and result[..kept.size] == kept }
-  claim if succeeds { seats_everyone(result, members) }
-
-  // It really is the old module's answer.
-  claim if succeeds { have_module_sizes(result, kept.size, members) }
-  claim if succeeds { have_module_order(result, kept.size, members) }
-  claim if succeeds {
-    any old_plan.complete returned answer { answer == result }
-  }
-
-  claim before old_plan.complete(_, _, _, used) { used == draw }
-
-  attendance = List.filled_by(round_count, index => present(members, index))
-  old_plan.complete(kept, attendance, members.size, draw)
-}
-
-// Exchanges players in these rounds of the start. Returns none if that ends worse than the old
-// module's seating.
-fn search(
-  start: [Round],
-  shuffled: [Round],
-  span: Span,
-  members: [Member],
-  seed: u32,
-) -> List<Round>? {
-  proved require span.to <= start.size
-  proved require seats_everyone(start, members) and seats_everyone(shuffled, members)
-  claim if result is some(rounds) {
-    keeps_every_rule(rounds, shuffled, members) and differ_only_in(span, rounds, start)
-  }
-
-  claim before exchanges.improve(_, _, _, _, _, used) { used == seed }
-  claim before exchanges.improve(_, _, _, _, stays, _) {
-    stays == members.map(member => member.plays_in(start.size))
-  }
-
-  stays = members.map(member => member.plays_in(start.size))
-  proposed = exchanges.improve(start, shuffled, span.from - 1, span.to, stays, seed)
-  prove every index in span.from - 1..span.to {
-    proposed[index].seats_exactly(present(members, index))
-  } by {
-    seating.rearranging_seats_the_same(proposed[index], start[index], present(members, index))
-  }
-
-  // The search keeps its own score, which isn't proved, so repeats and turns are counted afresh.
-  if check_every_rule(proposed, shuffled, members) { proposed } else { none }
-}
-
-// True if these rounds are in the season, and in the others everyone has the same table and seat.
-spec fn differ_only_in(span: Span, now: [Round], was: [Round]) -> Bool {
-  span.to <= now.size == was.size
-    and every index, round in was { span.from <= index + 1 <= span.to or now[index] == round }
 }
