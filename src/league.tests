@@ -7,16 +7,17 @@ test "a league that can't be seated is refused" {
   expect league_of(members, 3) fails PlanError.unseatable(1, _)
 }
 
-test "a league reads back as it was saved" {
-  league = league_of(7, 2)
-  expect json.decode_saved<League>(json.encode(league)) == league
-}
-
 test "six can drop to four, but not to five" {
   var league = league_of(6, 3)
   expect league.apply(:departure(["P0"], 1)) fails PlanError.unseatable(2, 5)
   _ = league.apply(:departure(["P0", "P4"], 1))
   expect league.rounds[2].tables.map(seats => seats.sorted()) == [[1, 2, 3, 5]]
+}
+
+test "a departure is refused if a later one would then leave five" {
+  var league = league_of(7, 4)
+  _ = league.apply(:departure(["P0"], 3))
+  expect league.apply(:departure(["P1"], 1)) fails PlanError.unseatable(4, 5)
 }
 
 test "only the whole name finds a member, however it's spelled" {
@@ -49,10 +50,33 @@ test "if an older league has two spellings of a name, the one that was typed is 
   }
 }
 
-test "a departure is refused if a later one would then leave five" {
-  var league = league_of(7, 4)
-  _ = league.apply(:departure(["P0"], 3))
-  expect league.apply(:departure(["P1"], 1)) fails PlanError.unseatable(4, 5)
+test "a league reads back as it was saved" {
+  league = league_of(7, 2)
+  expect json.decode_saved<League>(json.encode(league)) == league
+}
+
+test "a saved league with more repeats than the old module's is refused" {
+  saved = json.encode(league_of(16, 5))
+  swapped = saved
+    .replace(`"rounds"`, `"swap"`)
+    .replace(`"old_rounds"`, `"rounds"`)
+    .replace(`"swap"`, `"old_rounds"`)
+  expect json.decode_saved<League>(swapped) fails json.Error { .. }
+}
+
+// Returns a file for seven members and two rounds. Its two seatings have these tables in round 2.
+fn saved_with(second: Tables, old_second: Tables) -> Text {
+  first: Tables = [[0, 1, 2, 3], [4, 5, 6]]
+  league_text(members_named("A B C D E F G"), [first, second], old_rounds: [first, old_second])
+}
+
+test "a saved league with less even turns than the old module's is refused" {
+  // The second has fewer repeats, but gives G a second turn.
+  even: Tables = [[3, 4, 5, 6], [0, 1, 2]]
+  uneven: Tables = [[0, 1, 4, 5], [2, 3, 6]]
+  expect json.decode_saved<League>(saved_with(even, even)) succeeds
+  expect json.decode_saved<League>(saved_with(uneven, uneven)) succeeds
+  expect json.decode_saved<League>(saved_with(uneven, even)) fails json.Error { .. }
 }
 
 // These ranges go just past the season and the smallest leagues, so that some steps are refused.
@@ -146,28 +170,4 @@ test "a season agrees with a plain list of who plays each round" (
       expect seated.sorted() == register.playing[index].sorted()
     }
   }
-}
-
-test "a saved league with more repeats than the old module's is refused" {
-  saved = json.encode(league_of(16, 5))
-  swapped = saved
-    .replace(`"rounds"`, `"swap"`)
-    .replace(`"old_rounds"`, `"rounds"`)
-    .replace(`"swap"`, `"old_rounds"`)
-  expect json.decode_saved<League>(swapped) fails json.Error { .. }
-}
-
-// Returns a file for seven members and two rounds. Its two seatings have these tables in round 2.
-fn saved_with(second: Tables, old_second: Tables) -> Text {
-  first: Tables = [[0, 1, 2, 3], [4, 5, 6]]
-  league_text(members_named("A B C D E F G"), [first, second], old_rounds: [first, old_second])
-}
-
-test "a saved league with less even turns than the old module's is refused" {
-  // The second has fewer repeats, but gives G a second turn.
-  even: Tables = [[3, 4, 5, 6], [0, 1, 2]]
-  uneven: Tables = [[0, 1, 4, 5], [2, 3, 6]]
-  expect json.decode_saved<League>(saved_with(even, even)) succeeds
-  expect json.decode_saved<League>(saved_with(uneven, uneven)) succeeds
-  expect json.decode_saved<League>(saved_with(uneven, even)) fails json.Error { .. }
 }
