@@ -37,21 +37,21 @@ fn Score.overrun(self) -> Int { max(@uneven_turns * turn - max(@uneven_shares, 0
 
 pub type Board {
   pub readonly rounds: List<Round>,
-  pub readonly score: Score,  // This is measured from the rival's, but `pile_up` starts at 0.
+  pub readonly score: Score,  // This is measured from the old seating's, but `pile_up` starts at 0.
   meetings: Meetings,
   pace: Pace,
   turns: List<Int>,   // These are each member's turns at tables for three.
   shares: List<Int>,  // These are their even shares of them.
   stays: List<Bool>,  // This says which members stay to the end.
-  most_turns: Int,    // This is the most that any of those has in the rival.
+  most_turns: Int,    // This is the most that any of those has in the old seating.
   excess_turns: Int,  // This adds up the turns that they now have beyond that.
 }
 
-// The rival is the seating that this one has to match, with the same players and table sizes.
-pub fn Board.new(rounds: [Round], rival: [Round], stays: [Bool]) -> Board {
+// Both seatings must have the same players and table sizes.
+pub fn Board.new(rounds: [Round], old_rounds: [Round], stays: [Bool]) -> Board {
   members = stays.size
   var most_turns = 0, excess_turns = 0
-  for player, taken in turns_at_threes(rival, members) {
+  for player, taken in turns_at_threes(old_rounds, members) {
     if stays[player] { most_turns = max(most_turns, taken) }
   }
 
@@ -63,12 +63,12 @@ pub fn Board.new(rounds: [Round], rival: [Round], stays: [Bool]) -> Board {
   Board {
     rounds,
     score: Score {
-      repeats: repeats.count(rounds) - repeats.count(rival),
-      uneven_turns: (count_unevenness(rounds, members) - count_unevenness(rival, members)) / 2,
-      uneven_shares: added_burden(rounds, rival, members),
+      repeats: repeats.count(rounds) - repeats.count(old_rounds),
+      uneven_turns: (count_unevenness(rounds, members) - count_unevenness(old_rounds, members)) / 2,
+      uneven_shares: added_burden(rounds, old_rounds, members),
     },
     meetings: Meetings(members, rounds),
-    pace: Pace(rounds, rival, members),
+    pace: Pace(rounds, old_rounds, members),
     turns,
     shares: even_shares(rounds, members),
     stays,
@@ -77,7 +77,7 @@ pub fn Board.new(rounds: [Round], rival: [Round], stays: [Bool]) -> Board {
   }
 }
 
-// Returns how far the seating is from being as fair as the rival, or 0 if it's as fair.
+// Returns how far the seating is from being as fair as the old seating, or 0 if it's as fair.
 pub fn Board.debt(self) -> Int { @pace.arrears + @excess_turns }
 
 // This adds how much less even the turns are, so it's 0 just if the seating is no worse in any way.

@@ -79,13 +79,13 @@ test "the running score is right if the start isn't the old module's seating" (
   picks: List<Pick>,
   stays: [Bool; 19],
 ) {
-  (start, rival) = (old_seating(members, rounds), old_seating(members, rounds, seed: 2))
-  var board = Board(start, rival, stays[..members])
+  (start, old_rounds) = (old_seating(members, rounds), old_seating(members, rounds, seed: 2))
+  var board = Board(start, old_rounds, stays[..members])
   exchange_picked(edit board, picks)
 
-  zero = Score { ..slow_score(rival, members), pile_up: slow_score(start, members).pile_up }
+  zero = Score { ..slow_score(old_rounds, members), pile_up: slow_score(start, members).pile_up }
   expect zero.plus(board.score) == slow_score(board.rounds, members)
-  expect board.debt() == slow_debt(board.rounds, rival, stays[..members])
+  expect board.debt() == slow_debt(board.rounds, old_rounds, stays[..members])
 }
 
 test "an exchange adds the debt and the shortfall that were foreseen" (
@@ -94,8 +94,8 @@ test "an exchange adds the debt and the shortfall that were foreseen" (
   picks: List<Pick>,
   stays: [Bool; 19],
 ) {
-  (start, rival) = (old_seating(members, rounds), old_seating(members, rounds, seed: 2))
-  var board = Board(start, rival, stays[..members])
+  (start, old_rounds) = (old_seating(members, rounds), old_seating(members, rounds, seed: 2))
+  var board = Board(start, old_rounds, stays[..members])
   for pick in picks {
     offer = picked_offer(board, pick) else continue
     (debt, shortfall) = (board.debt() + offer.added_debt, board.shortfall() + offer.added_shortfall)

@@ -119,7 +119,7 @@ pub fn League.apply(edit self, change: Change) -> Span? {
     keeps_pace_and_turn_limit(@rounds, @old_rounds, @members)
   }
 
-  claim before planner.shuffle_after(_, _, _, draw) { draw == old @draw }
+  claim before planner.ask_old_module(_, _, _, draw) { draw == old @draw }
   claim before planner.search(_, _, _, _, seed) { seed == old @draw.seed }
   claim before planner.polished(_, _, _, _, seed) { seed == old @draw.seed }
 

@@ -7,8 +7,8 @@ import ./rules { turns_of_staying }
 import ./seating { Round }
 
 pub fn report(league: League) -> Text {
-  (shuffled, accepted) = (league.old_rounds, league.rounds)
-  (old_repeats, new_repeats) = (repeats.by_round(shuffled), repeats.by_round(accepted))
+  (old_rounds, accepted) = (league.old_rounds, league.rounds)
+  (old_repeats, new_repeats) = (repeats.by_round(old_rounds), repeats.by_round(accepted))
   var rows: List<List<Text>> = [["Repeated pairings", "Old module", "Accepted"]]
   for index, round in accepted {
     status = if index < league.played { ", played" } else { "" }
@@ -16,11 +16,11 @@ pub fn report(league: League) -> Text {
     rows.push([label, "{old_repeats[index]}", "{new_repeats[index]}"])
   }
 
-  rows.push(["Total", "{repeats.count(shuffled)}", "{repeats.count(accepted)}"])
+  rows.push(["Total", "{repeats.count(old_rounds)}", "{repeats.count(accepted)}"])
   rows.push([])
   rows.push([
     "Turns each at tables for three",
-    turn_range(shuffled, league.members),
+    turn_range(old_rounds, league.members),
     turn_range(accepted, league.members),
   ])
   unicode.format_table(rows, [:left, :right, :right])

@@ -2,7 +2,7 @@
 // turns at tables for three. Each pass offers every such player their best exchange with someone at
 // another table. A harmful one is sometimes made too, less often in later passes, so that the
 // search doesn't stop at its first dead end (simulated annealing). In the same way, it may run up a
-// debt against the rival (`Board.debt`), but only keeps a seating that has none.
+// debt against the old seating (`Board.debt`), but only keeps a seating that has none.
 import random { Rng }
 import ./board { Board, Score }
 import ./seating { Round, Seat }
@@ -42,12 +42,12 @@ pub spec fn only_reseats(now: [Round], was: [Round], kept: Int, end: Int) -> Boo
   }
 }
 
-// Returns the best seating that it finds among those that are no worse than the rival, or a worse
-// one if it finds none. Only the rounds in `kept..end` change, but they all count. `stays` says of
-// each member whether they stay to the end.
+// Returns the best seating that it finds among those that are no worse than the old seating, or a
+// worse one if it finds none. Only the rounds in `kept..end` change, but they all count. `stays`
+// says of each member whether they stay to the end.
 pub fn improve(
   start: [Round],
-  rival: [Round],
+  old_rounds: [Round],
   kept: Size,
   end: Size,
   stays: [Bool],
@@ -55,7 +55,7 @@ pub fn improve(
 ) -> List<Round> {
   claim only_reseats(result, start, kept, end)
 
-  var board = Board(start, rival, stays)
+  var board = Board(start, old_rounds, stays)
   affordable = pass_count(start[kept..end])
   draw_level(edit board, kept, end, affordable, seed)
 
@@ -83,8 +83,9 @@ pub fn improve(
   best
 }
 
-// The main search goes for few repeats, so from a start that's worse than the rival, it may never
-// pass a seating that isn't. This looks for nothing else, by random exchanges, and may fail too.
+// The main search goes for few repeats, so from a start that's worse than the old seating, it may
+// never pass a seating that isn't. This looks for nothing else, by random exchanges, and may fail
+// too.
 fn draw_level(edit board: Board, kept: Size, end: Size, passes: Int, seed: u32) {
   claim only_reseats(board.rounds, old board.rounds, kept, end)
 
@@ -109,9 +110,9 @@ fn Search.cool(edit self, passes: Int) {
   @temperature -= (first_temperature - last_temperature) / F64(passes)
 }
 
-// A seating may trade repeats against turns, as long as neither is worse than the rival's. By the
-// members' shares, that means worse by a whole step. But the rounds that don't change can put that
-// out of reach, so it's only asked for once the best has met it.
+// A seating may trade repeats against turns, as long as neither is worse than the old seating's. By
+// the members' shares, that means worse by a whole step. But the rounds that don't change can put
+// that out of reach, so it's only asked for once the best has met it.
 fn is_better(score: Score, best: Score?) -> Bool {
   if score.repeats > 0 or score.uneven_turns > 0 { return false }
   to_beat = best else return true
@@ -184,13 +185,13 @@ fn Search.accepts(edit self, harm: Int) -> Bool {
   harm <= 0 or @rng.chance((-F64(harm) / F64(turn) / @temperature).exp())
 }
 
-// When few rounds can change, few seatings are no worse than the rival. `improve` chooses partners
-// without regard to the debt, and so may pass hardly any of them, or go round in circles. This
-// starts from one, and returns the best that it finds with no more repeats. It tries any partner,
-// and weighs an exchange's harm and its shortfall together.
+// When few rounds can change, few seatings are no worse than the old seating. `improve` chooses
+// partners without regard to the debt, and so may pass hardly any of them, or go round in circles.
+// This starts from one, and returns the best that it finds with no more repeats. It tries any
+// partner, and weighs an exchange's harm and its shortfall together.
 pub fn polish(
   start: [Round],
-  rival: [Round],
+  old_rounds: [Round],
   kept: Size,
   end: Size,
   stays: [Bool],
@@ -198,7 +199,7 @@ pub fn polish(
 ) -> List<Round> {
   claim only_reseats(result, start, kept, end)
 
-  var board = Board(start, rival, stays)
+  var board = Board(start, old_rounds, stays)
   var walk = Walk {
     rng: random.new(seed),
     most_repeats: board.score.repeats,
@@ -223,7 +224,7 @@ pub fn polish(
     }
   }
 
-  if board.rounds != walk.best { board = Board(walk.best, rival, stays) }
+  if board.rounds != walk.best { board = Board(walk.best, old_rounds, stays) }
   take_sure_gains(edit board, kept, end)
   board.rounds
 }

@@ -3,7 +3,7 @@ import ./repeats
 import ./samples { Members, Rounds, all_stay, old_seating }
 import ./seating { turns_at_threes }
 
-// Searches all the rounds after the kept ones, with the start as the rival.
+// Searches all the rounds after the kept ones, with the start as the old seating.
 fn improve_after(start: [Round], kept: Size, stays: [Bool], seed: u32) -> List<Round> {
   improve(start, start, kept, start.size, stays, seed)
 }
@@ -126,31 +126,31 @@ test "an exchange that piles repeats on one pair is more harmful" {
 
 test "a round is seated around the later meetings, as well as the earlier ones" {
   // Everyone meets exactly once, so only one set of tables fits the gap.
-  rival = old_seating(16, 5)
-  var start = improve_after(rival, 0, all_stay(16), 1)
+  old_rounds = old_seating(16, 5)
+  var start = improve_after(old_rounds, 0, all_stay(16), 1)
   for index in 0..5 {
     start[index] = old_seating(16, 1, seed: 2)[0]
     expect repeats.count(start) > 0
-    start = improve(start, rival, index, index + 1, all_stay(16), 1)
+    start = improve(start, old_rounds, index, index + 1, all_stay(16), 1)
     expect repeats.count(start) == 0
   }
 }
 
 test "a round is seated around the later turns at tables for three" {
   first = Round { tables: [[0, 1, 2, 3], [4, 5, 6]] }
-  rival = [first, Round { tables: [[3, 4, 5, 6], [0, 1, 2]] }]
-  improved = improve([first, first], rival, 0, 1, all_stay(7), 1)
+  old_rounds = [first, Round { tables: [[3, 4, 5, 6], [0, 1, 2]] }]
+  improved = improve([first, first], old_rounds, 0, 1, all_stay(7), 1)
   expect turns_at_threes(improved, 7).max() == 1
 }
 
-test "shares that are less even than the rival's are put up with until better ones are found" {
+test "shares less even than the old seating's are put up with until better ones are found" {
   uneven = Score { uneven_shares: 3 * turn }
   expect is_better(uneven, none) and is_better(Score { ..uneven, repeats: -1 }, uneven)
   expect not is_better(each(Score { repeats: 1 }, Score { uneven_turns: 1 }), none)
 }
 
 // A league would drop a polished seating that broke a rule, and so lose all that it had gained.
-test "polishing gains on the rival, and is behind it in no way" {
+test "polishing gains on the old seating, and is behind it in no way" {
   (members, kept, end) = each((19, 1, 2), (18, 2, 4), (21, 4, 5), (23, 7, 8))
   start = old_seating(members, 8)
   polished = polish(start, start, kept, end, all_stay(members), 1)

@@ -119,8 +119,8 @@ fn print_repeats(league: League) {
     == "Repeated pairings: {repeats.count(league.rounds)}".bytes
       + " (the old module had {repeats.count(league.old_rounds)}).\n".bytes
 
-  (accepted, shuffled) = (repeats.count(league.rounds), repeats.count(league.old_rounds))
-  Console.print("Repeated pairings: {accepted} (the old module had {shuffled}).")
+  (repeated, old_repeated) = (repeats.count(league.rounds), repeats.count(league.old_rounds))
+  Console.print("Repeated pairings: {repeated} (the old module had {old_repeated}).")
 }
 
 fn print_cards(league: League, only: RoundNumber?) {

@@ -1,4 +1,4 @@
-// How far a seating that's being improved is behind a rival seating, round by round.
+// How far a seating that's being improved is behind the old module's, round by round.
 import ./repeats
 import ./seating { Player, Round, Seat }
 
@@ -7,15 +7,15 @@ pub type Pace {
   // own, so that one comparison says whether two members meet.
   tables: List<List<Int>>,
 
-  // After each round, there have been this many fewer repeats than in the rival. Exchanges don't
-  // change the number of pairings, so each further pair that has met by then adds one.
+  // After each round, there have been this many fewer repeats than in the old seating. Exchanges
+  // don't change the number of pairings, so each further pair that has met by then adds one.
   leads: List<Int>,
 
   // This adds up the repeats too many so far, after each round, so it's 0 just if there are none.
   pub readonly arrears: Int,
 }
 
-pub fn Pace.new(rounds: [Round], rival: [Round], members: Size) -> Pace {
+pub fn Pace.new(rounds: [Round], old_rounds: [Round], members: Size) -> Pace {
   var tables = List.filled_by(members, player => List<Int>.filled(rounds.size, -1 - player))
   for index, round in rounds {
     for table, seats in round.tables {
@@ -23,7 +23,7 @@ pub fn Pace.new(rounds: [Round], rival: [Round], members: Size) -> Pace {
     }
   }
 
-  (counts, limits) = (repeats.running_counts(rounds), repeats.running_counts(rival))
+  (counts, limits) = (repeats.running_counts(rounds), repeats.running_counts(old_rounds))
   leads = List.filled_by(rounds.size, index => limits[index] - counts[index])
   Pace { tables, leads, arrears: leads.sum(lead => max(-lead, 0)) }
 }

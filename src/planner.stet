@@ -10,7 +10,7 @@ import ./shares
 import ./span { Span }
 
 // Returns the kept rounds, and then the old module's seating for all the rest.
-pub fn shuffle_after(
+pub fn ask_old_module(
   kept: [Round],
   members: [Member],
   round_count: Size,
@@ -55,69 +55,69 @@ pub spec fn differ_only_in(span: Span, now: [Round], was: [Round]) -> Bool {
 // behind the old module's for these rounds to make up. It then takes in 1, 2, 4 and so on of the
 // next ones.
 pub fn reseat_or_widen(
-  earlier: [Round],
-  shuffled: [Round],
+  current: [Round],
+  old_rounds: [Round],
   span: Span,
   members: [Member],
   seed: u32,
 ) -> (List<Round>, Span) {
-  proved require span.to <= earlier.size == shuffled.size
-  proved require shuffled[..span.from - 1] == earlier[..span.from - 1]
-  proved require seats_everyone(shuffled, members)
-  proved require every index in span.to..earlier.size {
-    earlier[index].seats_exactly(present(members, index))
+  proved require span.to <= current.size == old_rounds.size
+  proved require old_rounds[..span.from - 1] == current[..span.from - 1]
+  proved require seats_everyone(old_rounds, members)
+  proved require every index in span.to..current.size {
+    current[index].seats_exactly(present(members, index))
   }
 
-  claim keeps_every_rule(result.0, shuffled, members)
-    and differ_only_in(result.1, result.0, earlier)
+  claim keeps_every_rule(result.0, old_rounds, members)
+    and differ_only_in(result.1, result.0, current)
   claim result.1.extends(span)
 
   var tried = span
   loop {
-    if reseat(earlier, shuffled, tried, members, seed) is some(rounds) { return (rounds, tried) }
-    if tried.to == earlier.size { return (shuffled, tried) }
+    if reseat(current, old_rounds, tried, members, seed) is some(rounds) { return (rounds, tried) }
+    if tried.to == current.size { return (old_rounds, tried) }
     extra = max(2 * (tried.to - span.to), 1)
-    tried = Span { from: span.from, to: min(span.to + extra, earlier.size) }
+    tried = Span { from: span.from, to: min(span.to + extra, current.size) }
   }
 }
 
-// Returns the earlier seating with just these rounds seated afresh, or none if it finds no way to
+// Returns the current seating with just these rounds seated afresh, or none if it finds no way to
 // do that within the rules.
 fn reseat(
-  earlier: [Round],
-  shuffled: [Round],
+  current: [Round],
+  old_rounds: [Round],
   span: Span,
   members: [Member],
   seed: u32,
 ) -> List<Round>? {
-  proved require span.to <= earlier.size == shuffled.size
-  proved require shuffled[..span.from - 1] == earlier[..span.from - 1]
-  proved require seats_everyone(shuffled, members)
-  proved require every index in span.to..earlier.size {
-    earlier[index].seats_exactly(present(members, index))
+  proved require span.to <= current.size == old_rounds.size
+  proved require old_rounds[..span.from - 1] == current[..span.from - 1]
+  proved require seats_everyone(old_rounds, members)
+  proved require every index in span.to..current.size {
+    current[index].seats_exactly(present(members, index))
   }
 
   claim if result is some(rounds) {
-    keeps_every_rule(rounds, shuffled, members) and differ_only_in(span, rounds, earlier)
+    keeps_every_rule(rounds, old_rounds, members) and differ_only_in(span, rounds, current)
   }
 
-  start = shuffled[..span.to] + earlier[span.to..]
-  or_crossed_off(search(start, shuffled, span, members, seed), shuffled, earlier, span, members)
+  start = old_rounds[..span.to] + current[span.to..]
+  or_crossed_off(search(start, old_rounds, span, members, seed), old_rounds, current, span, members)
 }
 
 // Exchanges players in these rounds of the start. Returns none if that ends worse than the old
 // module's seating.
 pub fn search(
   start: [Round],
-  shuffled: [Round],
+  old_rounds: [Round],
   span: Span,
   members: [Member],
   seed: u32,
 ) -> List<Round>? {
   proved require span.to <= start.size
-  proved require seats_everyone(start, members) and seats_everyone(shuffled, members)
+  proved require seats_everyone(start, members) and seats_everyone(old_rounds, members)
   claim if result is some(rounds) {
-    keeps_every_rule(rounds, shuffled, members) and differ_only_in(span, rounds, start)
+    keeps_every_rule(rounds, old_rounds, members) and differ_only_in(span, rounds, start)
   }
 
   claim before exchanges.improve(_, _, _, _, _, used) { used == seed }
@@ -126,7 +126,7 @@ pub fn search(
   }
 
   stays = members.map(member => member.plays_in(start.size))
-  proposed = exchanges.improve(start, shuffled, span.from - 1, span.to, stays, seed)
+  proposed = exchanges.improve(start, old_rounds, span.from - 1, span.to, stays, seed)
   prove every index in span.from - 1..span.to {
     proposed[index].seats_exactly(present(members, index))
   } by {
@@ -134,7 +134,7 @@ pub fn search(
   }
 
   // The search keeps its own score, which isn't proved, so repeats and turns are counted afresh.
-  if check_every_rule(proposed, shuffled, members) { proposed } else { none }
+  if check_every_rule(proposed, old_rounds, members) { proposed } else { none }
 }
 
 // True if a change to these rounds has to fit around later cards, or has just one round to work
@@ -146,42 +146,43 @@ pub fn is_short(span: Span, round_count: Size) -> Bool {
 // Searches on from a seating that keeps the rules, in the same rounds.
 pub fn polished(
   found: [Round],
-  shuffled: [Round],
+  old_rounds: [Round],
   span: Span,
   members: [Member],
   seed: u32,
 ) -> List<Round> {
   proved require span.to <= found.size
-  proved require keeps_every_rule(found, shuffled, members) and seats_everyone(shuffled, members)
-  claim keeps_every_rule(result, shuffled, members) and differ_only_in(span, result, found)
+  proved require keeps_every_rule(found, old_rounds, members)
+    and seats_everyone(old_rounds, members)
+  claim keeps_every_rule(result, old_rounds, members) and differ_only_in(span, result, found)
   claim before exchanges.polish(_, _, _, _, _, used) { used == seed }
 
   stays = members.map(member => member.plays_in(found.size))
-  proposed = exchanges.polish(found, shuffled, span.from - 1, span.to, stays, seed)
+  proposed = exchanges.polish(found, old_rounds, span.from - 1, span.to, stays, seed)
   prove every index in span.from - 1..span.to {
     proposed[index].seats_exactly(present(members, index))
   } by {
     seating.rearranging_seats_the_same(proposed[index], found[index], present(members, index))
   }
 
-  if check_every_rule(proposed, shuffled, members) { proposed } else { found }
+  if check_every_rule(proposed, old_rounds, members) { proposed } else { found }
 }
 
-// The search starts afresh, so it may miss a seating as good as the earlier one with the absent
+// The search starts afresh, so it may miss a seating as good as the current one with the absent
 // members crossed off. That's taken if it keeps the rules, and either the search found nothing, or
 // it has fewer repeats and turns that are as even, both outright and by the members' shares.
 pub fn or_crossed_off(
   found: List<Round>?,
-  shuffled: [Round],
-  earlier: [Round],
+  old_rounds: [Round],
+  current: [Round],
   span: Span,
   members: [Member],
 ) -> List<Round>? {
-  proved require span.to <= earlier.size and seats_everyone(shuffled, members)
+  proved require span.to <= current.size and seats_everyone(old_rounds, members)
   claim result == found
     or (result is some(rounds)
-      and keeps_every_rule(rounds, shuffled, members)
-      and differ_only_in(span, rounds, earlier))
+      and keeps_every_rule(rounds, old_rounds, members)
+      and differ_only_in(span, rounds, current))
 
   claim if found is some(replanned) {
     result is some(rounds)
@@ -189,14 +190,14 @@ pub fn or_crossed_off(
       and unevenness(rounds, members.size) <= unevenness(replanned, members.size)
   }
 
-  var mended: List<Round> = copy earlier
+  var mended: List<Round> = copy current
   everyone = List<Player>.filled_by(members.size, player => player)
   for index in span.from - 1..span.to {
     absent = everyone.filter(player => not members[player].plays_in(index + 1))
-    mended[index] = earlier[index].without(absent) else return found
+    mended[index] = current[index].without(absent) else return found
   }
 
-  if not seats_everyone(mended, members) or not have_same_sizes(mended, shuffled) { return found }
+  if not seats_everyone(mended, members) or not have_same_sizes(mended, old_rounds) { return found }
   if found is some(replanned) {
     is_better = repeats.count(mended) < repeats.count(replanned)
       and count_unevenness(mended, members.size) <= count_unevenness(replanned, members.size)
@@ -204,5 +205,5 @@ pub fn or_crossed_off(
     if not is_better { return found }
   }
 
-  if check_every_rule(mended, shuffled, members) { mended } else { found }
+  if check_every_rule(mended, old_rounds, members) { mended } else { found }
 }

@@ -92,18 +92,18 @@ test "crossed-off cards aren't taken if their repeats come sooner than the old m
   mixed = Round { tables: [[0, 1, 3], [2, 4, 6], [5, 7, 8]] }
   members = List.filled_by(9, player => Member { name: "P{player}" })
     + [Member { name: "P9", last_round: 0 }]
-  shuffled = [rows, columns, rows]
+  old_rounds = [rows, columns, rows]
   for (crossed_off, is_taken) in [
     ([rows, diagonals, mixed], true),
     ([rows, mixed, diagonals], false),
   ] {
-    expect repeats.count(crossed_off) < repeats.count(shuffled)
+    expect repeats.count(crossed_off) < repeats.count(old_rounds)
 
-    var earlier = copy crossed_off
-    for edit round in earlier { round.tables[0].push(9) }
-    expect or_crossed_off(shuffled, shuffled, earlier, Span { from: 1, to: 3 }, members)
-      == if is_taken { crossed_off } else { shuffled }
-    expect or_crossed_off(none, shuffled, earlier, Span { from: 1, to: 3 }, members)
+    var current = copy crossed_off
+    for edit round in current { round.tables[0].push(9) }
+    expect or_crossed_off(old_rounds, old_rounds, current, Span { from: 1, to: 3 }, members)
+      == if is_taken { crossed_off } else { old_rounds }
+    expect or_crossed_off(none, old_rounds, current, Span { from: 1, to: 3 }, members)
       == if is_taken { crossed_off } else { none }
   }
 }
@@ -122,9 +122,9 @@ test "crossed-off cards aren't taken if they have the absent member catch up on 
     expect count_unevenness(crossed_off, 7) <= count_unevenness(replanned, 7)
     expect check_pace_and_turn_limit(crossed_off, replanned, members)
 
-    var earlier = copy crossed_off
-    earlier[2].tables[0].push(6)
-    expect or_crossed_off(replanned, replanned, earlier, Span { from: 2, to: 3 }, members)
+    var current = copy crossed_off
+    current[2].tables[0].push(6)
+    expect or_crossed_off(replanned, replanned, current, Span { from: 2, to: 3 }, members)
       == if is_taken { crossed_off } else { replanned }
   }
 }

@@ -20,22 +20,22 @@ pub fn have_same_sizes(rounds: [Round], others: [Round]) -> Bool {
 }
 
 // True if a plan or a replan could end with these rounds.
-pub spec fn keeps_every_rule(rounds: [Round], shuffled: [Round], members: [Member]) -> Bool {
+pub spec fn keeps_every_rule(rounds: [Round], old_rounds: [Round], members: [Member]) -> Bool {
   seats_everyone(rounds, members)
-    and have_same_sizes(rounds, shuffled)
-    and repeats.count(rounds) <= repeats.count(shuffled)
-    and unevenness(rounds, members.size) <= unevenness(shuffled, members.size)
-    and keeps_pace_and_turn_limit(rounds, shuffled, members)
+    and have_same_sizes(rounds, old_rounds)
+    and repeats.count(rounds) <= repeats.count(old_rounds)
+    and unevenness(rounds, members.size) <= unevenness(old_rounds, members.size)
+    and keeps_pace_and_turn_limit(rounds, old_rounds, members)
 }
 
-pub fn check_every_rule(rounds: [Round], shuffled: [Round], members: [Member]) -> Bool {
-  proved require seats_everyone(rounds, members) and seats_everyone(shuffled, members)
-  claim result == keeps_every_rule(rounds, shuffled, members)
+pub fn check_every_rule(rounds: [Round], old_rounds: [Round], members: [Member]) -> Bool {
+  proved require seats_everyone(rounds, members) and seats_everyone(old_rounds, members)
+  claim result == keeps_every_rule(rounds, old_rounds, members)
 
-  have_same_sizes(rounds, shuffled)
-    and repeats.count(rounds) <= repeats.count(shuffled)
-    and count_unevenness(rounds, members.size) <= count_unevenness(shuffled, members.size)
-    and check_pace_and_turn_limit(rounds, shuffled, members)
+  have_same_sizes(rounds, old_rounds)
+    and repeats.count(rounds) <= repeats.count(old_rounds)
+    and count_unevenness(rounds, members.size) <= count_unevenness(old_rounds, members.size)
+    and check_pace_and_turn_limit(rounds, old_rounds, members)
 }
 
 // True if repeats come no sooner than with the old module, and nobody bears more of the turns.

@@ -49,23 +49,23 @@ pub fn checked_cards(names: [Text], playing: [List<Text>]) -> List<Text> {
   }
 
   league = json.decode_saved<League>(read_file("league.json") else panic("the league is gone"))
-  var shuffled = List<NamedTable>()
+  var old_tables = List<NamedTable>()
   for round in league.old_rounds {
-    shuffled.append(round.tables.map(seats => seats.map(player => names[player])))
-    expect repeats_among(names, accepted[..shuffled.size]) <= repeats_among(names, shuffled)
+    old_tables.append(round.tables.map(seats => seats.map(player => names[player])))
+    expect repeats_among(names, accepted[..old_tables.size]) <= repeats_among(names, old_tables)
   }
 
-  (now, was) = (repeats_among(names, accepted), repeats_among(names, shuffled))
+  (now, was) = (repeats_among(names, accepted), repeats_among(names, old_tables))
   expect now <= was
   expect turns_among(names, accepted).sum(turns => turns * turns)
-    <= turns_among(names, shuffled).sum(turns => turns * turns)
+    <= turns_among(names, old_tables).sum(turns => turns * turns)
 
   staying = playing[playing.size - 1]
-  most = turns_among(staying, shuffled).max() else panic("nobody stays")
+  most = turns_among(staying, old_tables).max() else panic("nobody stays")
   expect turns_among(staying, accepted).all(turns => turns <= most)
   compared = output_of("compare league.json").lines().map(line => line.words().list().join(" "))
   expect compared.has("Total {was} {now}")
-  ranges = [shuffled, accepted].map(tables => as_range(turns_among(staying, tables)))
+  ranges = [old_tables, accepted].map(tables => as_range(turns_among(staying, tables)))
   expect compared.has("Turns each at tables for three {ranges.join(" ")}")
   expect output_of("attendance league.json")
     == names.map(name => "{name}: {as_runs(playing.map(round => round.has(name)))}\n").join("")
