@@ -120,8 +120,7 @@ pub fn League.apply(edit self, change: Change) -> Span? {
   }
 
   claim before planner.ask_old_module(_, _, _, draw) { draw == old @draw }
-  claim before planner.search(_, _, _, _, seed) { seed == old @draw.seed }
-  claim before planner.polished(_, _, _, _, seed) { seed == old @draw.seed }
+  claim before planner.reseat_or_widen(_, _, _, _, seed) { seed == old @draw.seed }
 
   match change {
     :played(number) => {

@@ -120,13 +120,12 @@ pub fn League.plan(names: [Name], round_count: RoundNumber, draw: Draw) -> Leagu
 
   claim if succeeds { result.draw == draw }
   claim before planner.ask_old_module(_, _, _, used) { used == draw }
-  claim before planner.search(_, _, _, _, seed) { seed == draw.seed }
+  claim before planner.seat_season(_, _, seed) { seed == draw.seed }
 
   members = names.map(name => Member { name })
   old_rounds = planner.ask_old_module([], members, round_count, draw)
-  found =
-    planner.search(old_rounds, old_rounds, Span { from: 1, to: round_count }, members, draw.seed)
-  League { members, draw, played: 0, rounds: found else old_rounds, old_rounds }
+  rounds = planner.seat_season(old_rounds, members, draw.seed)
+  League { members, draw, played: 0, rounds, old_rounds }
 }
 
 // Makes these the members, and seats them afresh in these rounds. Returns the rounds that it
@@ -162,16 +161,7 @@ fn League.replan(edit self, members: [Member], span: Span) -> Span {
   }
 
   old_rounds = planner.ask_old_module(@rounds[..span.from - 1], members, @rounds.size, @draw)
-  (found, replanned) = planner.reseat_or_widen(@rounds, old_rounds, span, members, @draw.seed)
-  accepted = if planner.is_short(span, @rounds.size) {
-    best = planner.polished(found, old_rounds, replanned, members, @draw.seed)
-
-    // That may have given up some evenness, which is all that ruled out the crossed-off cards.
-    planner.or_crossed_off(best, old_rounds, @rounds, replanned, members) else best
-  } else {
-    found
-  }
-
-  (@members, @rounds, @old_rounds) = (members, accepted, old_rounds)
+  (rounds, replanned) = planner.reseat_or_widen(@rounds, old_rounds, span, members, @draw.seed)
+  (@members, @rounds, @old_rounds) = (members, rounds, old_rounds)
   replanned
 }

@@ -51,6 +51,16 @@ pub spec fn differ_only_in(span: Span, now: [Round], was: [Round]) -> Bool {
     and every index, round in was { span.from <= index + 1 <= span.to or now[index] == round }
 }
 
+// Returns the seating for a new league.
+pub fn seat_season(old_rounds: [Round], members: [Member], seed: u32) -> List<Round> {
+  proved require old_rounds.size > 0 and seats_everyone(old_rounds, members)
+  claim keeps_every_rule(result, old_rounds, members)
+  claim before run_search(_, _, _, _, _, used) { used == seed }
+
+  season = Span { from: 1, to: old_rounds.size }
+  run_search(:improve, old_rounds, old_rounds, season, members, seed) else old_rounds
+}
+
 // Returns a seating and the rounds that were replanned for it. The later cards may be too far
 // behind the old module's for these rounds to make up. It then takes in 1, 2, 4 and so on of the
 // next ones.
@@ -61,53 +71,78 @@ pub fn reseat_or_widen(
   members: [Member],
   seed: u32,
 ) -> (List<Round>, Span) {
-  proved require span.to <= current.size == old_rounds.size
-  proved require old_rounds[..span.from - 1] == current[..span.from - 1]
-  proved require seats_everyone(old_rounds, members)
-  proved require every index in span.to..current.size {
-    current[index].seats_exactly(present(members, index))
-  }
-
+  proved require can_reseat(current, old_rounds, span, members)
   claim keeps_every_rule(result.0, old_rounds, members)
     and differ_only_in(result.1, result.0, current)
   claim result.1.extends(span)
+  claim before run_search(_, _, _, _, _, used) { used == seed }
 
+  searches = searches_for(span, current.size)
   var tried = span
   loop {
-    if reseat(current, old_rounds, tried, members, seed) is some(rounds) { return (rounds, tried) }
+    if reseat(searches, current, old_rounds, tried, members, seed) is some(rounds) {
+      return (rounds, tried)
+    }
+
     if tried.to == current.size { return (old_rounds, tried) }
     extra = max(2 * (tried.to - span.to), 1)
     tried = Span { from: span.from, to: min(span.to + extra, current.size) }
   }
 }
 
+// True if the seatings agree before these rounds, and the cards after them still seat everyone.
+spec fn can_reseat(current: [Round], old_rounds: [Round], span: Span, members: [Member]) -> Bool {
+  span.to <= current.size == old_rounds.size
+    and old_rounds[..span.from - 1] == current[..span.from - 1]
+    and seats_everyone(old_rounds, members)
+    and every index in span.to..current.size {
+      current[index].seats_exactly(present(members, index))
+    }
+}
+
+type Search = improve | polish
+
+// A short change has to fit around later cards, or has just one round to work with. The rules leave
+// it few seatings to choose from, so it's polished too.
+fn searches_for(changed: Span, round_count: Size) -> List<Search> {
+  is_short = changed.to < round_count or changed.from == changed.to
+  if is_short { [:improve, :polish] } else { [:improve] }
+}
+
 // Returns the current seating with just these rounds seated afresh, or none if it finds no way to
-// do that within the rules.
+// do that within the rules. Each search goes on from the best seating so far.
 fn reseat(
+  searches: [Search],
   current: [Round],
   old_rounds: [Round],
   span: Span,
   members: [Member],
   seed: u32,
 ) -> List<Round>? {
-  proved require span.to <= current.size == old_rounds.size
-  proved require old_rounds[..span.from - 1] == current[..span.from - 1]
-  proved require seats_everyone(old_rounds, members)
-  proved require every index in span.to..current.size {
-    current[index].seats_exactly(present(members, index))
-  }
-
+  proved require can_reseat(current, old_rounds, span, members)
   claim if result is some(rounds) {
     keeps_every_rule(rounds, old_rounds, members) and differ_only_in(span, rounds, current)
   }
 
   start = old_rounds[..span.to] + current[span.to..]
-  or_crossed_off(search(start, old_rounds, span, members, seed), old_rounds, current, span, members)
+  var best: List<Round>? = none
+  for search in searches {
+    invariant if best is some(rounds) {
+      keeps_every_rule(rounds, old_rounds, members) and differ_only_in(span, rounds, current)
+    }
+
+    found = run_search(search, best else start, old_rounds, span, members, seed) else best
+
+    // Any search may give up the evenness that had ruled out the crossed-off cards.
+    best = try or_crossed_off(found, old_rounds, current, span, members)
+  }
+
+  best
 }
 
-// Exchanges players in these rounds of the start. Returns none if that ends worse than the old
-// module's seating.
-pub fn search(
+// Exchanges players in these rounds of the start. Returns none if that ends by breaking a rule.
+fn run_search(
+  search: Search,
   start: [Round],
   old_rounds: [Round],
   span: Span,
@@ -121,57 +156,31 @@ pub fn search(
   }
 
   claim before exchanges.improve(_, _, _, _, _, used) { used == seed }
+  claim before exchanges.polish(_, _, _, _, _, used) { used == seed }
   claim before exchanges.improve(_, _, _, _, stays, _) {
     stays == members.map(member => member.plays_in(start.size))
   }
 
   stays = members.map(member => member.plays_in(start.size))
-  proposed = exchanges.improve(start, old_rounds, span.from - 1, span.to, stays, seed)
+  proposed = match search {
+    :improve => exchanges.improve(start, old_rounds, span.from - 1, span.to, stays, seed)
+    :polish => exchanges.polish(start, old_rounds, span.from - 1, span.to, stays, seed)
+  }
+
   prove every index in span.from - 1..span.to {
     proposed[index].seats_exactly(present(members, index))
   } by {
     seating.rearranging_seats_the_same(proposed[index], start[index], present(members, index))
   }
 
-  // The search keeps its own score, which isn't proved, so repeats and turns are counted afresh.
+  // A search keeps its own score, which isn't proved, so repeats and turns are counted afresh.
   if check_every_rule(proposed, old_rounds, members) { proposed } else { none }
-}
-
-// True if a change to these rounds has to fit around later cards, or has just one round to work
-// with.
-pub fn is_short(span: Span, round_count: Size) -> Bool {
-  span.to < round_count or span.from == span.to
-}
-
-// Searches on from a seating that keeps the rules, in the same rounds.
-pub fn polished(
-  found: [Round],
-  old_rounds: [Round],
-  span: Span,
-  members: [Member],
-  seed: u32,
-) -> List<Round> {
-  proved require span.to <= found.size
-  proved require keeps_every_rule(found, old_rounds, members)
-    and seats_everyone(old_rounds, members)
-  claim keeps_every_rule(result, old_rounds, members) and differ_only_in(span, result, found)
-  claim before exchanges.polish(_, _, _, _, _, used) { used == seed }
-
-  stays = members.map(member => member.plays_in(found.size))
-  proposed = exchanges.polish(found, old_rounds, span.from - 1, span.to, stays, seed)
-  prove every index in span.from - 1..span.to {
-    proposed[index].seats_exactly(present(members, index))
-  } by {
-    seating.rearranging_seats_the_same(proposed[index], found[index], present(members, index))
-  }
-
-  if check_every_rule(proposed, old_rounds, members) { proposed } else { found }
 }
 
 // The search starts afresh, so it may miss a seating as good as the current one with the absent
 // members crossed off. That's taken if it keeps the rules, and either the search found nothing, or
 // it has fewer repeats and turns that are as even, both outright and by the members' shares.
-pub fn or_crossed_off(
+fn or_crossed_off(
   found: List<Round>?,
   old_rounds: [Round],
   current: [Round],
