@@ -2,7 +2,7 @@
 import ./league { League, everyone_present_has_one_seat }
 import ./member { Member }
 import ./seating { Player }
-import ./span { Span }
+import ./span { Span, is_among, number_at }
 
 // Returns a line for each member.
 pub fn report(league: League) -> List<Text> {
@@ -27,7 +27,7 @@ fn rounds_of(league: League, player: Player) -> List<Span> {
 
   // A round is listed just if the member is at one of its tables.
   claim every index, round in league.rounds {
-    result.any(run => run.from <= index + 1 <= run.to)
+    result.any(run => is_among(index, run.from, run.to))
       == round.tables.any(seats => seats.has(player))
   } by {
     everyone_present_has_one_seat(league, index, player)
@@ -39,12 +39,12 @@ fn rounds_of(league: League, player: Player) -> List<Span> {
 
   var runs = List<Span>()
   for index in 0..league.rounds.size {
-    round = index + 1
-    if not league.members[player].plays_in(round) { continue }
-    if runs.last() is some(run) and run.to == index {
-      runs[runs.size - 1] = Span { from: run.from, to: round }
+    if not league.members[player].plays_at(index) { continue }
+    number = number_at(index)
+    if runs.last() is some(run) and run.end_index() == index {
+      runs[runs.size - 1] = Span { from: run.from, to: number }
     } else {
-      runs.push(Span { from: round, to: round })
+      runs.push(Span { from: number, to: number })
     }
   }
 

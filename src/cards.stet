@@ -8,9 +8,9 @@ pub type Card = List<Text>
 
 // True if the card has its round and table, and then each of its players in order. The three other
 // lines are the frame's.
-spec fn is_card_for(card: Card, round: Int, table: Int, seats: Table, members: [Member]) -> Bool {
+spec fn is_card_for(card: Card, number: Int, table: Int, seats: Table, members: [Member]) -> Bool {
   card.size == seats.size + 4
-    and shows(card[1], "Round {round}, table {table}")
+    and shows(card[1], "Round {number}, table {table}")
     and every place, player in seats {
       player < members.size and shows(card[place + 3], "Seat {place + 1}  {members[player].name}")
     }
@@ -38,13 +38,13 @@ pub fn for_round(number: Int, round: Round, members: [Member]) -> List<Card> {
   )
 }
 
-fn for_table(round: Int, table: Int, seats: Table, members: [Member], width: Int) -> Card {
-  claim is_card_for(result, round, table, seats, members)
+fn for_table(number: Int, table: Int, seats: Table, members: [Member], width: Int) -> Card {
+  claim is_card_for(result, number, table, seats, members)
 
   rule = "─".repeat(width + 2)
-  var card: Card = ["┌{rule}┐", framed(heading(round, table), width), "├{rule}┤"]
+  var card: Card = ["┌{rule}┐", framed(heading(number, table), width), "├{rule}┤"]
   for place, player in seats {
-    invariant card.size == place + 3 and shows(card[1], "Round {round}, table {table}")
+    invariant card.size == place + 3 and shows(card[1], "Round {number}, table {table}")
     invariant every at in 0..place {
       seats[at] < members.size and shows(card[at + 3], "Seat {at + 1}  {members[seats[at]].name}")
     }
@@ -56,7 +56,7 @@ fn for_table(round: Int, table: Int, seats: Table, members: [Member], width: Int
   card
 }
 
-fn heading(round: Int, table: Int) -> Text { "Round {round}, table {table}" }
+fn heading(number: Int, table: Int) -> Text { "Round {number}, table {table}" }
 
 fn seat_line(place: Size, member: Member) -> Text { "Seat {place + 1}  {member.name}" }
 

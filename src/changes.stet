@@ -11,12 +11,12 @@ pub type Change =
   | arrival(names: List<Text>, from: RoundNumber, to: RoundNumber?)
 
 pub type Refusal =
-  | no_such_round(round: Int, last: Int)
-  | already_played(round: Int)
+  | no_such_round(number: Int, last: Int)
+  | already_played(number: Int)
   | nothing_to_replan(last: Int)
   | no_such_member(name: Text)
   | already_leaving(name: Text, after: Int)
-  | from_played(round: Int)
+  | from_played(number: Int)
   | backwards(from: Int, to: Int)
   | already_away(name: Text, span: Span)
   | already_seated(name: Text, span: Span)
@@ -24,12 +24,12 @@ pub type Refusal =
 pub Refusal is Shown {
   fn text(self) -> LogLine {
     match self {
-      :no_such_round(round, last) => "there's no round {round}: the last is round {last}"
-      :already_played(round) => "round {round} has been played, so nobody can leave before it"
+      :no_such_round(number, last) => "there's no round {number}: the last is round {last}"
+      :already_played(number) => "round {number} has been played, so nobody can leave before it"
       :nothing_to_replan(last) => "there's nothing to replan: the last round is round {last}"
       :no_such_member(name) => "nobody in this league is named {name}"
       :already_leaving(name, after) => "there's already no seat for {name} after round {after}"
-      :from_played(round) => "round {round} has been played, so its seats can't change"
+      :from_played(number) => "round {number} has been played, so its seats can't change"
       :backwards(from, to) => "--to is round {to}, which is before round {from}"
       :already_away(name, span) => "there's already no seat for {name} in {span}"
       :already_seated(name, span) => "there's already a seat for {name} in {span}"
@@ -74,7 +74,8 @@ spec fn has_set_seats(
     and every player, member in was.members {
       every index, round in was.rounds {
         now.rounds[index].seat_count(player) == round.seat_count(player)
-          or (from <= index + 1 <= to and any name in names { member.is_named(name, was.members) })
+          or (is_among(index, from, to)
+            and any name in names { member.is_named(name, was.members) })
       }
     }
 }
@@ -91,14 +92,14 @@ spec fn has_joined(names: [Text], from: Int, to: Int, was: League, now: League) 
           == if player < was.members.size {
             round.seat_count(player)
           } else {
-            Int(from <= index + 1 <= to)
+            Int(is_among(index, from, to))
           }
       }
     }
 }
 
-// Returns how many rounds come before those that the change replans, or none if it replans nothing.
-spec fn Change.kept(self) -> Int? {
+// Returns the index of the first round that the change replans, or none if it replans nothing.
+spec fn Change.first_index(self) -> Int? {
   match self {
     :played(_) => none
     :departure(_, after) => after
@@ -110,9 +111,9 @@ spec fn Change.kept(self) -> Int? {
 pub fn League.apply(edit self, change: Change) -> Span? {
   claim if succeeds { has_made(change, old self, self) } else { self == old self }
   claim if succeeds { keeps_other_cards(result, old self, self) }
-  claim if succeeds and change.kept() is some(kept) { is_replanned_by_module(self, kept) }
-  claim if succeeds and change.kept() is some(kept) {
-    result is some(span) and span.from == kept + 1
+  claim if succeeds and change.first_index() is some(index) { is_replanned_by_module(self, index) }
+  claim if succeeds and change.first_index() is some(index) {
+    result is some(span) and span.from == index + 1
   }
 
   claim if succeeds and change is not :played(_) {
@@ -178,7 +179,7 @@ fn League.set_seats(edit self, names: [Text], span: Span, has_seat: Bool) -> Spa
     result.extends(span) and differ_only_in(result, @rounds, old @rounds)
   }
 
-  claim if succeeds { is_replanned_by_module(self, span.from - 1) }
+  claim if succeeds { is_replanned_by_module(self, span.first_index()) }
   claim if succeeds { keeps_pace_and_turn_limit(@rounds, @old_rounds, @members) }
 
   named = names.map(name => @find_affected(name, span, has_seat))
@@ -205,17 +206,17 @@ fn League.set_seats(edit self, names: [Text], span: Span, has_seat: Bool) -> Spa
   prove names_of(members) == names_of(@members)
   prove every index in 0..@rounds.size {
     every player: Player {
-      plays_after(members, player, index)
-        == if named.has(player) and span.covers(index + 1) {
+      is_present(members, player, index)
+        == if named.has(player) and span.has_index(index) {
           has_seat
         } else {
-          plays_after(@members, player, index)
+          is_present(@members, player, index)
         }
     }
   } by {
     if player < members.size {
-      prove plays_after(members, player, index) == members[player].plays_in(index + 1)
-      prove plays_after(@members, player, index) == @members[player].plays_in(index + 1)
+      prove is_present(members, player, index) == members[player].plays_at(index)
+      prove is_present(@members, player, index) == @members[player].plays_at(index)
     }
   }
 
@@ -224,7 +225,7 @@ fn League.set_seats(edit self, names: [Text], span: Span, has_seat: Bool) -> Spa
   prove every index in 0..@rounds.size {
     every player: Player {
       @rounds[index].seat_count(player)
-        == if named.has(player) and span.covers(index + 1) {
+        == if named.has(player) and span.has_index(index) {
           Int(has_seat)
         } else {
           was.rounds[index].seat_count(player)
@@ -247,7 +248,7 @@ fn League.join(edit self, newcomers: [Text], span: Span) -> Span {
     result.extends(span) and differ_only_in(result, @rounds, old @rounds)
   }
 
-  claim if succeeds { is_replanned_by_module(self, span.from - 1) }
+  claim if succeeds { is_replanned_by_module(self, span.first_index()) }
   claim if succeeds { keeps_pace_and_turn_limit(@rounds, @old_rounds, @members) }
 
   names = roster.with_newcomers(names_of(@members), newcomers)
@@ -260,15 +261,15 @@ fn League.join(edit self, newcomers: [Text], span: Span) -> Span {
   prove names_of(members) == names
   prove every index in 0..@rounds.size {
     every player in 0..members.size {
-      plays_after(members, player, index)
+      is_present(members, player, index)
         == if player < @members.size {
-          plays_after(@members, player, index)
+          is_present(@members, player, index)
         } else {
-          span.covers(index + 1)
+          span.has_index(index)
         }
     }
   } by {
-    prove plays_after(members, player, index) == members[player].plays_in(index + 1)
+    prove is_present(members, player, index) == members[player].plays_at(index)
   }
 
   spec was = self
@@ -279,7 +280,7 @@ fn League.join(edit self, newcomers: [Text], span: Span) -> Span {
         == if player < was.members.size {
           round.seat_count(player)
         } else {
-          Int(span.covers(index + 1))
+          Int(span.has_index(index))
         }
     }
   } by {
@@ -324,11 +325,15 @@ fn League.find_affected(self, name: Str, span: Span, has_seat: Bool) -> Player {
   }
 
   claim if succeeds {
-    any round in span.from..=span.to { plays_after(@members, result, round - 1) != has_seat }
+    any index in span.first_index()..span.end_index() {
+      is_present(@members, result, index) != has_seat
+    }
   }
 
   player = @find_member(name)
-  if any round in span.from..=span.to { @members[player].plays_in(round) != has_seat } {
+  if any index in span.first_index()..span.end_index() {
+    @members[player].plays_at(index) != has_seat
+  } {
     return player
   }
 

@@ -5,6 +5,7 @@ import ./member { Member }
 import ./repeats
 import ./rules { turns_of_staying }
 import ./seating { Round }
+import ./span { number_at }
 
 pub fn report(league: League) -> Text {
   (old_rounds, accepted) = (league.old_rounds, league.rounds)
@@ -12,7 +13,7 @@ pub fn report(league: League) -> Text {
   var rows: List<List<Text>> = [["Repeated pairings", "Old module", "Accepted"]]
   for index, round in accepted {
     status = if index < league.played { ", played" } else { "" }
-    label = "Round {index + 1}, {round.seats().size} players{status}"
+    label = "Round {number_at(index)}, {round.seats().size} players{status}"
     rows.push([label, "{old_repeats[index]}", "{new_repeats[index]}"])
   }
 

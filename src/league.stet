@@ -2,14 +2,14 @@
 part changes
 
 import json { Json }
-import ./member { Member, keeps_names, names_of, plays_after, present }
+import ./member { Member, is_present, keeps_names, names_of, present }
 import ./old_plan { Draw }
 import ./planner { differ_only_in, have_module_order, have_module_sizes }
 import ./repeats
 import ./roster { Name }
 import ./rules { have_same_sizes, keeps_pace_and_turn_limit, seats_everyone }
 import ./seating { Player, Round, unevenness }
-import ./span { RoundNumber, Span }
+import ./span { RoundNumber, Span, index_of, is_among }
 
 pub type League {
   pub readonly members: List<Member>,
@@ -52,7 +52,7 @@ pub League is Json { is_saved = true }
 // The rule on seats, without the functions that the code checks it by.
 pub proof fn everyone_present_has_one_seat(league: League, index: Size, player: Player) {
   require index < league.rounds.size
-  claim if plays_after(league.members, player, index) {
+  claim if is_present(league.members, player, index) {
     league.rounds[index].has_one_seat_for(player)
   } else {
     league.rounds[index].tables.all(seats => not seats.has(player))
@@ -90,22 +90,23 @@ pub spec fn keeps_other_cards(replanned: Span?, was: League, now: League) -> Boo
   }
 }
 
-// True if `from` is a round that hasn't been played, and those before it are as they were.
+// True if round number `from` hasn't been played, and those before it are as they were.
 spec fn has_replanned(from: Int, was: League, now: League) -> Bool {
   now.played == was.played < from <= was.rounds.size == now.rounds.size
     and now.rounds[..from - 1] == was.rounds[..from - 1]
 }
 
-// True if both seatings share the kept rounds, and the C set the later ones' sizes and old seating.
-spec fn is_replanned_by_module(league: League, kept: Size) -> Bool {
-  kept <= league.rounds.size
-    and league.old_rounds[..kept] == league.rounds[..kept]
-    and have_module_sizes(league.rounds, kept, league.members)
-    and have_module_order(league.old_rounds, kept, league.members)
+// True if both seatings share the rounds before this index, and the C set the others' sizes and old
+// seating.
+spec fn is_replanned_by_module(league: League, first_index: Size) -> Bool {
+  first_index <= league.rounds.size
+    and league.old_rounds[..first_index] == league.rounds[..first_index]
+    and have_module_sizes(league.rounds, first_index, league.members)
+    and have_module_order(league.old_rounds, first_index, league.members)
 }
 
 pub fn League.round(self, number: RoundNumber) -> read Round {
-  @rounds.get(number - 1) else fail Refusal.no_such_round(number, @rounds.size)
+  @rounds.get(index_of(number)) else fail Refusal.no_such_round(number, @rounds.size)
 }
 
 pub fn League.plan(names: [Name], round_count: RoundNumber, draw: Draw) -> League {
@@ -134,8 +135,8 @@ fn League.replan(edit self, members: [Member], span: Span) -> Span {
   proved require @played < span.from and span.to <= @rounds.size
   proved require keeps_names(@members, members) and not roster.has_duplicate(names_of(members))
   proved require every index in 0..@rounds.size {
-    span.covers(index + 1) or every player: Player {
-      plays_after(members, player, index) == plays_after(@members, player, index)
+    span.has_index(index) or every player: Player {
+      is_present(members, player, index) == is_present(@members, player, index)
     }
   }
 
@@ -148,19 +149,19 @@ fn League.replan(edit self, members: [Member], span: Span) -> Span {
     result.extends(span) and differ_only_in(result, @rounds, old @rounds)
   }
 
-  claim if succeeds { is_replanned_by_module(self, span.from - 1) }
+  claim if succeeds { is_replanned_by_module(self, span.first_index()) }
   claim if succeeds { keeps_pace_and_turn_limit(@rounds, @old_rounds, @members) }
 
   prove every index in 0..@rounds.size {
-    if not span.covers(index + 1) { @rounds[index].seats_exactly(present(members, index)) }
+    if not span.has_index(index) { @rounds[index].seats_exactly(present(members, index)) }
   } by {
     prove every player: Player {
-      span.covers(index + 1)
+      span.has_index(index)
         or present(members, index).has(player) == present(@members, index).has(player)
     }
   }
 
-  old_rounds = planner.ask_old_module(@rounds[..span.from - 1], members, @rounds.size, @draw)
+  old_rounds = planner.ask_old_module(@rounds[..span.first_index()], members, @rounds.size, @draw)
   (rounds, replanned) = planner.reseat_or_widen(@rounds, old_rounds, span, members, @draw.seed)
   (@members, @rounds, @old_rounds) = (members, rounds, old_rounds)
   replanned

@@ -163,7 +163,7 @@ fn print_attendance(league: League) {
   for line in attendance.report(league) { Console.print(line) }
 }
 
-fn mark_played(path: Path, round: RoundNumber) {
+fn mark_played(path: Path, number: RoundNumber) {
   // The round that it names is the last one that's locked in the league that was saved.
   claim if succeeds {
     any league_file.update returned saved {
@@ -172,7 +172,7 @@ fn mark_played(path: Path, round: RoundNumber) {
     }
   }
 
-  locked = league_file.update(path, :played(round)).league.played
+  locked = league_file.update(path, :played(number)).league.played
   Console.print("The rounds up to round {locked} are played, and won't change.")
 }
 

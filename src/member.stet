@@ -2,38 +2,43 @@
 import json { Json }
 import ./roster { Name }
 import ./seating { Player }
-import ./span { Span }
+import ./span { Span, number_at }
 
-// A member plays every round up to `last_round`, apart from their absences, which may overlap.
-// `last_round` is none if there's no such limit, and 0 for one who never plays.
+// A member plays every round up to number `last_round`, apart from their absences, which may
+// overlap. `last_round` is none if there's no such limit, and 0 for one who never plays.
 pub data Member { name: Name, last_round: Size? = none, absences: List<Span> = [] }
 
 // A league without absences is saved just as earlier versions saved it.
 pub Member is Json { omits_defaults = true }
 
-pub fn Member.plays_in(self, round: Int) -> Bool {
-  round <= (@last_round else round) and not @absences.any(absence => absence.covers(round))
+pub fn Member.plays_at(self, index: Int) -> Bool {
+  has_left = @last_round is some(last) and last <= index
+  not has_left and not @absences.any(absence => absence.has_index(index))
 }
 
-// This says what `Member.plays_in` does for the round after this one, but shares no code with it.
-pub spec fn plays_after(members: [Member], player: Player, round: Int) -> Bool {
+// A member stays to the end if they have a seat in the last round.
+pub fn Member.stays_to_end(self, round_count: Size) -> Bool { @plays_at(round_count - 1) }
+
+// True if the player has a seat in the round at this index. This says what `Member.plays_at` does,
+// but shares no code with it.
+pub spec fn is_present(members: [Member], player: Player, index: Int) -> Bool {
   player < members.size
     and match members[player].last_round {
-      some(last) => last > round
+      some(last) => last > index
       none => true
     }
     and every absence in members[player].absences {
-      round + 1 < absence.from or absence.to <= round
+      index + 1 < absence.from or absence.to <= index
     }
 }
 
 // Returns the players of the round at this index.
 pub fn present(members: [Member], index: Size) -> List<Player> {
-  claim every player: Player { result.has(player) == plays_after(members, player, index) }
+  claim every player: Player { result.has(player) == is_present(members, player, index) }
 
   var players = List<Player>()
   for player, member in members {
-    if member.plays_in(index + 1) { players.push(player) }
+    if member.plays_at(index) { players.push(player) }
   }
 
   players
@@ -41,25 +46,25 @@ pub fn present(members: [Member], index: Size) -> List<Player> {
 
 pub fn Member.without_seats(self, span: Span, round_count: Size) -> Member {
   claim result.name == @name
-  claim every round in 1..=round_count {
-    result.plays_in(round) == (@plays_in(round) and not span.covers(round))
+  claim every index in 0..round_count {
+    result.plays_at(index) == (@plays_at(index) and not span.has_index(index))
   }
 
   if span.to < round_count { return Member { ..self, absences: @absences + [span] } }
-  Member { ..self, last_round: min(span.from - 1, @last_round else round_count) }
+  Member { ..self, last_round: min(span.first_index(), @last_round else round_count) }
 }
 
 pub fn Member.with_seats(self, span: Span) -> Member {
   claim result.name == @name
-  claim every round: Int {
-    result.plays_in(round) == (@plays_in(round) or span.covers(round))
+  claim every index: Int {
+    result.plays_at(index) == (@plays_at(index) or span.has_index(index))
   }
 
   var member = Member { ..self, absences: @absences.flat_map(absence => absence.outside(span)) }
   if @last_round is some(last) and last < span.to {
     // They had left, so they stay away until they're back, and leave again afterwards.
-    if last + 1 < span.from {
-      member.absences.push(Span { from: last + 1, to: span.from - 1 })
+    if last < span.first_index() {
+      member.absences.push(Span.of_indexes(last, span.first_index()))
     }
 
     member.last_round = span.to
@@ -68,10 +73,11 @@ pub fn Member.with_seats(self, span: Span) -> Member {
   member
 }
 
-// Returns the last of the season's rounds that the member plays, or 0 if there's none.
+// Returns the number of the last of the season's rounds that the member plays, or 0 if there's
+// none.
 pub fn Member.last_seat(self, round_count: Size) -> Size {
   for index in reverse 0..round_count {
-    if @plays_in(index + 1) { return index + 1 }
+    if @plays_at(index) { return number_at(index) }
   }
 
   0

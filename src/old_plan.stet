@@ -4,17 +4,18 @@ import random
 import ./meetings { Meetings }
 import ./old_module { OldModule, Shuffles, TableSize }
 import ./seating { Player, Round, Table }
+import ./span { number_at }
 
 // The same draw always gives the same seating.
 pub data Draw { seed: u32, shuffles: Shuffles }
 
-pub type PlanError = unseatable(round: Int, players: Int) | wrong_answer
+pub type PlanError = unseatable(number: Int, players: Int) | wrong_answer
 
 pub PlanError is Shown {
   fn text(self) -> LogLine {
     match self {
-      :unseatable(round, players) =>
-        "round {round} can't be seated: tables of three or four can't hold exactly {players}"
+      :unseatable(number, players) =>
+        "round {number} can't be seated: tables of three or four can't hold exactly {players}"
       :wrong_answer => "the old module didn't give each player exactly one seat"
     }
   }
@@ -68,12 +69,12 @@ pub fn complete(
 
   var rounds: List<Round> = copy kept
   var meetings = Meetings(members, kept)
-  for next in kept.size..attendance.size {
-    present = attendance[next]
+  for index in kept.size..attendance.size {
+    present = attendance[index]
     sizes = OldModule.table_sizes(present.size)
-      else fail PlanError.unseatable(round: next + 1, players: present.size)
+      else fail PlanError.unseatable(number: number_at(index), players: present.size)
 
-    var rng = random.stream(draw.seed, next)
+    var rng = random.stream(draw.seed, index)
     order = OldModule.best_shuffle(present, meetings.counts, members, draw.shuffles, rng.next())
     round = fill_tables(order, sizes) else fail PlanError.wrong_answer
     if not round.seats_exactly(present) { fail PlanError.wrong_answer }

@@ -7,7 +7,7 @@ import ./repeats
 import ./rules { check_every_rule, have_same_sizes, keeps_every_rule, seats_everyone }
 import ./seating { Player, Round, count_unevenness, unevenness }
 import ./shares
-import ./span { Span }
+import ./span { Span, is_among }
 
 // Returns the kept rounds, and then the old module's seating for all the rest.
 pub fn ask_old_module(
@@ -33,22 +33,24 @@ pub fn ask_old_module(
   old_plan.complete(kept, attendance, members.size, draw)
 }
 
-// True if each round after the kept ones has the table sizes that the C set for its players.
-pub spec fn have_module_sizes(rounds: [Round], kept: Size, members: [Member]) -> Bool {
-  every index in kept..rounds.size {
+// True if each round from this index on has the table sizes that the C set for its players.
+pub spec fn have_module_sizes(rounds: [Round], first_index: Size, members: [Member]) -> Bool {
+  every index in first_index..rounds.size {
     has_module_sizes(rounds[index], present(members, index).size)
   }
 }
 
-// True if each round after the kept ones is the C's shuffle of its players.
-pub spec fn have_module_order(rounds: [Round], kept: Size, members: [Member]) -> Bool {
-  every index in kept..rounds.size { has_module_order(rounds[index], present(members, index)) }
+// True if each round from this index on is the C's shuffle of its players.
+pub spec fn have_module_order(rounds: [Round], first_index: Size, members: [Member]) -> Bool {
+  every index in first_index..rounds.size {
+    has_module_order(rounds[index], present(members, index))
+  }
 }
 
 // True if these rounds are in the season, and in the others everyone has the same table and seat.
 pub spec fn differ_only_in(span: Span, now: [Round], was: [Round]) -> Bool {
   span.to <= now.size == was.size
-    and every index, round in was { span.from <= index + 1 <= span.to or now[index] == round }
+    and every index, round in was { is_among(index, span.from, span.to) or now[index] == round }
 }
 
 // Returns the seating for a new league.
@@ -93,9 +95,9 @@ pub fn reseat_or_widen(
 // True if the seatings agree before these rounds, and the cards after them still seat everyone.
 spec fn can_reseat(current: [Round], old_rounds: [Round], span: Span, members: [Member]) -> Bool {
   span.to <= current.size == old_rounds.size
-    and old_rounds[..span.from - 1] == current[..span.from - 1]
+    and old_rounds[..span.first_index()] == current[..span.first_index()]
     and seats_everyone(old_rounds, members)
-    and every index in span.to..current.size {
+    and every index in span.end_index()..current.size {
       current[index].seats_exactly(present(members, index))
     }
 }
@@ -124,7 +126,7 @@ fn reseat(
     keeps_every_rule(rounds, old_rounds, members) and differ_only_in(span, rounds, current)
   }
 
-  start = old_rounds[..span.to] + current[span.to..]
+  start = old_rounds[..span.end_index()] + current[span.end_index()..]
   var best: List<Round>? = none
   for search in searches {
     invariant if best is some(rounds) {
@@ -158,16 +160,18 @@ fn run_search(
   claim before exchanges.improve(_, _, _, _, _, used) { used == seed }
   claim before exchanges.polish(_, _, _, _, _, used) { used == seed }
   claim before exchanges.improve(_, _, _, _, stays, _) {
-    stays == members.map(member => member.plays_in(start.size))
+    stays == members.map(member => member.stays_to_end(start.size))
   }
 
-  stays = members.map(member => member.plays_in(start.size))
+  stays = members.map(member => member.stays_to_end(start.size))
   proposed = match search {
-    :improve => exchanges.improve(start, old_rounds, span.from - 1, span.to, stays, seed)
-    :polish => exchanges.polish(start, old_rounds, span.from - 1, span.to, stays, seed)
+    :improve =>
+      exchanges.improve(start, old_rounds, span.first_index(), span.end_index(), stays, seed)
+    :polish =>
+      exchanges.polish(start, old_rounds, span.first_index(), span.end_index(), stays, seed)
   }
 
-  prove every index in span.from - 1..span.to {
+  prove every index in span.first_index()..span.end_index() {
     proposed[index].seats_exactly(present(members, index))
   } by {
     seating.rearranging_seats_the_same(proposed[index], start[index], present(members, index))
@@ -201,8 +205,8 @@ fn or_crossed_off(
 
   var mended: List<Round> = copy current
   everyone = List<Player>.filled_by(members.size, player => player)
-  for index in span.from - 1..span.to {
-    absent = everyone.filter(player => not members[player].plays_in(index + 1))
+  for index in span.first_index()..span.end_index() {
+    absent = everyone.filter(player => not members[player].plays_at(index))
     mended[index] = current[index].without(absent) else return found
   }
 

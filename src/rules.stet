@@ -7,7 +7,7 @@
 // Each `keeps_…` is a spec, and the `check_…` of the same name is the code that's proved to agree.
 part proofs/rules
 
-import ./member { Member, plays_after, present }
+import ./member { Member, is_present, present }
 import ./repeats
 import ./seating { Player, Round, count_unevenness, turns_at_threes, turns_of, unevenness }
 
@@ -64,29 +64,28 @@ pub fn check_pace_and_turn_limit(rounds: [Round], old_rounds: [Round], members: 
 // someone who stays.
 spec fn keeps_turn_limit(rounds: [Round], old_rounds: [Round], members: [Member]) -> Bool {
   every player in 0..members.size {
-    not plays_after(members, player, rounds.size - 1) or any other in 0..members.size {
-      plays_after(members, other, rounds.size - 1)
+    not is_present(members, player, rounds.size - 1) or any other in 0..members.size {
+      is_present(members, other, rounds.size - 1)
         and turns_of(rounds, player) <= turns_of(old_rounds, other)
     }
   }
 }
 
-// Returns the turns at tables for three of those who stay to the end, which means that they have a
-// seat in the last round.
+// Returns the turns at tables for three of those who stay to the end.
 pub fn turns_of_staying(rounds: [Round], members: [Member]) -> List<Int> {
   claim every player, member in members {
-    if member.plays_in(rounds.size) { result.has(turns_of(rounds, player)) }
+    if member.stays_to_end(rounds.size) { result.has(turns_of(rounds, player)) }
   }
 
   claim every turns in result {
     any player, member in members {
-      member.plays_in(rounds.size) and turns == turns_of(rounds, player)
+      member.stays_to_end(rounds.size) and turns == turns_of(rounds, player)
     }
   }
 
   var staying = List<Int>()
   for player, turns in turns_at_threes(rounds, members.size) {
-    if members[player].plays_in(rounds.size) { staying.push(turns) }
+    if members[player].stays_to_end(rounds.size) { staying.push(turns) }
   }
 
   staying

@@ -30,5 +30,5 @@ pub proof fn seats_follow_attendance(
   player: Player,
 ) {
   require seats_everyone(rounds, members), index < rounds.size
-  claim rounds[index].seat_count(player) == Int(plays_after(members, player, index))
+  claim rounds[index].seat_count(player) == Int(is_present(members, player, index))
 }
