@@ -84,9 +84,9 @@ pub fn Board.debt(self) -> Int { @pace.arrears + @excess_turns }
 pub fn Board.shortfall(self) -> Int { @debt() + max(@score.uneven_turns, 0) }
 
 // True if the player in this seat meets one of the table's others in another round too.
-pub fn Board.causes_repeat(self, round: Size, seat: Seat) -> Bool {
-  player = @rounds[round].player_at(seat)
-  @rounds[round].tables[seat.table].any(other => @meetings.between(player, other) > 1)
+pub fn Board.causes_repeat(self, index: Size, seat: Seat) -> Bool {
+  player = @rounds[index].player_at(seat)
+  @rounds[index].tables[seat.table].any(other => @meetings.between(player, other) > 1)
 }
 
 // Returns how far the player's turns are above their share, in fractions of a turn.
@@ -94,22 +94,22 @@ fn Board.surplus(self, player: Player) -> Int { @turns[player] * turn - @shares[
 
 // Returns the least surplus among those who could take a turn over in this round, or none if
 // there's no table for four.
-pub fn Board.least_surplus_at_fours(self, round: Size) -> Int? {
-  fours = @rounds[round].tables.filter(seats => seats.size == 4)
+pub fn Board.least_surplus_at_fours(self, index: Size) -> Int? {
+  fours = @rounds[index].tables.filter(seats => seats.size == 4)
   fours.flat_map(seats => seats.map(player => @surplus(player))).min()
 }
 
 // True if this seat is a turn at a table for three, and would be fairer for a player with `least`.
-pub fn Board.is_unfair_turn(self, round: Size, seat: Seat, least: Int) -> Bool {
-  @rounds[round].tables[seat.table].size == 3
-    and @surplus(@rounds[round].player_at(seat)) > least + turn
+pub fn Board.is_unfair_turn(self, index: Size, seat: Seat, least: Int) -> Bool {
+  @rounds[index].tables[seat.table].size == 3
+    and @surplus(@rounds[index].player_at(seat)) > least + turn
 }
 
 // Returns what exchanging the players in these seats would add to the score.
-pub fn Board.effect(self, round: Size, a: Seat, b: Seat) -> Score {
+pub fn Board.effect(self, index: Size, a: Seat, b: Seat) -> Score {
   require a.table != b.table
 
-  @effect_at(@rounds[round], a, from: b).plus(@effect_at(@rounds[round], b, from: a))
+  @effect_at(@rounds[index], a, from: b).plus(@effect_at(@rounds[index], b, from: a))
 }
 
 // Returns what an exchange with this effect would add to the score's overrun.
@@ -147,7 +147,7 @@ fn Board.effect_at(self, round: Round, seat: Seat, from: Seat) -> Score {
 // An exchange with all that it would do, which is much slower to work out than its effect alone. It
 // only holds until the board changes.
 pub type Offer {
-  pub readonly round: Size,
+  pub readonly index: Size,  // This is the round's.
   a: Seat,
   b: Seat,
   effect: Score,
@@ -156,42 +156,42 @@ pub type Offer {
   pub readonly added_shortfall: Int,
 }
 
-pub fn Board.offer(self, round: Size, a: Seat, b: Seat) -> Offer {
-  claim result.round == round
+pub fn Board.offer(self, index: Size, a: Seat, b: Seat) -> Offer {
+  claim result.index == index
 
-  (tables, effect) = (@rounds[round], @effect(round, a, b))
-  lead_changes = @pace.lead_changes(round, tables, a, b)
-  added_debt = @pace.added_arrears(round, lead_changes)
-    + @added_excess(tables.player_at(a), turns_gained(tables, a, b))
-    + @added_excess(tables.player_at(b), turns_gained(tables, b, a))
+  (round, effect) = (@rounds[index], @effect(index, a, b))
+  lead_changes = @pace.lead_changes(index, round, a, b)
+  added_debt = @pace.added_arrears(index, lead_changes)
+    + @added_excess(round.player_at(a), turns_gained(round, a, b))
+    + @added_excess(round.player_at(b), turns_gained(round, b, a))
   added_shortfall =
     added_debt + max(@score.uneven_turns + effect.uneven_turns, 0) - max(@score.uneven_turns, 0)
-  Offer { round, a, b, effect, lead_changes, added_debt, added_shortfall }
+  Offer { index, a, b, effect, lead_changes, added_debt, added_shortfall }
 }
 
 pub fn Board.exchange(edit self, offer: Offer) {
   claim @rounds.size == old @rounds.size
-  claim @rounds[offer.round].rearranges(old @rounds[offer.round])
-  claim every at in 0..@rounds.size { at == offer.round or @rounds[at] == (old @rounds)[at] }
+  claim @rounds[offer.index].rearranges(old @rounds[offer.index])
+  claim every at in 0..@rounds.size { at == offer.index or @rounds[at] == (old @rounds)[at] }
 
-  (round, a, b) = (offer.round, offer.a, offer.b)
+  (index, a, b) = (offer.index, offer.a, offer.b)
   @score = @score.plus(offer.effect)
-  @pace.change_leads(round, offer.lead_changes)
-  @count_newcomer(round, a, from: b)
-  @count_newcomer(round, b, from: a)
-  @rounds[round].exchange(a, b)
+  @pace.change_leads(index, offer.lead_changes)
+  @count_newcomer(index, a, from: b)
+  @count_newcomer(index, b, from: a)
+  @rounds[index].exchange(a, b)
 }
 
-fn Board.count_newcomer(edit self, round: Size, seat: Seat, from: Seat) {
-  (leaver, newcomer) = (@rounds[round].player_at(seat), @rounds[round].player_at(from))
-  @add_turns(newcomer, turns_gained(@rounds[round], from, seat))
-  for other in @rounds[round].tables[seat.table] {
+fn Board.count_newcomer(edit self, index: Size, seat: Seat, from: Seat) {
+  (leaver, newcomer) = (@rounds[index].player_at(seat), @rounds[index].player_at(from))
+  @add_turns(newcomer, turns_gained(@rounds[index], from, seat))
+  for other in @rounds[index].tables[seat.table] {
     if other == leaver { continue }
     @meetings.remove(leaver, other)
     @meetings.add(newcomer, other)
   }
 
-  @pace.seat(round, newcomer, seat.table)
+  @pace.seat(index, newcomer, seat.table)
 }
 
 fn Board.add_turns(edit self, player: Player, gained: Int) {

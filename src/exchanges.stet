@@ -7,6 +7,7 @@ import random { Rng }
 import ./board { Board, Score }
 import ./seating { Round, Seat }
 import ./shares { turn }
+import ./span { Span, is_among }
 
 // A larger league gets fewer passes, so that a search looks at about this many seats in all.
 const seat_visits = 500_000
@@ -35,41 +36,51 @@ const last_polish_temperature = 0.5
 
 type Search { rng: Rng, turn_weight: Int, temperature: F64 }
 
-// True if only the rounds in `kept..end` differ, and only in who sits where.
-pub spec fn only_reseats(now: [Round], was: [Round], kept: Int, end: Int) -> Bool {
-  now.size == was.size and every at in 0..was.size {
-    if kept <= at < end { now[at].rearranges(was[at]) } else { now[at] == was[at] }
+// True if only these rounds differ, and only in who sits where.
+pub spec fn only_reseats(now: [Round], was: [Round], span: Span) -> Bool {
+  now.size == was.size and every index, round in was {
+    if is_among(index, span.from, span.to) {
+      now[index].rearranges(round)
+    } else {
+      now[index] == round
+    }
+  }
+}
+
+// True if only the round at this index differs, and only in who sits where.
+pub spec fn only_reseats_one(now: [Round], was: [Round], index: Size) -> Bool {
+  now.size == was.size and every at, round in was {
+    if at == index { now[at].rearranges(round) } else { now[at] == round }
   }
 }
 
 // Returns the best seating that it finds among those that are no worse than the old seating, or a
-// worse one if it finds none. Only the rounds in `kept..end` change, but they all count. `stays`
+// worse one if it finds none. Only the rounds in the span change, but they all count. `stays`
 // says of each member whether they stay to the end.
 pub fn improve(
   start: [Round],
   old_rounds: [Round],
-  kept: Size,
-  end: Size,
+  span: Span,
   stays: [Bool],
   seed: u32,
 ) -> List<Round> {
-  claim only_reseats(result, start, kept, end)
+  claim only_reseats(result, start, span)
 
   var board = Board(start, old_rounds, stays)
-  affordable = pass_count(start[kept..end])
-  draw_level(edit board, kept, end, affordable, seed)
+  affordable = pass_count(start, span)
+  draw_level(edit board, span, affordable, seed)
 
   passes = min(affordable, most_passes)
   var best = board.rounds
   var best_score: Score? = if board.shortfall() == 0 { board.score } else { none }
   for turn_weight in turn_weights {
-    invariant only_reseats(board.rounds, start, kept, end) and only_reseats(best, start, kept, end)
+    invariant only_reseats(board.rounds, start, span) and only_reseats(best, start, span)
 
     var search = Search { rng: random.new(seed), turn_weight, temperature: first_temperature }
     for _ in 0..passes {
       var is_settled = true
-      for round in kept..end {
-        if search.offer_exchanges(edit board, round) { is_settled = false }
+      for index in span.first_index()..span.end_index() {
+        if search.offer_exchanges(edit board, index) { is_settled = false }
         if board.debt() == 0 and is_better(board.score, best_score) {
           (best, best_score) = (board.rounds, board.score)
         }
@@ -86,18 +97,18 @@ pub fn improve(
 // The main search goes for few repeats, so from a start that's worse than the old seating, it may
 // never pass a seating that isn't. This looks for nothing else, by random exchanges, and may fail
 // too.
-fn draw_level(edit board: Board, kept: Size, end: Size, passes: Int, seed: u32) {
-  claim only_reseats(board.rounds, old board.rounds, kept, end)
+fn draw_level(edit board: Board, span: Span, passes: Int, seed: u32) {
+  claim only_reseats(board.rounds, old board.rounds, span)
 
   var search = Search { rng: random.new(seed), turn_weight: 0, temperature: first_temperature }
   for _ in 0..passes {
-    for round in kept..end {
-      seats = board.rounds[round].seats()
+    for index in span.first_index()..span.end_index() {
+      seats = board.rounds[index].seats()
       for seat in seats {
         if board.shortfall() == 0 { return }
         partner = seats[search.rng.below(seats.size)]
         if partner.table == seat.table { continue }
-        offer = board.offer(round, seat, partner)
+        offer = board.offer(index, seat, partner)
         if search.accepts(shortfall_weight * offer.added_shortfall * turn) { board.exchange(offer) }
       }
     }
@@ -123,42 +134,42 @@ fn rank(score: Score) -> (Int, Int, Int) {
   (repeat_weight * score.repeats * turn + score.uneven_shares, score.repeats, score.pile_up)
 }
 
-fn pass_count(open: [Round]) -> Int {
-  seats = open.sum(round => round.seats().size)
-  if seats == 0 { 0 } else { max(seat_visits / seats, fewest_passes) }
+fn pass_count(rounds: [Round], span: Span) -> Int {
+  seats = rounds[span.first_index()..span.end_index()].sum(round => round.seats().size)
+  max(seat_visits / seats, fewest_passes)
 }
 
 // Returns whether anyone in this round had a reason to move.
-fn Search.offer_exchanges(edit self, edit board: Board, round: Size) -> Bool {
-  claim only_reseats(board.rounds, old board.rounds, round, round + 1)
+fn Search.offer_exchanges(edit self, edit board: Board, index: Size) -> Bool {
+  claim only_reseats_one(board.rounds, old board.rounds, index)
 
-  seats = board.rounds[round].seats()
-  least_surplus = board.least_surplus_at_fours(round)
+  seats = board.rounds[index].seats()
+  least_surplus = board.least_surplus_at_fours(index)
   var found_reason = false
   for seat in seats {
-    if not has_reason_to_move(board, round, seat, least_surplus) { continue }
-    (partner, harm) = @best_partner(board, round, seat, seats) else continue
+    if not has_reason_to_move(board, index, seat, least_surplus) { continue }
+    (partner, harm) = @best_partner(board, index, seat, seats) else continue
     found_reason = true
     if not @accepts(harm) { continue }
 
     // The debt is too slow to work out for every partner, so it's only asked of the best.
-    offer = board.offer(round, seat, partner)
+    offer = board.offer(index, seat, partner)
     if @accepts(debt_weight * offer.added_debt * turn) { board.exchange(offer) }
   }
 
   found_reason
 }
 
-fn has_reason_to_move(board: Board, round: Size, seat: Seat, least_surplus: Int?) -> Bool {
-  is_unfair = least_surplus is some(least) and board.is_unfair_turn(round, seat, least)
-  is_unfair or board.causes_repeat(round, seat)
+fn has_reason_to_move(board: Board, index: Size, seat: Seat, least_surplus: Int?) -> Bool {
+  is_unfair = least_surplus is some(least) and board.is_unfair_turn(index, seat, least)
+  is_unfair or board.causes_repeat(index, seat)
 }
 
 // Returns the best seat to exchange with and that exchange's harm, or none if there's one table.
 fn Search.best_partner(
   edit self,
   board: Board,
-  round: Size,
+  index: Size,
   seat: Seat,
   seats: [Seat],
 ) -> (Seat, Int)? {
@@ -167,7 +178,7 @@ fn Search.best_partner(
   for offset in 0..seats.size {
     partner = seats[(first + offset) % seats.size]
     if partner.table == seat.table { continue }
-    effect = board.effect(round, seat, partner)
+    effect = board.effect(index, seat, partner)
     harm = @harm(effect) + debt_weight * board.added_overrun(effect)
     if best is some((_, least)) and least <= harm { continue }
     best = (partner, harm)
@@ -192,12 +203,11 @@ fn Search.accepts(edit self, harm: Int) -> Bool {
 pub fn polish(
   start: [Round],
   old_rounds: [Round],
-  kept: Size,
-  end: Size,
+  span: Span,
   stays: [Bool],
   seed: u32,
 ) -> List<Round> {
-  claim only_reseats(result, start, kept, end)
+  claim only_reseats(result, start, span)
 
   var board = Board(start, old_rounds, stays)
   var walk = Walk {
@@ -207,17 +217,17 @@ pub fn polish(
     best_score: board.score,
   }
 
-  passes = min(pass_count(start[kept..end]), most_polish_passes)
+  passes = min(pass_count(start, span), most_polish_passes)
   cooling = (first_polish_temperature - last_polish_temperature) / F64(passes)
   for weight in polish_shortfall_weights {
-    invariant only_reseats(board.rounds, start, kept, end)
-    invariant only_reseats(walk.best, start, kept, end)
+    invariant only_reseats(board.rounds, start, span)
+    invariant only_reseats(walk.best, start, span)
 
     for pass in 0..passes {
       temperature = first_polish_temperature - cooling * F64(pass)
       var is_settled = true
-      for round in kept..end {
-        if walk.try_exchanges(edit board, round, weight, temperature) { is_settled = false }
+      for index in span.first_index()..span.end_index() {
+        if walk.try_exchanges(edit board, index, weight, temperature) { is_settled = false }
       }
 
       if is_settled { break }
@@ -225,7 +235,7 @@ pub fn polish(
   }
 
   if board.rounds != walk.best { board = Board(walk.best, old_rounds, stays) }
-  take_sure_gains(edit board, kept, end)
+  take_sure_gains(edit board, span)
   board.rounds
 }
 
@@ -236,34 +246,34 @@ type Walk { rng: Rng, most_repeats: Int, best: List<Round>, best_score: Score }
 fn Walk.try_exchanges(
   edit self,
   edit board: Board,
-  round: Size,
+  index: Size,
   weight: Int,
   temperature: F64,
 ) -> Bool {
-  claim only_reseats(board.rounds, old board.rounds, round, round + 1)
-  claim @best == old @best or only_reseats(@best, old board.rounds, round, round + 1)
+  claim only_reseats_one(board.rounds, old board.rounds, index)
+  claim @best == old @best or only_reseats_one(@best, old board.rounds, index)
 
-  if board.rounds[round].tables.size == 1 { return false }
+  if board.rounds[index].tables.size == 1 { return false }
 
-  seats = board.rounds[round].seats()
-  least_surplus = board.least_surplus_at_fours(round)
+  seats = board.rounds[index].seats()
+  least_surplus = board.least_surplus_at_fours(index)
   var found_reason = false
   for seat in seats {
     // Anyone's move may be the one that makes up a shortfall.
     shortfall = board.shortfall()
-    if shortfall == 0 and not has_reason_to_move(board, round, seat, least_surplus) { continue }
+    if shortfall == 0 and not has_reason_to_move(board, index, seat, least_surplus) { continue }
     found_reason = true
     partner = seats[@rng.below(seats.size)]
     if partner.table == seat.table { continue }
 
     // Piling up repeats counts for little here, since it only breaks ties in the rank.
-    effect = board.effect(round, seat, partner)
+    effect = board.effect(index, seat, partner)
     harm = rank(effect).0 + effect.pile_up * turn / 4
     most_harm = -(1.0 - @rng.float()).ln() * temperature * F64(turn)
 
     // The new shortfall is slow to work out, and many exchanges are too harmful even if it's 0.
     if F64(harm - weight * shortfall * turn) > most_harm { continue }
-    offer = board.offer(round, seat, partner)
+    offer = board.offer(index, seat, partner)
     if F64(harm + weight * offer.added_shortfall * turn) > most_harm { continue }
 
     board.exchange(offer)
@@ -278,20 +288,20 @@ fn Walk.prefers(self, board: Board) -> Bool {
 }
 
 // Makes exchanges that are sure gains and add no shortfall, until there are none left.
-fn take_sure_gains(edit board: Board, kept: Size, end: Size) {
-  claim only_reseats(board.rounds, old board.rounds, kept, end)
+fn take_sure_gains(edit board: Board, span: Span) {
+  claim only_reseats(board.rounds, old board.rounds, span)
 
   loop {
     score = board.score
-    for round in kept..end {
-      seats = board.rounds[round].seats()
-      least_surplus = board.least_surplus_at_fours(round)
+    for index in span.first_index()..span.end_index() {
+      seats = board.rounds[index].seats()
+      least_surplus = board.least_surplus_at_fours(index)
       for seat in seats {
-        if not has_reason_to_move(board, round, seat, least_surplus) { continue }
+        if not has_reason_to_move(board, index, seat, least_surplus) { continue }
         for partner in seats {
           if partner.table == seat.table { continue }
-          if not is_sure_gain(board.effect(round, seat, partner)) { continue }
-          offer = board.offer(round, seat, partner)
+          if not is_sure_gain(board.effect(index, seat, partner)) { continue }
+          offer = board.offer(index, seat, partner)
           if offer.added_shortfall <= 0 { board.exchange(offer) }
         }
       }

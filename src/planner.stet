@@ -157,18 +157,16 @@ fn run_search(
     keeps_every_rule(rounds, old_rounds, members) and differ_only_in(span, rounds, start)
   }
 
-  claim before exchanges.improve(_, _, _, _, _, used) { used == seed }
-  claim before exchanges.polish(_, _, _, _, _, used) { used == seed }
-  claim before exchanges.improve(_, _, _, _, stays, _) {
+  claim before exchanges.improve(_, _, _, _, used) { used == seed }
+  claim before exchanges.polish(_, _, _, _, used) { used == seed }
+  claim before exchanges.improve(_, _, _, stays, _) {
     stays == members.map(member => member.stays_to_end(start.size))
   }
 
   stays = members.map(member => member.stays_to_end(start.size))
   proposed = match search {
-    :improve =>
-      exchanges.improve(start, old_rounds, span.first_index(), span.end_index(), stays, seed)
-    :polish =>
-      exchanges.polish(start, old_rounds, span.first_index(), span.end_index(), stays, seed)
+    :improve => exchanges.improve(start, old_rounds, span, stays, seed)
+    :polish => exchanges.polish(start, old_rounds, span, stays, seed)
   }
 
   prove every index in span.first_index()..span.end_index() {

@@ -236,7 +236,9 @@ test "after a short change, no exchange is left that would save a repeat or even
     }
 
     replanned = league.apply(change) else panic("a change of attendance replans some rounds")
-    for index in replanned.from - 1..replanned.to { expect missed_exchanges(league, index) == [] }
+    for index in replanned.first_index()..replanned.end_index() {
+      expect missed_exchanges(league, index) == []
+    }
   }
 }
 
