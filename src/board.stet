@@ -1,39 +1,11 @@
 // A seating that's being improved, with running totals that say what an exchange would do.
+// score.stet says what each of them means.
 import ./meetings { Meetings }
 import ./pace { Pace }
 import ./repeats
+import ./score { Score }
 import ./seating { Player, Round, Seat, count_unevenness, turns_at_threes }
-import ./shares { added_burden, even_shares, turn }
-
-// A change in what's wrong with a seating, so lower is better.
-pub data Score {
-  repeats: Int = 0,
-
-  // A player's second turn at a table for three adds 1, their third 2, and so on. The number of
-  // turns is fixed, so this is lowest when they're shared evenly.
-  uneven_turns: Int = 0,
-
-  // This is the same in fractions of a turn, but takes the player's even share off what each turn
-  // adds. So it's lowest when everyone has their share, however many rounds they play.
-  uneven_shares: Int = 0,
-
-  // A pair's first repeat adds 1, its second 2, and so on, so it's best to spread them out.
-  pile_up: Int = 0,
-}
-
-fn Score.plus(self, other: Score) -> Score {
-  Score {
-    repeats: @repeats + other.repeats,
-    uneven_turns: @uneven_turns + other.uneven_turns,
-    uneven_shares: @uneven_shares + other.uneven_shares,
-    pile_up: @pile_up + other.pile_up,
-  }
-}
-
-// Evening out the shares can raise `uneven_turns`, which mustn't end above 0. This says how far
-// above it is, in fractions of a turn, leaving out what evening out the shares would mend anyway.
-// So it's always 0 if everyone has the same share.
-fn Score.overrun(self) -> Int { max(@uneven_turns * turn - max(@uneven_shares, 0), 0) }
+import ./shares { added_uneven_shares, even_shares, turn }
 
 pub type Board {
   pub readonly rounds: List<Round>,
@@ -65,7 +37,7 @@ pub fn Board.new(rounds: [Round], old_rounds: [Round], stays: [Bool]) -> Board {
     score: Score {
       repeats: repeats.count(rounds) - repeats.count(old_rounds),
       uneven_turns: (count_unevenness(rounds, members) - count_unevenness(old_rounds, members)) / 2,
-      uneven_shares: added_burden(rounds, old_rounds, members),
+      uneven_shares: added_uneven_shares(rounds, old_rounds, members),
     },
     meetings: Meetings(members, rounds),
     pace: Pace(rounds, old_rounds, members),
@@ -77,8 +49,8 @@ pub fn Board.new(rounds: [Round], old_rounds: [Round], stays: [Bool]) -> Board {
   }
 }
 
-// Returns how far the seating is from being as fair as the old seating, or 0 if it's as fair.
-pub fn Board.debt(self) -> Int { @pace.arrears + @excess_turns }
+// This is 0 just if the seating keeps pace with the old one, and keeps to its limit on turns.
+pub fn Board.debt(self) -> Int { @pace.excess_repeats + @excess_turns }
 
 // This adds how much less even the turns are, so it's 0 just if the seating is no worse in any way.
 pub fn Board.shortfall(self) -> Int { @debt() + max(@score.uneven_turns, 0) }
@@ -161,9 +133,9 @@ pub fn Board.offer(self, index: Size, a: Seat, b: Seat) -> Offer {
 
   (round, effect) = (@rounds[index], @effect(index, a, b))
   lead_changes = @pace.lead_changes(index, round, a, b)
-  added_debt = @pace.added_arrears(index, lead_changes)
-    + @added_excess(round.player_at(a), turns_gained(round, a, b))
-    + @added_excess(round.player_at(b), turns_gained(round, b, a))
+  added_debt = @pace.added_excess_repeats(index, lead_changes)
+    + @added_excess_turns(round.player_at(a), turns_gained(round, a, b))
+    + @added_excess_turns(round.player_at(b), turns_gained(round, b, a))
   added_shortfall =
     added_debt + max(@score.uneven_turns + effect.uneven_turns, 0) - max(@score.uneven_turns, 0)
   Offer { index, a, b, effect, lead_changes, added_debt, added_shortfall }
@@ -195,11 +167,11 @@ fn Board.count_newcomer(edit self, index: Size, seat: Seat, from: Seat) {
 }
 
 fn Board.add_turns(edit self, player: Player, gained: Int) {
-  @excess_turns += @added_excess(player, gained)
+  @excess_turns += @added_excess_turns(player, gained)
   @turns[player] += gained
 }
 
-fn Board.added_excess(self, player: Player, gained: Int) -> Int {
+fn Board.added_excess_turns(self, player: Player, gained: Int) -> Int {
   if not @stays[player] { return 0 }
   max(@turns[player] + gained, @most_turns) - max(@turns[player], @most_turns)
 }

@@ -4,7 +4,8 @@
 // search doesn't stop at its first dead end (simulated annealing). In the same way, it may run up a
 // debt against the old seating (`Board.debt`), but only keeps a seating that has none.
 import random { Rng }
-import ./board { Board, Score }
+import ./board { Board }
+import ./score { Score, is_better, is_sure_gain, repeat_weight }
 import ./seating { Round, Seat }
 import ./shares { turn }
 import ./span { Span, is_among }
@@ -18,7 +19,6 @@ const most_passes = 4_000
 
 // These did well in trials on leagues of 7 to 99 players. No one weight for turns suited them all,
 // since a heavy one can hide the seatings with the fewest repeats. So there's a search for each.
-const repeat_weight = 4
 const debt_weight = 4
 const turn_weights = [1, 2, 4]
 const first_temperature = 3.0
@@ -119,19 +119,6 @@ fn draw_level(edit board: Board, span: Span, passes: Int, seed: u32) {
 
 fn Search.cool(edit self, passes: Int) {
   @temperature -= (first_temperature - last_temperature) / F64(passes)
-}
-
-// A seating may trade repeats against turns, as long as neither is worse than the old seating's. By
-// the members' shares, that means worse by a whole step. But the rounds that don't change can put
-// that out of reach, so it's only asked for once the best has met it.
-fn is_better(score: Score, best: Score?) -> Bool {
-  if score.repeats > 0 or score.uneven_turns > 0 { return false }
-  to_beat = best else return true
-  (score.uneven_shares < turn or to_beat.uneven_shares >= turn) and rank(score) < rank(to_beat)
-}
-
-fn rank(score: Score) -> (Int, Int, Int) {
-  (repeat_weight * score.repeats * turn + score.uneven_shares, score.repeats, score.pile_up)
 }
 
 fn pass_count(rounds: [Round], span: Span) -> Int {
@@ -268,7 +255,7 @@ fn Walk.try_exchanges(
 
     // Piling up repeats counts for little here, since it only breaks ties in the rank.
     effect = board.effect(index, seat, partner)
-    harm = rank(effect).0 + effect.pile_up * turn / 4
+    harm = effect.cost() + effect.pile_up * turn / 4
     most_harm = -(1.0 - @rng.float()).ln() * temperature * F64(turn)
 
     // The new shortfall is slow to work out, and many exchanges are too harmful even if it's 0.
@@ -309,9 +296,4 @@ fn take_sure_gains(edit board: Board, span: Span) {
 
     if board.score == score { return }
   }
-}
-
-// True if it saves a repeat or evens out the turns, at no cost in the other.
-fn is_sure_gain(effect: Score) -> Bool {
-  max(effect.repeats, effect.uneven_shares) <= 0 and min(effect.repeats, effect.uneven_shares) < 0
 }

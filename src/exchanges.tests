@@ -65,21 +65,6 @@ test "nobody gets more turns than the most at the start, though that would save 
   expect_no_worse(members: 11, rounds: 3, from: 1, seed: u32(each(0..5)))
 }
 
-test "no gain makes up for being worse than the start in another way" {
-  expect not is_better(Score { repeats: -100, uneven_turns: 1 }, Score {})
-  expect not is_better(
-    Score { repeats: 1, uneven_turns: -100, uneven_shares: -100 * turn },
-    Score {},
-  )
-  expect not is_better(Score { repeats: -100, uneven_shares: turn }, Score {})
-}
-
-test "one more repeat has to even out the turns by more than four steps" {
-  best = Score { repeats: -2 }
-  expect not is_better(Score { repeats: -1, uneven_turns: -4, uneven_shares: -4 * turn }, best)
-  expect is_better(Score { repeats: -1, uneven_turns: -5, uneven_shares: -5 * turn }, best)
-}
-
 test "turns at tables for three are shared out, even if there are no repeats to mend" {
   start = old_seating(41, 2)
   expect repeats.count(start) == 0 and turns_at_threes(start, 41).max() == 2
@@ -111,13 +96,6 @@ test "if everyone has to meet again, the meetings are spread evenly" {
   }
 }
 
-test "spreading the repeats out breaks a tie between seatings, but is never worth a repeat" {
-  best = Score { repeats: -1 }
-  expect is_better(Score { ..best, pile_up: -1 }, best)
-  expect not is_better(Score { ..best, pile_up: 1 }, best)
-  expect not is_better(Score { repeats: 0, pile_up: -100 }, best)
-}
-
 test "an exchange that piles repeats on one pair is more harmful" {
   search = Search { rng: random.new(1), turn_weight: each(turn_weights), temperature: 1.0 }
   expect search.harm(Score { repeats: 1, pile_up: 2 })
@@ -143,12 +121,6 @@ test "a round is seated around the later turns at tables for three" {
   expect turns_at_threes(improved, 7).max() == 1
 }
 
-test "shares less even than the old seating's are put up with until better ones are found" {
-  uneven = Score { uneven_shares: 3 * turn }
-  expect is_better(uneven, none) and is_better(Score { ..uneven, repeats: -1 }, uneven)
-  expect not is_better(each(Score { repeats: 1 }, Score { uneven_turns: 1 }), none)
-}
-
 // A league would drop a polished seating that broke a rule, and so lose all that it had gained.
 test "polishing gains on the old seating, and is behind it in no way" {
   (members, from, to) = each((19, 2, 2), (18, 3, 4), (21, 5, 5), (23, 8, 8))
@@ -159,15 +131,4 @@ test "polishing gains on the old seating, and is behind it in no way" {
   (now, was) = (turns_at_threes(polished, members), turns_at_threes(start, members))
   expect now.sum(turns => turns * turns) <= was.sum(turns => turns * turns)
   expect now.all(turns => was.any(most => turns <= most))
-}
-
-test "a sure gain costs neither a repeat nor any evenness" {
-  expect is_sure_gain(each(Score { repeats: -1, pile_up: 9 }, Score { uneven_shares: -1 }))
-  for effect in [
-    Score { pile_up: -1 },
-    Score { repeats: -9, uneven_shares: 1 },
-    Score { repeats: 1, uneven_shares: -9 * turn },
-  ] {
-    expect not is_sure_gain(effect)
-  }
 }

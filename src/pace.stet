@@ -11,8 +11,8 @@ pub type Pace {
   // don't change the number of pairings, so each further pair that has met by then adds one.
   leads: List<Int>,
 
-  // This adds up the repeats too many so far, after each round, so it's 0 just if there are none.
-  pub readonly arrears: Int,
+  // This adds up how far each lead is below 0, so it's 0 just if the seating keeps pace.
+  pub readonly excess_repeats: Int,
 }
 
 pub fn Pace.new(rounds: [Round], old_rounds: [Round], members: Size) -> Pace {
@@ -25,7 +25,7 @@ pub fn Pace.new(rounds: [Round], old_rounds: [Round], members: Size) -> Pace {
 
   (counts, limits) = (repeats.running_counts(rounds), repeats.running_counts(old_rounds))
   leads = List.filled_by(rounds.size, index => limits[index] - counts[index])
-  Pace { tables, leads, arrears: leads.sum(lead => max(-lead, 0)) }
+  Pace { tables, leads, excess_repeats: leads.sum(lead => max(-lead, 0)) }
 }
 
 pub fn Pace.seat(edit self, index: Size, player: Player, table: Size) {
@@ -34,11 +34,11 @@ pub fn Pace.seat(edit self, index: Size, player: Player, table: Size) {
 
 // Adds these changes to the leads, from the round at this index on.
 pub fn Pace.change_leads(edit self, index: Size, changes: [Int]) {
-  @arrears += @added_arrears(index, changes)
+  @excess_repeats += @added_excess_repeats(index, changes)
   for offset, change in changes { @leads[index + offset] += change }
 }
 
-pub fn Pace.added_arrears(self, index: Size, changes: [Int]) -> Int {
+pub fn Pace.added_excess_repeats(self, index: Size, changes: [Int]) -> Int {
   var added = 0
   for offset, change in changes {
     lead = @leads[index + offset]

@@ -210,7 +210,7 @@ fn missed_exchanges(league: League, index: Size) -> List<(Player, Player)> {
       other[index].exchange(a, b)
       added = [
         repeats.count(other) - repeated,
-        shares.added_burden(other, league.rounds, league.members.size),
+        shares.added_uneven_shares(other, league.rounds, league.members.size),
       ]
       is_gain = added.all(amount => amount <= 0) and added.any(amount => amount < 0)
       if is_gain and check_every_rule(other, league.old_rounds, league.members) {

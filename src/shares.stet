@@ -19,20 +19,20 @@ pub fn even_shares(rounds: [Round], members: Size) -> List<Int> {
 
 // True if these rounds share out the turns less evenly than the others, by a whole step or more.
 pub fn is_less_even(rounds: [Round], others: [Round], members: Size) -> Bool {
-  added_burden(rounds, others, members) >= turn
+  added_uneven_shares(rounds, others, members) >= turn
 }
 
-// Returns how much less evenly these rounds share out the turns than the others, by the same
-// measure as the search. Both must have the same players and table sizes.
-pub fn added_burden(rounds: [Round], others: [Round], members: Size) -> Int {
+// Returns how much less evenly these rounds share out the turns than the others, as in
+// `Score.uneven_shares`. Both must have the same players and table sizes.
+pub fn added_uneven_shares(rounds: [Round], others: [Round], members: Size) -> Int {
   (now, was) = (turns_at_threes(rounds, members), turns_at_threes(others, members))
   var added = 0
   for player, share in even_shares(rounds, members) {
-    added += burden(now[player], share) - burden(was[player], share)
+    added += uneven_shares(now[player], share) - uneven_shares(was[player], share)
   }
 
   added
 }
 
 // A player's first turn adds 0, their second 1 and so on, each less their share.
-fn burden(turns: Int, share: Int) -> Int { turns * (turns - 1) / 2 * turn - turns * share }
+fn uneven_shares(turns: Int, share: Int) -> Int { turns * (turns - 1) / 2 * turn - turns * share }
