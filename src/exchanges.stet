@@ -3,16 +3,12 @@
 // another table. A harmful one is sometimes made too, less often in later passes, so that the
 // search doesn't stop at its first dead end (simulated annealing). In the same way, it may run up a
 // debt against the old seating (`Board.debt`), but only keeps a seating that has none.
-import random { Rng }
+import ./annealing { Annealer, Temperatures, pass_count }
 import ./board { Board }
 import ./score { Score, is_better, is_sure_gain, repeat_weight }
 import ./seating { Round, Seat }
 import ./shares { turn }
 import ./span { Span, is_among }
-
-// A larger league gets fewer passes, so that a search looks at about this many seats in all.
-const seat_visits = 500_000
-const fewest_passes = 10
 
 // `draw_level` isn't held to this, since its failure costs printed cards.
 const most_passes = 4_000
@@ -21,8 +17,7 @@ const most_passes = 4_000
 // since a heavy one can hide the seatings with the fewest repeats. So there's a search for each.
 const debt_weight = 4
 const turn_weights = [1, 2, 4]
-const first_temperature = 3.0
-const last_temperature = 0.3
+const temperatures = Temperatures { first: 3.0, last: 0.3 }
 
 // This one did well in trials of changes of attendance, in leagues of 7 to 40 players.
 const shortfall_weight = 2
@@ -31,10 +26,7 @@ const shortfall_weight = 2
 // never get back within the rules, and a heavy one may never get far, so there's a search for each.
 const polish_shortfall_weights = [2, 4, 8]
 const most_polish_passes = 20_000
-const first_polish_temperature = 5.0
-const last_polish_temperature = 0.5
-
-type Search { rng: Rng, turn_weight: Int, temperature: F64 }
+const polish_temperatures = Temperatures { first: 5.0, last: 0.5 }
 
 // True if only these rounds differ, and only in who sits where.
 pub spec fn only_reseats(now: [Round], was: [Round], span: Span) -> Bool {
@@ -76,18 +68,18 @@ pub fn improve(
   for turn_weight in turn_weights {
     invariant only_reseats(board.rounds, start, span) and only_reseats(best, start, span)
 
-    var search = Search { rng: random.new(seed), turn_weight, temperature: first_temperature }
+    var annealer = Annealer(seed, temperatures, passes)
     for _ in 0..passes {
       var is_settled = true
       for index in span.first_index()..span.end_index() {
-        if search.offer_exchanges(edit board, index) { is_settled = false }
+        if offer_exchanges(edit board, index, turn_weight, edit annealer) { is_settled = false }
         if board.debt() == 0 and is_better(board.score, best_score) {
           (best, best_score) = (board.rounds, board.score)
         }
       }
 
       if is_settled { break }
-      search.cool(passes)
+      annealer.next_pass()
     }
   }
 
@@ -100,34 +92,32 @@ pub fn improve(
 fn draw_level(edit board: Board, span: Span, passes: Int, seed: u32) {
   claim only_reseats(board.rounds, old board.rounds, span)
 
-  var search = Search { rng: random.new(seed), turn_weight: 0, temperature: first_temperature }
+  var annealer = Annealer(seed, temperatures, passes)
   for _ in 0..passes {
     for index in span.first_index()..span.end_index() {
       seats = board.rounds[index].seats()
       for seat in seats {
         if board.shortfall() == 0 { return }
-        partner = seats[search.rng.below(seats.size)]
+        partner = seats[annealer.pick(seats.size)]
         if partner.table == seat.table { continue }
         offer = board.offer(index, seat, partner)
-        if search.accepts(shortfall_weight * offer.added_shortfall * turn) { board.exchange(offer) }
+        if annealer.accepts(shortfall_weight * offer.added_shortfall * turn) {
+          board.exchange(offer)
+        }
       }
     }
 
-    search.cool(passes)
+    annealer.next_pass()
   }
 }
 
-fn Search.cool(edit self, passes: Int) {
-  @temperature -= (first_temperature - last_temperature) / F64(passes)
-}
-
-fn pass_count(rounds: [Round], span: Span) -> Int {
-  seats = rounds[span.first_index()..span.end_index()].sum(round => round.seats().size)
-  max(seat_visits / seats, fewest_passes)
-}
-
 // Returns whether anyone in this round had a reason to move.
-fn Search.offer_exchanges(edit self, edit board: Board, index: Size) -> Bool {
+fn offer_exchanges(
+  edit board: Board,
+  index: Size,
+  turn_weight: Int,
+  edit annealer: Annealer,
+) -> Bool {
   claim only_reseats_one(board.rounds, old board.rounds, index)
 
   seats = board.rounds[index].seats()
@@ -135,13 +125,14 @@ fn Search.offer_exchanges(edit self, edit board: Board, index: Size) -> Bool {
   var found_reason = false
   for seat in seats {
     if not has_reason_to_move(board, index, seat, least_surplus) { continue }
-    (partner, harm) = @best_partner(board, index, seat, seats) else continue
+    first = annealer.pick(seats.size)  // Otherwise, ties would always go to the first tables.
+    (partner, harm) = best_partner(board, index, seat, seats, first, turn_weight) else continue
     found_reason = true
-    if not @accepts(harm) { continue }
+    if not annealer.accepts(harm) { continue }
 
     // The debt is too slow to work out for every partner, so it's only asked of the best.
     offer = board.offer(index, seat, partner)
-    if @accepts(debt_weight * offer.added_debt * turn) { board.exchange(offer) }
+    if annealer.accepts(debt_weight * offer.added_debt * turn) { board.exchange(offer) }
   }
 
   found_reason
@@ -153,20 +144,21 @@ fn has_reason_to_move(board: Board, index: Size, seat: Seat, least_surplus: Int?
 }
 
 // Returns the best seat to exchange with and that exchange's harm, or none if there's one table.
-fn Search.best_partner(
-  edit self,
+// It tries the seats from position `first` on.
+fn best_partner(
   board: Board,
   index: Size,
   seat: Seat,
   seats: [Seat],
+  first: Size,
+  turn_weight: Int,
 ) -> (Seat, Int)? {
   var best: (Seat, Int)? = none
-  first = @rng.below(seats.size)  // Otherwise, ties would always go to the first tables.
   for offset in 0..seats.size {
     partner = seats[(first + offset) % seats.size]
     if partner.table == seat.table { continue }
     effect = board.effect(index, seat, partner)
-    harm = @harm(effect) + debt_weight * board.added_overrun(effect)
+    harm = harm_of(effect, turn_weight) + debt_weight * board.added_overrun(effect)
     if best is some((_, least)) and least <= harm { continue }
     best = (partner, harm)
   }
@@ -175,12 +167,8 @@ fn Search.best_partner(
 }
 
 // Harm is counted in the same fractions as a share.
-fn Search.harm(self, effect: Score) -> Int {
-  (repeat_weight * effect.repeats + effect.pile_up) * turn + @turn_weight * effect.uneven_shares
-}
-
-fn Search.accepts(edit self, harm: Int) -> Bool {
-  harm <= 0 or @rng.chance((-F64(harm) / F64(turn) / @temperature).exp())
+fn harm_of(effect: Score, turn_weight: Int) -> Int {
+  (repeat_weight * effect.repeats + effect.pile_up) * turn + turn_weight * effect.uneven_shares
 }
 
 // When few rounds can change, few seatings are no worse than the old seating. `improve` chooses
@@ -197,24 +185,23 @@ pub fn polish(
   claim only_reseats(result, start, span)
 
   var board = Board(start, old_rounds, stays)
+  passes = min(pass_count(start, span), most_polish_passes)
   var walk = Walk {
-    rng: random.new(seed),
+    annealer: Annealer(seed, polish_temperatures, passes),
     most_repeats: board.score.repeats,
     best: board.rounds,
     best_score: board.score,
   }
 
-  passes = min(pass_count(start, span), most_polish_passes)
-  cooling = (first_polish_temperature - last_polish_temperature) / F64(passes)
   for weight in polish_shortfall_weights {
     invariant only_reseats(board.rounds, start, span)
     invariant only_reseats(walk.best, start, span)
 
     for pass in 0..passes {
-      temperature = first_polish_temperature - cooling * F64(pass)
+      walk.annealer.go_to_pass(pass)
       var is_settled = true
       for index in span.first_index()..span.end_index() {
-        if walk.try_exchanges(edit board, index, weight, temperature) { is_settled = false }
+        if walk.try_exchanges(edit board, index, weight) { is_settled = false }
       }
 
       if is_settled { break }
@@ -227,16 +214,10 @@ pub fn polish(
 }
 
 // A search by random exchanges, which remembers the best seating that it has passed.
-type Walk { rng: Rng, most_repeats: Int, best: List<Round>, best_score: Score }
+type Walk { annealer: Annealer, most_repeats: Int, best: List<Round>, best_score: Score }
 
 // Returns whether anyone in this round had a reason to move. `weight` is the shortfall's.
-fn Walk.try_exchanges(
-  edit self,
-  edit board: Board,
-  index: Size,
-  weight: Int,
-  temperature: F64,
-) -> Bool {
+fn Walk.try_exchanges(edit self, edit board: Board, index: Size, weight: Int) -> Bool {
   claim only_reseats_one(board.rounds, old board.rounds, index)
   claim @best == old @best or only_reseats_one(@best, old board.rounds, index)
 
@@ -250,13 +231,13 @@ fn Walk.try_exchanges(
     shortfall = board.shortfall()
     if shortfall == 0 and not has_reason_to_move(board, index, seat, least_surplus) { continue }
     found_reason = true
-    partner = seats[@rng.below(seats.size)]
+    partner = seats[@annealer.pick(seats.size)]
     if partner.table == seat.table { continue }
 
     // Piling up repeats counts for little here, since it only breaks ties in the rank.
     effect = board.effect(index, seat, partner)
     harm = effect.cost() + effect.pile_up * turn / 4
-    most_harm = -(1.0 - @rng.float()).ln() * temperature * F64(turn)
+    most_harm = @annealer.draw_most_harm()
 
     // The new shortfall is slow to work out, and many exchanges are too harmful even if it's 0.
     if F64(harm - weight * shortfall * turn) > most_harm { continue }

@@ -97,9 +97,9 @@ test "if everyone has to meet again, the meetings are spread evenly" {
 }
 
 test "an exchange that piles repeats on one pair is more harmful" {
-  search = Search { rng: random.new(1), turn_weight: each(turn_weights), temperature: 1.0 }
-  expect search.harm(Score { repeats: 1, pile_up: 2 })
-    > search.harm(Score { repeats: 1, pile_up: 1 })
+  turn_weight = each(turn_weights)
+  expect harm_of(Score { repeats: 1, pile_up: 2 }, turn_weight)
+    > harm_of(Score { repeats: 1, pile_up: 1 }, turn_weight)
 }
 
 test "a round is seated around the later meetings, as well as the earlier ones" {
