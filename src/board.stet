@@ -55,10 +55,23 @@ pub fn Board.debt(self) -> Int { @pace.excess_repeats + @excess_turns }
 // This adds how much less even the turns are, so it's 0 just if the seating is no worse in any way.
 pub fn Board.shortfall(self) -> Int { @debt() + max(@score.uneven_turns, 0) }
 
+// True if this seat causes a repeat, or is an unfair turn. `least_surplus` is the round's, from
+// `least_surplus_at_fours`.
+pub fn Board.has_reason_to_move(self, index: Size, seat: Seat, least_surplus: Int?) -> Bool {
+  is_unfair = least_surplus is some(least) and @is_unfair_turn(index, seat, least)
+  is_unfair or @causes_repeat(index, seat)
+}
+
 // True if the player in this seat meets one of the table's others in another round too.
-pub fn Board.causes_repeat(self, index: Size, seat: Seat) -> Bool {
+fn Board.causes_repeat(self, index: Size, seat: Seat) -> Bool {
   player = @rounds[index].player_at(seat)
   @rounds[index].tables[seat.table].any(other => @meetings.between(player, other) > 1)
+}
+
+// True if this seat is a turn at a table for three, and would be fairer for a player with `least`.
+fn Board.is_unfair_turn(self, index: Size, seat: Seat, least: Int) -> Bool {
+  @rounds[index].tables[seat.table].size == 3
+    and @surplus(@rounds[index].player_at(seat)) > least + turn
 }
 
 // Returns how far the player's turns are above their share, in fractions of a turn.
@@ -69,12 +82,6 @@ fn Board.surplus(self, player: Player) -> Int { @turns[player] * turn - @shares[
 pub fn Board.least_surplus_at_fours(self, index: Size) -> Int? {
   fours = @rounds[index].tables.filter(seats => seats.size == 4)
   fours.flat_map(seats => seats.map(player => @surplus(player))).min()
-}
-
-// True if this seat is a turn at a table for three, and would be fairer for a player with `least`.
-pub fn Board.is_unfair_turn(self, index: Size, seat: Seat, least: Int) -> Bool {
-  @rounds[index].tables[seat.table].size == 3
-    and @surplus(@rounds[index].player_at(seat)) > least + turn
 }
 
 // Returns what exchanging the players in these seats would add to the score.

@@ -3,6 +3,7 @@
 import ./exchanges
 import ./member { Member, present }
 import ./old_plan { Draw, has_module_order, has_module_sizes }
+import ./polishing
 import ./repeats
 import ./rules { check_every_rule, have_same_sizes, keeps_every_rule, seats_everyone }
 import ./seating { Player, Round, count_unevenness, unevenness }
@@ -158,7 +159,7 @@ fn run_search(
   }
 
   claim before exchanges.improve(_, _, _, _, used) { used == seed }
-  claim before exchanges.polish(_, _, _, _, used) { used == seed }
+  claim before polishing.polish(_, _, _, _, used) { used == seed }
   claim before exchanges.improve(_, _, _, stays, _) {
     stays == members.map(member => member.stays_to_end(start.size))
   }
@@ -166,7 +167,7 @@ fn run_search(
   stays = members.map(member => member.stays_to_end(start.size))
   proposed = match search {
     :improve => exchanges.improve(start, old_rounds, span, stays, seed)
-    :polish => exchanges.polish(start, old_rounds, span, stays, seed)
+    :polish => polishing.polish(start, old_rounds, span, stays, seed)
   }
 
   prove every index in span.first_index()..span.end_index() {

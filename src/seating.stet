@@ -1,6 +1,8 @@
 // Who sits where in a round.
 part proofs/seating
 
+import ./span { Span, is_among }
+
 // A player's position in the league's list of members.
 pub type Player = Size
 
@@ -94,6 +96,24 @@ pub fn Round.has_sizes_of(self, other: Round) -> Bool {
 // True if the rounds have the same tables and players, and differ only in who sits where.
 pub spec fn Round.rearranges(self, other: Round) -> Bool {
   @has_sizes_of(other) and every player: Player { @seat_count(player) == other.seat_count(player) }
+}
+
+// True if only these rounds differ, and only in who sits where.
+pub spec fn only_reseats(now: [Round], was: [Round], span: Span) -> Bool {
+  now.size == was.size and every index, round in was {
+    if is_among(index, span.from, span.to) {
+      now[index].rearranges(round)
+    } else {
+      now[index] == round
+    }
+  }
+}
+
+// True if only the round at this index differs, and only in who sits where.
+pub spec fn only_reseats_one(now: [Round], was: [Round], index: Size) -> Bool {
+  now.size == was.size and every at, round in was {
+    if at == index { now[at].rearranges(round) } else { now[at] == round }
+  }
 }
 
 pub proof fn rearranging_seats_the_same(now: Round, was: Round, present: [Player]) {
