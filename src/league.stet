@@ -20,8 +20,8 @@ pub type League {
 }
   claim @played <= @rounds.size
 
-  // A name on a card, or in a departure, means one member.
-  claim not roster.has_duplicate(names_of(@members))
+  // A name that's typed as it was entered means one member.
+  claim not roster.has_duplicate_key(names_of(@members))
 
   // Each player present has exactly one seat per round, and nobody else has one.
   claim seats_everyone(@rounds, @members)
@@ -110,7 +110,7 @@ pub fn League.round(self, number: RoundNumber) -> read Round {
 }
 
 pub fn League.plan(names: [Name], round_count: RoundNumber, draw: Draw) -> League {
-  proved require roster.are_distinct(names) and roster.read_differently(names)
+  proved require roster.have_distinct_keys(names) and roster.have_distinct_readings(names)
   claim if succeeds { result.rounds.size == round_count and result.played == 0 }
   claim if succeeds { result.members == names.map(name => Member { name }) }
   claim if succeeds { have_module_sizes(result.rounds, 0, result.members) }
@@ -133,7 +133,7 @@ pub fn League.plan(names: [Name], round_count: RoundNumber, draw: Draw) -> Leagu
 // replanned, which run on further if it can't keep both the later cards and the rules.
 fn League.replan(edit self, members: [Member], span: Span) -> Span {
   proved require @played < span.from and span.to <= @rounds.size
-  proved require keeps_names(@members, members) and not roster.has_duplicate(names_of(members))
+  proved require keeps_names(@members, members) and not roster.has_duplicate_key(names_of(members))
   proved require every index in 0..@rounds.size {
     span.has_index(index) or every player: Player {
       is_present(members, player, index) == is_present(@members, player, index)

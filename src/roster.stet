@@ -1,4 +1,10 @@
 // The members' names, as the organizer types them.
+//
+// Two spellings are the same name if they have the same `reading`, and a new name is refused by
+// that. It's worked out in three steps, each of which ignores more: the `key`, the `appearance` and
+// then the reading. Earlier versions stopped sooner, so a saved league may have two members with
+// one reading. It only has to have distinct keys, and a typed name finds the member who matches it
+// at the earliest step.
 import unicode
 
 // A control character could garble a table card, or the terminal that shows it.
@@ -15,22 +21,18 @@ pub RosterError is Shown {
   }
 }
 
-// Two spellings are the same name if they differ only in case, spacing or how an umlaut is encoded.
-// This isn't `unicode.name_key`, since that would take Weiß and Weiss for one person.
+// Ignores case, the spacing between words and how an umlaut is encoded. This isn't
+// `unicode.name_key`, since that would take Weiß and Weiss for one person.
 pub fn key(name: Str) -> Text { unicode.words(unicode.nfc(unicode.lower(name))).join(" ") }
 
-// Names with one appearance look alike on a card, since it also ignores invisible characters,
-// ligatures and the like.
-pub fn appearance(name: Str) -> Text { appearance_of_key(key(name)) }
-
-fn appearance_of_key(name_key: Str) -> Text {
-  visible = unicode.split_where(name_key, char => unicode.is_default_ignorable(char)).join("")
+// Also ignores invisible characters, ligatures and the like, so names with one appearance look
+// alike on a card.
+pub fn appearance(name: Str) -> Text {
+  visible = unicode.split_where(key(name), char => unicode.is_default_ignorable(char)).join("")
   unicode.words(unicode.fold_simple(unicode.nfkd(visible))).join(" ")
 }
 
-// Names with one reading are one person's. It also takes ’ for ', and ignores spaces next to a full
-// stop, hyphen or apostrophe. A saved league only has to have distinct keys, as older ones may have
-// such names.
+// Also takes ’ for ', and ignores spaces next to a full stop, hyphen or apostrophe.
 pub fn reading(name: Str) -> Text { with_plain_marks(appearance(name)) }
 
 fn with_plain_marks(single_spaced: Str) -> Text {
@@ -44,21 +46,22 @@ fn with_plain_marks(single_spaced: Str) -> Text {
   plain
 }
 
-pub spec fn read_differently(names: [Name]) -> Bool {
+// True if no name is there twice, however it's spelled.
+pub spec fn have_distinct_readings(names: [Name]) -> Bool {
   every j in 0..names.size {
     every i in 0..j { reading(names[i]) != reading(names[j]) }
   }
 }
 
-// True if no name is there twice, however it's spelled.
-pub spec fn are_distinct(names: [Name]) -> Bool {
+// Every league keeps this rule, which is the weaker of the two.
+pub spec fn have_distinct_keys(names: [Name]) -> Bool {
   every j in 0..names.size {
     every i in 0..j { key(names[i]) != key(names[j]) }
   }
 }
 
-pub fn has_duplicate(names: [Name]) -> Bool {
-  claim result == not are_distinct(names)
+pub fn has_duplicate_key(names: [Name]) -> Bool {
+  claim result == not have_distinct_keys(names)
 
   var keys = Set<Text>()
   for at, name in names {
@@ -80,7 +83,9 @@ fn lines_of(text: Str) -> List<Str> { text.trim_prefix("\u{feff}").lines() }
 
 // Reads a name from each line that doesn't look blank.
 pub fn parse(text: Str) -> List<Name> {
-  claim if succeeds { are_distinct(result) and read_differently(result) }
+  claim if succeeds {
+    have_distinct_keys(result) and have_distinct_readings(result)
+  }
 
   // Nobody who is listed is left out, and nobody is made up.
   claim if succeeds {
@@ -139,9 +144,9 @@ pub spec fn has_added(names: [Name], members: [Name], newcomers: [Text]) -> Bool
 
 // Reads each newcomer's name like a line of the players' file, except that it can't be blank.
 pub fn with_newcomers(members: [Name], newcomers: [Text]) -> List<Name> {
-  require not has_duplicate(members)
+  require not has_duplicate_key(members)
   claim if succeeds {
-    has_added(result, members, newcomers) and are_distinct(result)
+    has_added(result, members, newcomers) and have_distinct_keys(result)
   }
 
   var names: List<Name> = copy members, players_by_reading = Map<Text, Int>()
