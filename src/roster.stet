@@ -79,6 +79,20 @@ pub fn has_duplicate_key(names: [Name]) -> Bool {
   false
 }
 
+type Entry = new(Name) | blank | unprintable(trimmed: Text) | taken(Name, place: Int)
+
+// Reads a name as it was typed. `places` says where each reading so far came from, and a new one is
+// added with this place.
+fn enter(typed: Str, place: Int, edit places: Map<Text, Int>) -> Entry {
+  trimmed = unicode.trim(typed)
+  read_as = reading(trimmed)
+  if read_as.is_empty() { return :blank }
+  name = Name.of(trimmed) else return :unprintable(trimmed)
+  if places.get(read_as) is some(earlier) { return :taken(name, earlier) }
+  places[read_as] = place
+  :new(name)
+}
+
 fn lines_of(text: Str) -> List<Str> { text.trim_prefix("\u{feff}").lines() }
 
 // Reads a name from each line that doesn't look blank.
@@ -104,15 +118,17 @@ pub fn parse(text: Str) -> List<Name> {
   for index, typed in lines_of(text) {
     invariant every name in names { lines_by_reading.has(reading(name)) }
     invariant every name in names { reading(name) returns _ }
-    invariant every _, line in lines_by_reading { line <= index }
 
-    (line, trimmed) = (index + 1, unicode.trim(typed))
-    if reading(trimmed).is_empty() { continue }
-    name = Name.of(trimmed) else fail RosterError.unprintable(line)
-    first_line = lines_by_reading.get_or_insert(reading(name), line)
-    if first_line != line { fail RosterError.duplicate(line, first_line) }
-    prove every other in names { reading(other) != reading(name) and key(other) != key(name) }
-    names.push(name)
+    line = index + 1
+    match enter(typed, line, edit lines_by_reading) {
+      :new(name) => {
+        prove every other in names { reading(other) != reading(name) and key(other) != key(name) }
+        names.push(name)
+      }
+      :blank => {}
+      :unprintable(_) => fail RosterError.unprintable(line)
+      :taken(_, first_line) => fail RosterError.duplicate(line, first_line)
+    }
   }
 
   names
@@ -161,17 +177,16 @@ pub fn with_newcomers(members: [Name], newcomers: [Text]) -> List<Name> {
     invariant every name in names { players_by_reading.has(reading(name)) }
     invariant every name in names { reading(name) returns _ }
 
-    trimmed = unicode.trim(typed)
-    if reading(trimmed).is_empty() { fail NewcomerError.blank }
-    name = Name.of(trimmed) else fail NewcomerError.unprintable(trimmed)
-    if players_by_reading.get(reading(name)) is some(other) {
-      if other < members.size { fail NewcomerError.member(members[other]) }
-      fail NewcomerError.twice(name)
+    match enter(typed, names.size, edit players_by_reading) {
+      :new(name) => {
+        prove every other in names { reading(other) != reading(name) and key(other) != key(name) }
+        names.push(name)
+      }
+      :blank => fail NewcomerError.blank
+      :unprintable(trimmed) => fail NewcomerError.unprintable(trimmed)
+      :taken(_, player) if player < members.size => fail NewcomerError.member(members[player])
+      :taken(name, _) => fail NewcomerError.twice(name)
     }
-
-    prove every other in names { reading(other) != reading(name) and key(other) != key(name) }
-    players_by_reading[reading(name)] = names.size
-    names.push(name)
   }
 
   names
