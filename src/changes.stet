@@ -331,11 +331,10 @@ fn League.find_affected(self, name: Str, span: Span, has_seat: Bool) -> Player {
   }
 
   player = @find_member(name)
-  if any index in span.first_index()..span.end_index() {
+  is_affected = any index in span.first_index()..span.end_index() {
     @members[player].plays_at(index) != has_seat
-  } {
-    return player
   }
 
+  if is_affected { return player }
   fail if has_seat { Refusal.already_seated(name, span) } else { Refusal.already_away(name, span) }
 }

@@ -4,7 +4,7 @@
 // and turns that are no less even. A plan or a replan also keeps pace with the old seating after
 // each round, and keeps to its limit on turns, which a league from an earlier version may not.
 //
-// Each `keeps_…` is a spec, and the `check_…` of the same name is the code that's proved to agree.
+// Each `check_…` is code that's proved to agree with the spec `keeps_…` of the same name.
 part proofs/rules
 
 import ./member { Member, is_present, present }

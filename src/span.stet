@@ -1,6 +1,6 @@
-// How rounds are counted. People count from 1, and a round's `number` is what's typed,
-// printed and saved. A seating's list counts from 0, and that's its `index`. A run of rounds is
-// always a Span, which gives its indexes too, so that the code converts between the two only here.
+// How rounds are counted. A round's `number` counts from 1, and is what's typed, printed and saved.
+// Its `index` counts from 0, and is its place in a seating. A run of rounds is always a Span, which
+// gives its indexes too, so that the code only converts between the two here.
 import json { Json }
 
 // This has a Size's upper limit, but isn't declared as one, since the help would then say "at least
@@ -25,8 +25,8 @@ pub fn Span.end_index(self) -> Size { @to }
 
 pub fn Span.has_index(self, index: Int) -> Bool { @first_index() <= index < @end_index() }
 
-// True if the round at this index is one of rounds `from` to `to`. Claims go by this, so that they
-// don't share a slip in the conversions above.
+// True if the round at this index is one of rounds `from` to `to`. The commands' claims go by this,
+// so that they don't share a slip in the conversions above.
 pub spec fn is_among(index: Int, from: Int, to: Int) -> Bool { from <= index + 1 <= to }
 
 // True if these rounds are the others, and perhaps some that follow them.
