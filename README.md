@@ -1,23 +1,30 @@
 # New Faces at Skat Tables
 
-`skat` seats a card league over several rounds, with few repeat opponents. The league's old C module (legacy/) sets the table sizes and keeps the best of many shuffles. Starting from that seating, the command exchanges the players who cause repeats, and shares out the turns at tables for three.
+`skat` is a command for the organizer of a Skat league. It seats the members at tables of three or four over several rounds, so that they meet the same opponents as seldom as it can manage, and it shares out the turns at tables for three. It prints a card for each table, and replans when somebody leaves, misses a round or joins.
 
-A *repeated pairing* is each time that two players share a table after their first, so a third meeting makes two repeats.
+The league used to be seated by a C module, in legacy/, which sets the table sizes and keeps the best of many shuffles. `skat` starts from that *old module's* seating, and improves it by exchanging players.
 
-A plan or a replan is never behind the old module. After each round, it has had no more repeats so far, though a single round may have more if earlier ones saved as many. And nobody who stays to the end has more turns at tables for three than the most that the old module gives to anyone who stays. A member *stays to the end* if they have a seat in the last round.
+## An organizer's evening
+Build the command in this folder. That needs Stet and a C compiler, and takes under a minute, since it doesn't run the tests. If you move the command, keep the folder out/ together.
 
-A league that was saved before those two rules still opens, even if its seating breaks them. Its cards and its comparison stay as they are until a change of attendance replans it.
+    stet build -o out/skat
 
-## Running it
-Build it with `stet release -o out/skat`, which needs a C compiler. Keep the folder out/ together.
+List the players in a UTF-8 text file, with a name on each line, as in example/players.txt. Then plan the rounds, which saves them in a new league file, and print the table cards for round 1.
 
     out/skat plan league.json --players example/players.txt --rounds 5
-    out/skat cards league.json 1                       # prints round 1's table cards
-    out/skat played league.json 2                      # locks rounds 1 and 2
-    out/skat leave league.json "Sepp Maier" --after 2  # replans rounds 3 to 5
+    out/skat cards league.json 1
+
+Leave out the number to print every round's cards. After two rounds, record them as played, so that nothing can change them. If Sepp then goes home, replan the other three without him, and print the new cards.
+
+    out/skat played league.json 2
+    out/skat leave league.json "Sepp Maier" --after 2
+    out/skat cards league.json 3
+
+At any time, you can compare your seating with the old module's.
+
     out/skat compare league.json
 
-The last command prints:
+That prints this table. A *repeated pairing*, or *repeat*, is each time that two players share a table after their first, so a third meeting makes two repeats.
 
     Repeated pairings               Old module  Accepted
     Round 1, 16 players, played              0         0
@@ -29,43 +36,44 @@ The last command prints:
 
     Turns each at tables for three      0 to 2    0 to 1
 
-The players' file is UTF-8, with a name on each line. `cards` prints every round if you name none, and `leave` takes several names. `plan` gives the same seating each time, unless you change `--seed`, or the old module's `--shuffles` (1,000 for each round). In any command, an option that's given twice is a wrong command line, even with the same value. So absences in different rounds take a command each.
+The last line covers the members who *stay to the end*, which means that they have a seat in the last round. After a change, the old module starts from your own earlier rounds, so its column isn't the season that it would have run alone.
 
-Nobody can be entered twice, and `leave`, `away` and `back` find a member by any spelling of their name. Case and extra spaces between words make no difference, ’ counts as ', and spaces next to a full stop, hyphen or apostrophe don't count. So `H. Maier` and `H.Maier` are one name. **Any other space does count,** so `Anna Maria` and `Annamaria` are two members. Cards keep the spelling that was entered. An older league with two spellings of a name still opens, and each spelling finds its own member.
+`plan` gives the same seating each time. For another, give it a different `--seed`, or change the old module's `--shuffles`, which are 1,000 for each round.
 
-Planning a club's season takes a second or two, and a change of attendance can take a few. Memory grows with the square of the number of members: 16 MB for 1,000, and 300 MB for 5,000.
+## When attendance changes
+These commands go on from the evening above.
 
-## Changes of attendance
     out/skat away league.json "Resi Huber" --from 3 --to 4  # takes away her seats in rounds 3 and 4
     out/skat back league.json "Sepp Maier" --from 5         # seats him from round 5 to the end
     out/skat join league.json "Toni Eder" --from 3 --to 3   # adds a member for one round
     out/skat attendance league.json                         # lists each member's rounds
 
-`away`, `back` and `join` take one or more names. Each reseats the rounds from `--from` to `--to`, around the meetings and turns in all the others. `away` needs `--to`, and for the other two it's the last round unless it's given. `back` works whether the member was away, had left or hadn't yet joined. `leave` takes away all of a member's later seats, including a planned return.
+`leave`, `away`, `back` and `join` each take one or more names. `away` needs `--to`, and for `back` and `join` it's the last round unless you give it. `back` works whether the member was away, had left or hadn't yet joined. `leave` takes away all of a member's later seats, including a planned return. No option can be given twice, so absences in different rounds take a command each.
 
-The first line says which cards to print again. In every other round, everyone has the same table and seat, though a long new name may widen the frames.
+The first line that a change prints says which cards to print again, in one of these forms.
 
     Replanned round 3, so print those cards again.
     Replanned rounds 3 to 4, so print those cards again.
     Replanned from round 3, so print those cards again.
 
-**That line can name rounds after `--to`.** The old module still seats every round from `--from` to the end, and the seating is never allowed to be behind it. If the command finds no way to keep both that rule and the later cards, it tries with the next 1, 2, 4 and so on of the later rounds, which takes a search each. In trials, that happened in about half of the changes for 7 to 13 players, and as often for up to 20 over 12 rounds. It was rare with 23 or more over up to 12 rounds, and never happened with 28 over 6.
+In every other round, everyone has the same table and seat, though a long new name may widen the frames. **The line can name rounds after `--to`,** because the seating is never allowed to fall behind the old module's. That's common with up to about 20 players, and rare with more.
 
-A *short* change is one that ends before the last round, or covers just one. The rules leave it few seatings to choose from, so it gets a further search for fewer repeats and more even turns, which adds about a second. It can still miss the best seating. With 36 players over 8 rounds, for instance, withdrawing an absence sometimes leaves one repeat where there was none.
+`attendance` prints lines such as `Resi Huber: 1-2, 5`, or `Sepp Maier: none` for a member with no seats. They're in the order of the players' file, and then of joining.
 
-A change is refused if it would touch a played round, leave a round with five players or fewer than three, or change nothing for one of those named.
+You can type a name in upper or lower case, and with extra spaces between its words. `H. Maier` and `H.Maier` are one name, but `Anna Maria` and `Annamaria` are two. Nobody can be entered twice, and the cards keep the spelling that was entered.
 
-`attendance` prints lines such as `Resi Huber: 1-2, 5`, or `Sepp Maier: none`, in the order of the players' file and then of joining.
-
-## How turns are shared
-Each round's turns at tables for three are split evenly among those who play that round, and a member's *share* is the sum over their own rounds. The search brings everyone's turns close to their share, so nobody catches up on rounds that they don't play. It can only move the turns in the rounds that it replans. If 14 play 20 rounds and one more joins for 8 of them, the newcomer's share is 1.6 turns and the others' is 6.7.
-
-Two things come before that. The search may leave turns a little uneven to save a repeat. And it's never behind the old module, whose turns are compared as they are, whatever the attendance: by the most that anyone who stays has, and by the sum of the squares of everyone's. So if the old module happens to give a newcomer many turns, they may have to keep more than their share.
-
-`compare` shows the turns of those who stay to the end, so a late newcomer widens its range.
+## Limits to know
+- A round with five players, or fewer than three, can't be seated, so a plan or a change that would leave one is refused. So is a change that would touch a played round, or do nothing for one of those named.
+- `played` also locks all the rounds before the one that you give it, and can't be undone.
+- A mistyped `join` stays on the list of members. `leave` takes its seats away, but `attendance` lists it for good. Put quotes around a name that has a space, or each word joins as a member.
+- If a change's first line is lost, nothing else says which rounds it replanned. Print all the cards again from the change's first round on.
+- The search can miss the fewest repeats or the most even turns. Withdrawing an absence doesn't bring back the earlier cards, and can leave a repeat where there was none.
+- Each member's *share* of the turns at tables for three depends on the rounds that they play, so a late newcomer doesn't catch up, and widens the range that `compare` shows. Turns can be left a little uneven to save a repeat, or to keep up with the old module.
+- Planning a club's season takes a second or two, and a change can take a few. Memory grows with the square of the number of members, from about 16 MB for 1,000 to 300 MB for 5,000.
+- A league that an earlier version saved still opens, even if it's behind the old module in some round, gives somebody more turns or has two spellings of a name. Its cards and its comparison stay as they are until a change replans it.
 
 ## What's proved
-The proofs begin once the command line and the files have been read, and end at the league that's handed over to be saved, or the lines that are printed. They don't say that a command succeeds.
+The Stet compiler proves the statements in this section for every input. The proofs begin once the command line and the files have been read, and end at the league that's handed over to be saved, or the lines that are printed. They don't say that a command succeeds.
 
 **Every league** that the command makes keeps these rules, and a league file that breaks one is refused:
 - Each player present has exactly one seat per round, and nobody else has one. The C's answers are checked for this on every call, and the exchanges are proved to keep it true.
@@ -79,7 +87,7 @@ The proofs begin once the command line and the files have been read, and end at 
 
 Those three are checked on every call, and a seating that fails isn't taken. The checks are proved to agree with counting pair by pair, and member by member. Reading a file checks only the season's total of repeats, and the third rule.
 
-After a change of attendance, the old module's seating starts from your own earlier rounds, so it isn't the season that the old module would have run alone. And nothing is proved about doing better than it: a replan may have more repeats than the cards that it replaces, or than it needs to.
+Nothing is proved about doing better than the old module: a replan may have more repeats than the cards that it replaces, or than it needs to.
 
 **Each command** keeps these:
 - Each round that's planned or replanned has the table sizes that the C answered for its players, and the old seating is the C's own shuffle of them. Reading a file doesn't ask the C again, so an edit that changes the sizes in both seatings isn't noticed.
@@ -94,16 +102,19 @@ After a change of attendance, the old module's seating starts from your own earl
 - `cards` prints a card for each table of the accepted seating, in the round that was asked for or else in all. Each has its round, its table and its players' names in the order of their seats.
 
 ## What's only tested
-- The C module, and that it's told who has met whom.
-- That the files which are used are the ones that were named, and that an option which is given twice is refused.
-- Splitting the players' file into lines, and which spellings count as blank or as one name (`roster.key`, `roster.appearance` and `roster.reading`), which the proofs take as definitions.
-- That a valid command is accepted, that a blank name or a change which does nothing is refused, and the reason that's given for a refusal.
-- That a league which an earlier version saved still opens, with the same cards and comparison, and takes a change of attendance. If it has two spellings of a name, each finds the member that it did before.
-- That the later cards are kept where the rules allow. For one round of 7, 9 or 10 members, that's compared with trying every seating, but the search could miss one elsewhere. With 16 players and no repeats in 5 rounds, one absence adds none, and nor does withdrawing it.
-- That new tables take the later meetings and turns into account. With 22 players over 10 rounds, none of 88 absences may have four repeats more than a separate search found, and six drawn changes may leave no exchange that would save a repeat or even out the turns for free. With 28 over 6, withdrawing anyone's absence from round 1 or 5 leaves no repeat. With 17 over 20, a stand-in for three rounds before the last leaves the turns within three of each other.
-- That turns follow the members' shares. A newcomer to 14 players, for the first or the last 8 of 20 rounds, has to average at most 2.5 turns over ten seeds.
-- How well the search does. Leagues of 6 to 32 players over 3, 4, 6, 8, 10 and 12 rounds have to have at most 6,450 repeats in all, where the old module has 8,315. It's also tested that it spreads repeats over several pairs, that a replan is no worse than crossed-off cards that keep the rules and are as even, and that another seed gives another seating. It needn't find the fewest repeats possible, or the most even turns.
-- The cards' frames, the comparison and the other messages.
-- That a league reads back as it was saved, and that a crash, a failing disk or two commands at once never leave it half changed.
+Tests try the following on chosen and generated cases, but nothing proves them.
+- The C module seats the players correctly, and is told who has met whom.
+- A command uses the files that were named, and refuses an option that's given twice.
+- The players' file is split into lines correctly, and the right spellings count as blank or as one name. The proofs take those as definitions.
+- A valid command is accepted. A blank name, or a change that does nothing, is refused, and each refusal gives the right reason.
+- A league that an earlier version saved still opens, with the same cards and comparison, and takes a change of attendance. If it has two spellings of a name, each finds the member that it did before.
+- The later cards are kept where the rules allow. For one round of 7, 9 or 10 members, that's compared with trying every seating, but the search could miss one elsewhere.
+- New tables take the later meetings and turns into account, and turns follow the members' shares.
+- The search finds few repeats, and spreads them over several pairs. Over 162 seasons of 6 to 32 players, it has to leave at most 6,450, where the old module has 8,315. A replan is no worse than crossed-off cards that keep the rules and are as even.
+- Another seed gives another seating. For one seed, a plan and an absence have to give the same seats as in earlier versions.
+- The cards' frames, the comparison and the other messages are printed correctly.
+- A league reads back as it was saved, and a crash, a failing disk or two commands at once never leave it half changed.
 
 One test also plays generated seasons through the command, and counts the seats, repeats, turns and attendance from the printed cards. It checks that only the cards which the first line names have changed.
+
+To check all of this yourself, run `stet prove --thorough` and then `stet test --thorough --scripts`. Together they take about ten minutes.
