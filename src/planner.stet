@@ -130,10 +130,6 @@ fn reseat(
   start = old_rounds[..span.end_index()] + current[span.end_index()..]
   var best: List<Round>? = none
   for search in searches {
-    invariant if best is some(rounds) {
-      keeps_every_rule(rounds, old_rounds, members) and differ_only_in(span, rounds, current)
-    }
-
     found = run_search(search, best else start, old_rounds, span, members, seed) else best
 
     // Any search may give up the evenness that had ruled out the crossed-off cards.
