@@ -73,7 +73,7 @@ You can type a name in upper or lower case, and with extra spaces between its wo
 - A league that an earlier version saved still opens, even if it's behind the old module in some round, gives somebody more turns or has two spellings of a name. Its cards and its comparison stay as they are until a change replans it.
 
 ## What's proved
-The Stet compiler proves the statements in this section for every input. The proofs begin once the command line and the files have been read, and end at the league that's handed over to be saved, or the lines that are printed. They don't say that a command succeeds.
+A proof holds for every input, and the Stet compiler checks it. These proofs begin once the command line and the files have been read, and end at the league that's handed over to be saved, or the lines that are printed. They don't say that a command succeeds.
 
 **Every league** that the command makes keeps these rules, and a league file that breaks one is refused:
 - Each player present has exactly one seat per round, and nobody else has one. The C's answers are checked for this on every call, and the exchanges are proved to keep it true.
